@@ -1,0 +1,69 @@
+// The player's horse.
+import ./trail
+import ./vector { Vector }
+
+// Speeds are in meters a second. `radius` is that of the tightest circle that the horse can ride.
+pub table Gait | label: Str | speed: F64 | radius: F64 {
+  trot         | "Trot"     | 5.0        | 2.0
+  canter       | "Canter"   | 7.5        | 4.5
+  gallop       | "Gallop"   | 10.0       | 8.0
+  charge       | "Charge"   | 14.5       | 16.0
+}
+
+// Every faster gait turns wider.
+claim every slow: Gait {
+  every fast: Gait {
+    if fast.speed > slow.speed { fast.radius > slow.radius }
+  }
+}
+
+expect Gait.gallop.speed == trail.house_pace
+
+// In radians from straight ahead. The horse won't turn its back on the herd.
+pub const widest_heading = 0.9
+
+// How far the horse will go ahead of the House, or drop behind it, before it changes gait unasked.
+pub const tether = 12.0
+
+const seconds_per_gait = 0.22
+
+// What the rider asks for. A heading is in radians, and is positive to the right.
+pub data Reins { heading: F64 = 0.0, gait: Gait = :gallop }
+
+pub data Horse {
+  place: Vector,
+  heading: F64 = 0.0,
+  gait: Gait = :gallop,
+  seconds_in_gait: F64 = 0.0,
+}
+
+pub fn Horse.advance(edit self, seconds: F64, reins: Reins, house_y: F64) {
+  obeyed = within_tether(reins, @place.y - house_y)
+  @shift_toward(obeyed.gait, seconds)
+
+  distance = @gait.speed * seconds
+  sharpest = distance / @gait.radius
+  wanted = obeyed.heading.clamp(-widest_heading, widest_heading)
+  @heading += (wanted - @heading).clamp(-sharpest, sharpest)
+
+  @place.y += distance * @heading.cos()
+  @place.x = trail.move_across(@place.x, @place.x + distance * @heading.sin(), @place.y)
+}
+
+// A horse that's been left behind also straightens up, or it would never gain on the others.
+fn within_tether(reins: Reins, lead: F64) -> Reins {
+  if lead < -tether {
+    return Reins { heading: reins.heading.clamp(-0.6, 0.6), gait: :charge }
+  }
+
+  if lead > tether and reins.gait != :trot { return Reins { ..reins, gait: :canter } }
+  reins
+}
+
+// The horse goes through its gaits one at a time.
+fn Horse.shift_toward(edit self, wanted: Gait, seconds: F64) {
+  @seconds_in_gait += seconds
+  if wanted == @gait or @seconds_in_gait < seconds_per_gait { return }
+  @gait = Gait.all[if Int(wanted) > Int(@gait) { Int(@gait) + 1 } else { Int(@gait) - 1 }]
+  @seconds_in_gait = 0.0
+}
