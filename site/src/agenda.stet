@@ -1,0 +1,88 @@
+// A day's business. The same day always has the same bills, orders and opinions.
+import random { Rng }
+import ./bills { Bill, bills }
+import ./division { Side }
+import ./house { Party, Seat, house_size, party_of }
+import ./order { Order }
+import ./trail { rock_count }
+
+pub type Conviction = Int where 1 <= it <= 3
+pub data Opinion { side: Side, conviction: Conviction }
+
+// What a member thinks of a bill, and how many meters ahead of the House's middle they ride for it.
+pub data Stance { opinion: Opinion, station: F64 }
+
+pub data Motion { bill: Bill, order: Order, stances: List<Stance> }
+
+type Task = carry | defeat | landslide | dead_heat | persuade
+
+// `leanings` has a conviction for each party, which is negative if they're against the player.
+data Plan { task: Task, leanings: List<Int> }
+
+// The day gets harder as it goes, and the House never starts out wanting what the player does.
+const plans: List<Plan> = [
+  Plan { task: :carry, leanings: [3, 2, 2, -1, -1, -1] },
+  Plan { task: :defeat, leanings: [3, 2, -1, -1, -2, -3] },
+  Plan { task: :persuade, leanings: [3, 2, 1, -2, -2, -2] },
+  Plan { task: :carry, leanings: [3, 2, -1, -1, -2, -3] },
+  Plan { task: :dead_heat, leanings: [3, 2, -1, -2, -2, -3] },
+  Plan { task: :defeat, leanings: [2, -1, -1, -2, -3, -3] },
+  Plan { task: :landslide, leanings: [3, 2, -1, -2, -2, -3] },
+]
+
+const stations: List<F64> = [-8.0, -4.8, -1.6, 1.6, 4.8, 8.0]
+
+pub fn motions_for(day: Int) -> List<Motion> {
+  var rng = random.new(day), motions = List<Motion>()
+  for index, bill in rng.sample(bills, rock_count) {
+    motions.push(draft(edit rng, bill, plans[index]))
+  }
+
+  motions
+}
+
+fn draft(edit rng: Rng, bill: Bill, plan: Plan) -> Motion {
+  wanted: Side = match plan.task {
+    :carry | :landslide => :aye
+    :defeat => :no
+    :dead_heat | :persuade => if rng.chance(0.5) { :aye } else { :no }
+  }
+
+  stances = deal_stances(edit rng, plan.leanings, wanted)
+  order: Order = match plan.task {
+    :carry => :carry
+    :defeat => :defeat
+    :landslide => :landslide
+    :dead_heat => :dead_heat
+    :persuade => :persuade(pick_opponent(edit rng, stances, wanted), wanted)
+  }
+
+  Motion { bill, order, stances }
+}
+
+fn deal_stances(edit rng: Rng, leanings: [Int], wanted: Side) -> List<Stance> {
+  dealt_leanings = rng.sample(leanings, Party.all.size)
+  dealt_stations = rng.sample(stations, Party.all.size)
+  var stances = List<Stance>()
+  for seat in 0..house_size {
+    party = Int(party_of(seat))
+    leaning = dealt_leanings[party]
+    side = if leaning > 0 { wanted } else { wanted.opposite() }
+
+    // Friends agree on the side, but some care more than others.
+    whim = if rng.chance(0.3) { rng.between(-1, 1) } else { 0 }
+    opinion = Opinion { side, conviction: (leaning.abs() + whim).clamp(1, 3) }
+
+    // A party rides two by two.
+    station = dealt_stations[party] + (if seat % 2 == 0 { 1.5 } else { -1.5 })
+    stances.push(Stance { opinion, station })
+  }
+
+  stances
+}
+
+fn pick_opponent(edit rng: Rng, stances: [Stance], wanted: Side) -> Seat {
+  seats = List.filled_by(house_size, seat => seat)
+  opponents = seats.filter(seat => stances[seat].opinion.side != wanted)
+  rng.choice(opponents) else panic("every plan has a party that's against the player")
+}
