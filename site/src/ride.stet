@@ -1,0 +1,110 @@
+// One day's ride, from the first bill to the last rock.
+import ./agenda { Motion, motions_for }
+import ./division { Division, Tally, is_counted, side_of }
+import ./horse { Horse, Reins }
+import ./house { house_size }
+import ./rider { Rider, Surroundings, advance_all }
+import ./trail { house_pace, rock_at, rock_count }
+import ./vector { Vector }
+
+// How long the members hurry to their sides after a bill is read.
+const seconds_of_hurry = 7.0
+
+// There's a motion and a division for each rock. The first `decided` of them are over.
+pub type Ride {
+  pub readonly day: Int,
+  pub readonly motions: List<Motion>,
+  pub readonly divisions: List<Division>,
+  pub readonly riders: List<Rider>,
+  pub readonly horse: Horse,
+  pub readonly decided: Int = 0,
+  pub readonly house_y: F64 = 0.0,
+  pub readonly seconds_on_bill: F64 = 0.0,
+}
+  claim @riders.size == house_size and @divisions.size == rock_count
+  claim 0 <= @decided <= rock_count
+  // No bill is decided until every member has voted on it.
+  claim every index in 0..@decided {
+    every vote in @divisions[index].votes { vote is not none }
+  }
+
+pub fn Ride.new(day: Int) -> Ride {
+  claim every division in result.divisions {
+    every vote in division.votes { vote is none }
+  }
+
+  motions = motions_for(day)
+  riders = List.filled_by(house_size, seat => {
+    stance = motions[0].stances[seat]
+    lane = if seat % 4 < 2 { 5.0 } else { 7.5 }
+    Rider {
+      seat,
+      stance,
+      place: Vector { x: stance.opinion.side.direction * lane, y: stance.station },
+    }
+  })
+
+  divisions = List.filled_by(rock_count, index => Division(rock_at(index)))
+  Ride { day, motions, divisions, riders, horse: Horse { place: Vector { y: -6.0 } } }
+}
+
+pub fn Ride.advance(edit self, seconds: F64, reins: Reins) {
+  // At every rock, each vote stands, or else is cast by where its member has just ridden to.
+  claim every index in 0..rock_count {
+    every seat in 0..house_size {
+      is_counted(
+        old @divisions[index].votes[seat],
+        @divisions[index].votes[seat],
+        @riders[seat].place,
+        @divisions[index].rock,
+      )
+    }
+  }
+
+  claim every index in 0..rock_count {
+    identical(@divisions[index].rock, old @divisions[index].rock)
+  }
+
+  // A bill that's been decided is never reopened, and none is skipped.
+  claim old @decided <= @decided <= old @decided + 1
+
+  @house_y += house_pace * seconds
+  @seconds_on_bill += seconds
+  @horse.advance(seconds, reins, @house_y)
+
+  urgency = (2.0 - 2.0 * @seconds_on_bill / seconds_of_hurry).clamp(0.0, 1.0)
+  around = Surroundings { whip: @horse.place, house_y: @house_y, urgency }
+  @riders = advance_all(@riders, around, seconds)
+
+  if @decided < rock_count and @divisions[@decided].is_complete() {
+    @decided += 1
+    @seconds_on_bill = 0.0
+    if @motions.get(@decided) is some(next) { @riders = having_heard(@riders, next) }
+  }
+
+  places = @riders.map(rider => rider.place)
+  for edit division in @divisions { division.count(places) }
+}
+
+fn having_heard(riders: [Rider], motion: Motion) -> List<Rider> {
+  riders.map(rider => Rider { ..rider, stance: motion.stances[rider.seat] })
+}
+
+pub fn Ride.is_over(self) -> Bool { @decided == rock_count }
+
+// The index of the bill that's before the House, or of the last one once the ride is over.
+pub fn Ride.current(self) -> Int { min(@decided, rock_count - 1) }
+
+// How the current bill would go, if those who have yet to vote kept to the side that they're on.
+pub fn Ride.forecast(self) -> Tally {
+  claim result.ayes + result.noes == house_size
+
+  var tally = Tally {}
+  for seat, vote in @divisions[@current()].votes {
+    invariant tally.ayes + tally.noes == seat
+
+    tally.add(vote else side_of(@riders[seat].place))
+  }
+
+  tally
+}

@@ -1,0 +1,50 @@
+import random
+import ./division { Side }
+import ./horse { Gait }
+import ./trail
+
+const tick = 0.05
+
+// The side on which a straight line from one hoofprint to the next passes a rock, if it does.
+fn side_passed(from: Vector, to: Vector, rock: F64) -> Side? {
+  if not from.y < rock <= to.y { return none }
+  x = from.x + (to.x - from.x) * (rock - from.y) / (to.y - from.y)
+  expect x.abs() > trail.island_half_width
+  if x < 0.0 { :aye } else { :no }
+}
+
+test "however wildly the Whip rides, the votes are those that a watcher at each rock would see" {
+  day = each(1..=8)
+  var ride = Ride(day), rng = random.new(day), reins = Reins {}
+  var seen = List.filled(rock_count, List<Side?>.filled(house_size, none))
+  while not ride.is_over() {
+    if rng.chance(0.05) {
+      reins = Reins { heading: rng.normal(), gait: Gait.all[rng.below(4)] }
+    }
+
+    before = ride.riders.map(rider => rider.place)
+    ride.advance(tick, reins)
+    expect ride.house_y < rock_at(rock_count - 1) + 30.0
+    for seat, rider in ride.riders {
+      expect rider.place.y > before[seat].y and rider.place.x.abs() < trail.half_width
+      for index in 0..rock_count {
+        side = side_passed(before[seat], rider.place, rock_at(index)) else continue
+        seen[index][seat] = side
+      }
+    }
+  }
+
+  expect ride.divisions.map(division => division.votes) == seen
+}
+
+test "a House that's left alone votes as it thinks" {
+  var ride = Ride(each(1..=8))
+  while not ride.is_over() { ride.advance(tick, Reins { gait: :trot }) }
+  for index, motion in ride.motions {
+    expect ride.divisions[index].votes == motion.stances.map(stance => some(stance.opinion.side))
+  }
+}
+
+test "the first bill is heading for a tie" (day: Int) {
+  expect Ride(day).forecast() == Tally { ayes: 12, noes: 12 }
+}
