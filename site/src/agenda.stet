@@ -2,7 +2,7 @@
 import random { Rng }
 import ./bills { Bill, bills }
 import ./division { Side }
-import ./house { Party, Seat, house_size, party_of }
+import ./house { Party, Seat, party_of, seats }
 import ./order { Order }
 import ./trail { rock_count }
 
@@ -64,7 +64,7 @@ fn deal_stances(edit rng: Rng, leanings: [Int], wanted: Side) -> List<Stance> {
   dealt_leanings = rng.sample(leanings, Party.all.size)
   dealt_stations = rng.sample(stations, Party.all.size)
   var stances = List<Stance>()
-  for seat in 0..house_size {
+  for seat in seats {
     party = Int(party_of(seat))
     leaning = dealt_leanings[party]
     side = if leaning > 0 { wanted } else { wanted.opposite() }
@@ -82,7 +82,6 @@ fn deal_stances(edit rng: Rng, leanings: [Int], wanted: Side) -> List<Stance> {
 }
 
 fn pick_opponent(edit rng: Rng, stances: [Stance], wanted: Side) -> Seat {
-  seats = List.filled_by(house_size, seat => seat)
   opponents = seats.filter(seat => stances[seat].opinion.side != wanted)
   rng.choice(opponents) else panic("every plan has a party that's against the player")
 }

@@ -5,6 +5,7 @@ pub const house_size = 24
 const party_size = 4
 
 pub type Seat = Int where 0 <= it < house_size
+pub const seats: List<Seat> = List.filled_by(house_size, seat => seat)
 
 pub table Party | title: Str {
   toppers       | "Old Toppers"

@@ -1,0 +1,91 @@
+// The printed record of a day's ride.
+import ./bills { Bill }
+import ./division { Division, Side }
+import ./house { Seat, seats }
+import ./order { Order }
+import ./ride { Ride }
+
+// `turned` has those who voted against their own opinion.
+pub data Entry {
+  bill: Bill,
+  order: Order,
+  ayes: List<Seat>,
+  noes: List<Seat>,
+  turned: List<Seat>,
+  is_passed: Bool,
+  is_order_met: Bool,
+}
+
+// The record has an entry for each bill that's been decided, and each matches the count at its
+// rock.
+pub fn entries_of(ride: Ride) -> List<Entry> {
+  claim result.size == ride.decided
+  claim every index, entry in result { matches(entry, ride.divisions[index]) }
+
+  // Nobody is listed on both sides, or on neither.
+  claim every entry in result {
+    every seat: Seat { entry.ayes.has(seat) != entry.noes.has(seat) }
+  }
+
+  // Nothing becomes law without the names of more than half the House.
+  claim every entry in result { entry.is_passed == (entry.ayes.size >= 13) }
+
+  List.filled_by(ride.decided, index => entry_at(ride, index))
+}
+
+spec fn matches(entry: Entry, division: Division) -> Bool {
+  entry.ayes.size == division.tally.ayes
+    and entry.noes.size == division.tally.noes
+    and every seat: Seat {
+      entry.ayes.has(seat) == (division.votes[seat] == some(Side.aye))
+        and entry.noes.has(seat) == (division.votes[seat] == some(Side.no))
+    }
+}
+
+fn entry_at(ride: Ride, index: Int) -> Entry {
+  (motion, division) = (ride.motions[index], ride.divisions[index])
+  Entry {
+    bill: motion.bill,
+    order: motion.order,
+    ayes: voters(division, :aye),
+    noes: voters(division, :no),
+    turned: seats.filter(seat => division.votes[seat] != some(motion.stances[seat].opinion.side)),
+    is_passed: division.tally.passes(),
+    is_order_met: motion.order.is_met(division),
+  }
+}
+
+fn voters(division: Division, side: Side) -> List<Seat> {
+  claim result.size == division.votes.count(vote => vote == some(side))
+  claim every seat: Seat { result.has(seat) == (division.votes[seat] == some(side)) }
+
+  var found = List<Seat>()
+  for seat, vote in division.votes {
+    if vote == some(side) { found.push(seat) }
+  }
+
+  found
+}
+
+// The Ayes always come first, as they do on the trail.
+pub fn Entry.verdict(self) -> Text {
+  figures = "{@ayes.size}–{@noes.size}"
+  if @is_passed { return "Passed {figures}" }
+  if @ayes.size == @noes.size { "Failed on a tie, {figures}" } else { "Failed {figures}" }
+}
+
+pub fn Entry.consequence(self) -> Str {
+  if @is_passed { @bill.law } else { @bill.otherwise }
+}
+
+pub fn Entry.vote_of(self, seat: Seat) -> Side {
+  if @ayes.has(seat) { :aye } else { :no }
+}
+
+pub table rank_for(orders_met: Int) -> Str {
+  0     => "Passenger"
+  1..=2 => "Stable Hand"
+  3..=4 => "Junior Whip"
+  5..=6 => "Chief Whip"
+  else  => "Master of the Horse"
+}

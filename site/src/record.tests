@@ -1,0 +1,15 @@
+import ./horse { Reins }
+
+test "a bill is printed only once it's decided, and a tie is printed as a failure" {
+  var ride = Ride(1)
+  while ride.decided == 0 {
+    expect entries_of(ride).is_empty()
+    ride.advance(0.05, Reins { gait: :trot })
+  }
+
+  [entry] = entries_of(ride) else panic("one bill has been decided")
+  expect entry.verdict() == "Failed on a tie, 12–12"
+  expect entry.consequence() == ride.motions[0].bill.otherwise
+  expect entry.ayes == seats.filter(seat => ride.motions[0].stances[seat].opinion.side == :aye)
+  expect entry.turned.is_empty() and not entry.is_order_met
+}
