@@ -1,10 +1,16 @@
 // The view from above and behind the House. It turns places on the ground into pixels, and back.
+//
+// The ground curves away like the top of a hill. In true perspective, a view that was low enough
+// to show the next rock would have the riders hiding one another.
 import ./trail
 import ./vector { Vector }
 
-// How far behind the House's middle the camera flies, and how far ahead of it the ground ends.
-const setback = 44.0
-pub const view_distance = 150.0
+// Over each stretch of this many meters, the ground draws e times nearer to the skyline.
+const curve = 25.0
+const view_distance = 130.0
+
+// The size of something on the skyline, compared with its size beside the House.
+const distant_size = 0.36
 
 // Sizes are in CSS pixels.
 pub data Camera { width: F64, height: F64, house_y: F64 }
@@ -12,38 +18,36 @@ pub data Camera { width: F64, height: F64, house_y: F64 }
 // A point on the screen. `scale` is how many pixels make a meter there.
 pub data Spot { x: F64, y: F64, scale: F64 }
 
-pub fn Camera.horizon(self) -> F64 {
-  @height * (if @width < @height { 0.3 } else { 0.2 })
-}
-
 // `up` is a height above the ground.
 pub fn Camera.spot(self, place: Vector, up: F64 = 0.0) -> Spot {
-  shrink = setback / (setback + place.y - @house_y)
-  scale = @house_scale() * shrink
-  ground = @house_row() + (shrink - 1.0) * @depth()
-  Spot { x: @width / 2.0 + place.x * scale, y: ground - up * scale, scale }
+  nearness = ((@house_y - place.y) / curve).exp()
+  scale = @scale_at(nearness)
+  Spot { x: @width / 2.0 + place.x * scale, y: @skyline() + nearness * @drop() - up * scale, scale }
 }
 
 // The place on the ground that shows at a pixel. The sky counts as the horizon.
 pub fn Camera.place_at(self, x: F64, y: F64) -> Vector {
-  shrink = 1.0 + (max(y, @horizon()) - @house_row()) / @depth()
-  Vector {
-    x: (x - @width / 2.0) / (@house_scale() * shrink),
-    y: @house_y + setback / shrink - setback,
-  }
+  nearness = (max(y, @horizon()) - @skyline()) / @drop()
+  Vector { x: (x - @width / 2.0) / @scale_at(nearness), y: @house_y - curve * nearness.ln() }
 }
 
 // How far along the trail the bottom of the screen is, and the horizon.
 pub fn Camera.nearest(self) -> F64 { @place_at(0.0, @height).y }
 pub fn Camera.furthest(self) -> F64 { @house_y + view_distance }
 
-fn Camera.house_row(self) -> F64 { @height * 0.62 }
+// The row where the ground ends, which is just below the skyline.
+pub fn Camera.horizon(self) -> F64 { @spot(Vector { y: @furthest() }).y }
 
-fn Camera.house_scale(self) -> F64 { min(@width / (2.4 * trail.half_width), @height / 28.0) }
+fn Camera.skyline(self) -> F64 {
+  @height * (if @width < @height { 0.32 } else { 0.19 })
+}
 
-// The pixels from the House's row up to the vanishing point, which is a little above the horizon.
-fn Camera.depth(self) -> F64 {
-  (@house_row() - @horizon()) * (setback + view_distance) / view_distance
+// The pixels from the skyline down to the middle of the House.
+fn Camera.drop(self) -> F64 { @height * 0.6 - @skyline() }
+
+fn Camera.scale_at(self, nearness: F64) -> F64 {
+  beside_house = min(@width / (2.4 * trail.half_width), @height / 32.0)
+  beside_house * (distant_size + (1.0 - distant_size) * nearness)
 }
 
 test "a place is found again from its pixel, and the ground ends at the horizon" {

@@ -69,3 +69,15 @@ fn follow(pen: Pen, points: [Point]) {
 pub fn scatter(index: Int, salt: Int) -> F64 {
   ((F64(index) * 12.9898 + F64(salt) * 78.233).sin() * 43758.5453).floor_mod(1.0)
 }
+
+// The text is centered on the point.
+pub fn write(pen: Pen, color: Str, text: Str, x: F64, y: F64, size: F64) {
+  // Browsers won't set a font as small as a meter's one unit, so a larger one is scaled down.
+  drawn_at(pen, Spot { x, y, scale: size / 20.0 }, () => {
+    pen.font = "bold 20px Georgia, 'Liberation Serif', serif"
+    pen.text_align = :center
+    pen.text_baseline = :middle
+    pen.fill_style = color
+    pen.fill_text(text, 0, 0)
+  })
+}
