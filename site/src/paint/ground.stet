@@ -4,10 +4,15 @@ import ../camera { Camera }
 import ../division { Side }
 import ../trail { half_width, island_half_length, island_half_width, island_share }
 import ../vector { Vector }
-import ./pen { Pen, Point, block, color_of, oval, paper, polygon, scatter }
+import ./pen { Pen, Point, block, oval, paper, polygon, scatter }
 
 // Each side is chalked in its color for this many meters before a rock.
 const lobby_length = 44.0
+
+table chalk_of(side: Side) -> Str {
+  :aye => "#6db4ff"
+  :no  => "#f08a66"
+}
 
 // The numbers of the rows that are in view, furthest first, of things that are `spacing` apart.
 pub fn rows_in_view(camera: Camera, spacing: F64) -> List<Int> {
@@ -43,12 +48,12 @@ pub fn paint_fork(pen: Pen, camera: Camera, rock: F64) {
     return
   }
 
-  pen.global_alpha = 0.07
+  pen.global_alpha = 0.17
   for side in Side.all {
     // The layers overlap, so the color deepens toward the rock.
     for layer in 1..=4 {
       start = rock - lobby_length * F64(layer) / 4.0
-      paint_patch(pen, camera, color_of(side), 0.0, side.direction * half_width, start, rock)
+      paint_patch(pen, camera, chalk_of(side), 0.0, side.direction * half_width, start, rock)
     }
   }
 

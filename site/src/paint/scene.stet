@@ -1,17 +1,42 @@
 // Paints one frame, from the back to the front.
 import browser
 import ../camera { Camera }
+import ../house { Seat }
 import ../ride { Ride }
+import ./figure { paint_member, paint_whip }
 import ./ground { paint_fork, paint_ground }
 import ./pen { Pen }
 import ./scenery { paint_countryside, paint_rock }
 import ./sky { paint_daylight, paint_sky }
+
+// Something on the trail that can hide what's behind it.
+type Standing = rock | whip | member(Seat)
 
 pub fn paint_scene(pen: Pen, camera: Camera, ride: Ride) {
   paint_sky(pen, camera)
   paint_ground(pen, camera)
   for division in ride.divisions { paint_fork(pen, camera, division.rock) }
   paint_countryside(pen, camera)
-  paint_rock(pen, camera, ride.divisions[ride.current()].rock)
+  for (y, standing) in furthest_first(camera, ride) {
+    match standing {
+      :rock => paint_rock(pen, camera, y)
+      :whip => paint_whip(pen, camera, ride.horse)
+      :member(seat) => paint_member(pen, camera, ride.riders[seat])
+    }
+  }
+
   paint_daylight(pen, camera)
+}
+
+fn furthest_first(camera: Camera, ride: Ride) -> List<(F64, Standing)> {
+  var things = ride.riders.map(rider => (rider.place.y, Standing.member(rider.seat)))
+  things.push((ride.horse.place.y, :whip))
+  for division in ride.divisions {
+    // The signpost is still in view well after the rock's foot has gone.
+    if camera.nearest() - 20.0 < division.rock < camera.furthest() {
+      things.push((division.rock, :rock))
+    }
+  }
+
+  things.sorted_by(((y, _)) => -y)
 }
