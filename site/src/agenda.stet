@@ -24,8 +24,8 @@ const plans: List<Plan> = [
   Plan { task: :carry, leanings: [3, 2, 2, -1, -1, -1] },
   Plan { task: :defeat, leanings: [3, 2, -1, -1, -2, -3] },
   Plan { task: :persuade, leanings: [3, 2, 1, -2, -2, -2] },
-  Plan { task: :carry, leanings: [3, 2, -1, -1, -2, -3] },
   Plan { task: :dead_heat, leanings: [3, 2, -1, -2, -2, -3] },
+  Plan { task: :carry, leanings: [3, 2, -1, -1, -2, -3] },
   Plan { task: :defeat, leanings: [2, -1, -1, -2, -3, -3] },
   Plan { task: :landslide, leanings: [3, 2, -1, -2, -2, -3] },
 ]

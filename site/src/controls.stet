@@ -1,0 +1,49 @@
+// Turns the keys and the pointer into reins.
+import ./horse { Gait, Horse, Reins }
+import ./vector { Vector }
+
+// How far off straight a key turns the horse. A sharper turn would lose it too much ground.
+const key_heading = 0.55
+
+pub type Aid = left | right | faster | slower
+
+// Keys go by their position, so WASD is in the same place on any keyboard.
+pub table aid_for(code: Str) -> Aid? {
+  "ArrowLeft" or "KeyA"  => :left
+  "ArrowRight" or "KeyD" => :right
+  "ArrowUp" or "KeyW"    => :faster
+  "ArrowDown" or "KeyS"  => :slower
+  else                   => none
+}
+
+// With no key held, the horse straightens up and keeps pace with the House.
+pub fn reins_for_keys(held: Set<Text>) -> Reins {
+  gait: Gait = match balance(held, :slower, :faster) {
+    1 => :charge
+    -1 => :trot
+    else => :gallop
+  }
+
+  Reins { heading: key_heading * F64(balance(held, :left, :right)), gait }
+}
+
+fn balance(held: Set<Text>, less: Aid, more: Aid) -> Int {
+  is_less = held.any(code => aid_for(code) == some(less))
+  is_more = held.any(code => aid_for(code) == some(more))
+  if is_less == is_more { 0 } else if is_more { 1 } else { -1 }
+}
+
+// Leads the horse to a place that's moving along with the House.
+pub fn reins_toward(horse: Horse, target: Vector) -> Reins {
+  gap = target - horse.place
+  Reins {
+    heading: gap.x.atan2(horse.gait.radius / 2.0 + 1.0).clamp(-0.7, 0.7),
+    gait: gait_to_gain(gap.y),
+  }
+}
+
+fn gait_to_gain(meters: F64) -> Gait {
+  if meters > 1.2 { return :charge }
+  if meters > -1.0 { return :gallop }
+  if meters > -3.5 { :canter } else { :trot }
+}
