@@ -16,3 +16,26 @@
 
 .stage { position: fixed; inset: 0; overflow: hidden; color: var(--ink); user-select: none }
 .stage canvas { display: block; width: 100%; height: 100%; touch-action: none }
+.stage canvas:focus-visible { outline: none }
+
+.paper {
+  background: var(--paper);
+  color: var(--ink);
+  border: 2px solid var(--ink);
+  border-radius: 10px;
+  box-shadow: 0 4px 0 rgb(43 33 24 / 0.25);
+}
+
+.caption {
+  color: var(--faded-ink);
+  font-size: 0.75rem;
+  font-weight: bold;
+  letter-spacing: 0.08em;
+  text-transform: uppercase;
+}
+
+.aye { color: var(--aye) }
+.no { color: var(--no) }
+
+.tools { position: absolute; right: 14px; bottom: 14px; display: flex; gap: 8px }
+.tools button { width: 44px; height: 44px; background: var(--paper); border: 2px solid var(--ink) }

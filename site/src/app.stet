@@ -1,6 +1,38 @@
 // Division at a Gallop: a parliament on horseback votes by which side of a rock it passes.
+import icons { Icon }
+import ./game
+import ./input
+import ./menus { PauseDialog, TitleCard }
 import ./trail_view { TrailView }
 
 view Page() {
-  <main class="light"><div class="stage"><TrailView/></div></main>
+  <main class="light" on.keydown={key_down(event)} on.keyup={input.key_up(event)}>
+    <Stage/>
+  </main>
+}
+
+view Stage() {
+  <div class="stage">
+    <TrailView/>
+    if game.phase == :title {
+      <TitleCard/>
+    } else {
+      <div class="tools">
+        <button class="icon" aria-label="Pause" on.click={game.pause()}>
+          <Icon name={icons.pause}/>
+        </button>
+      </div>
+    }
+    if game.phase == :paused { <PauseDialog/> }
+  </div>
+}
+
+fn key_down(event: KeyEvent) {
+  if game.phase != :riding { return }
+  input.key_down(event)
+  if event.key == "Escape" and not event.repeat {
+    // Otherwise the same press would close the dialog that it opens.
+    event.prevent_default()
+    game.pause()
+  }
 }

@@ -1,11 +1,59 @@
-import test_tabs { css, open_tab, wait }
+import test_tabs { css, wait }
+import ./helpers { mount_up, open_game, whip_column }
 
-test "the trail runs between green fields, under a blue sky" with test_tabs {
-  tab = open_tab("/")
-  tab.resize(1280, 800)
-  wait(100ms)
-  canvas = css("canvas")
-  (sky, field, trail) =
-    (tab.color_at(canvas, 5, 2), tab.color_at(canvas, 225, 500), tab.color_at(canvas, 700, 300))
+with test_tabs
+
+test "the trail runs between green fields, under a blue sky" {
+  tab = open_game()
+  wait(500ms)
+  sky = tab.color_at(css("canvas"), 5, 2)
+  field = tab.color_at(css("canvas"), 160, 400)
+  trail = tab.color_at(css("canvas"), 520, 200)
   expect sky.b > sky.r and field.g > field.r and trail.r > trail.g
+}
+
+test "a key steers the horse for as long as it's held" {
+  tab = mount_up()
+  wait(500ms)
+  expect whip_column(tab) is some(460..=490)
+  key = each("left", "a")
+  tab.key_down(key)
+  wait(500ms)
+  tab.key_up(key)
+  wait(3s)
+  expect whip_column(tab) is some(390..=430)
+}
+
+test "the horse follows the pointer only while it's pressed" {
+  tab = mount_up()
+  tab.point_at(css("canvas"), 500, 455)
+  tab.pointer_down()
+  tab.point_at(css("canvas"), 540, 455)
+  wait(3s)
+  tab.pointer_up()
+  tab.point_at(css("canvas"), 300, 455)
+  wait(2s)
+  expect whip_column(tab) is some(520..=550)
+}
+
+test "a key that's let go during a pause doesn't stay held" {
+  tab = mount_up()
+  tab.key_down("left")
+  tab.press("escape")
+  expect tab.is_visible("The House is grazing")
+  tab.key_up("left")
+  tab.press("escape")
+  expect not tab.is_visible("The House is grazing")
+  wait(2s)
+  expect whip_column(tab) is some(460..=490)
+}
+
+test "leaving the tab pauses a ride, but not the title" {
+  tab = open_game()
+  tab.hide()
+  tab.show()
+  tab.click("Mount up")
+  tab.hide()
+  tab.show()
+  expect tab.is_visible("The House is grazing")
 }

@@ -1,20 +1,62 @@
 // The state of the game, and the clock that moves it.
 import ./horse { Reins }
+import ./input
 import ./ride { Ride }
 
 // In seconds. A slow frame is ridden in several steps, and a stall is mostly skipped.
 const longest_step = 0.02
 const longest_frame = 0.25
 
+pub type Phase = title | riding | paused
+
+pub var phase = Phase.title
 pub var ride = Ride(1)
 
+pub fn start(day: Int) {
+  @ride = Ride(day)
+  resume()
+}
+
+pub fn pause() {
+  if @phase == :riding { @phase = :paused }
+}
+
+// A key that was let go in a dialog or in another window was never reported, so this starts afresh.
+pub fn resume() {
+  input.let_go()
+  @phase = :riding
+  Window.focus("trail")
+}
+
+task pause_when_left {
+  loop {
+    await Window.wait_for(["blur", "visibilitychange"])
+    pause()
+  }
+}
+
 task keep_time {
+  run while @phase is :title | :riding
+
   var last_frame = await Window.next_frame()
   loop {
     now = await Window.next_frame()
     seconds = min((now - last_frame) / 1000.0, longest_frame)
     last_frame = now
-    steps = (seconds / longest_step).ceil()
-    for _ in 0..steps.to_int_clamped() { @ride.advance(seconds / steps, Reins {}) }
+    if @phase == :title { parade(seconds) } else { play(seconds) }
   }
+}
+
+// The House rides by itself behind the title.
+fn parade(seconds: F64) {
+  if Window.matches_media("(prefers-reduced-motion: reduce)") { return }
+  if @ride.is_over() { @ride = Ride(@ride.day) }
+  ride_for(seconds, Reins {})
+}
+
+fn play(seconds: F64) { ride_for(seconds, input.reins(@ride)) }
+
+fn ride_for(seconds: F64, reins: Reins) {
+  steps = (seconds / longest_step).ceil()
+  for _ in 0..steps.to_int_clamped() { @ride.advance(seconds / steps, reins) }
 }

@@ -1,33 +1,30 @@
 // The canvas, which fills the window.
 import browser
-import ./camera { Camera }
 import ./game
+import ./input
 import ./paint/scene { paint_scene }
 
 pub view TrailView() {
   <canvas
+    id="trail"
+    tabindex="-1"
     role="img"
     aria-label="The House, riding along the trail"
     on.mount={await animate(element)}
+    on.pointerdown={input.pointer_down(event)}
+    on.pointermove={input.pointer_move(event)}
+    on.pointerup={input.pointer_up(event)}
+    on.pointercancel={input.pointer_up(event)}
   ></canvas>
 }
 
 fn animate(canvas: HTMLCanvasElement) {
   pen = canvas.get_context("2d") else return
   loop {
-    (width, height) = Window.size()
-    camera = Camera {
-      width: F64(max(width, 1)),
-      height: F64(max(height, 1)),
-      house_y: game.ride.house_y,
-    }
-
+    camera = input.camera_on(game.ride)
     density = min(window.device_pixel_ratio, 2.0)
-    resize(
-      canvas,
-      (camera.width * density).to_int_clamped(),
-      (camera.height * density).to_int_clamped(),
-    )
+    (width, height) = (camera.width * density, camera.height * density)
+    resize(canvas, width.to_int_clamped(), height.to_int_clamped())
     pen.set_transform(density, 0, 0, density, 0, 0)
     paint_scene(pen, camera, game.ride)
     _ = await Window.next_frame()

@@ -1,0 +1,51 @@
+// The title card, and the dialog that shows while the ride is paused.
+import widgets/dialog
+import ./game
+import ./trail { rock_count }
+
+pub view TitleCard() {
+  <section class="title-card paper">
+    <h1>"Division " <small>"at a"</small> " Gallop"</h1>
+    <p class="premise">
+      "This parliament meets on horseback. Whoever passes left of a rock votes "
+      <b class="aye">"Aye"</b> ", and whoever passes right votes " <b class="no">"No"</b> ". "
+      "A tie fails. You are the Whip, on the white horse, and you have orders."
+    </p>
+    <Advice/>
+    <button class="primary" autofocus on.click={game.start(game.ride.day)}>"Mount up"</button>
+    <p class="caption">"Day {game.ride.day} · {rock_count} bills · about three minutes"</p>
+  </section>
+}
+
+pub view PauseDialog() {
+  <dialog.Dialog class="recess paper" aria-label="Paused" on.close={game.resume()}>
+    <h2>"The House is grazing"</h2>
+    <Advice/>
+    <div class="row">
+      <button class="primary" autofocus on.click={game.resume()}>"Ride on"</button>
+      <button on.click={game.start(game.ride.day)}>"Start the day again"</button>
+    </div>
+  </dialog.Dialog>
+}
+
+view Advice() {
+  <ul class="advice">
+    <li>
+      <b>"Members edge away from you."</b> " Get round a group's far side, and ease it across."
+    </li>
+    <li><b>"Friends follow friends,"</b> " and wear the same hat. Rivals keep apart."</li>
+    <li><b>"Arrows show opinions."</b> " The more arrows, the sooner a member drifts back."</li>
+    <li><b>"Leave room."</b> " Anyone who's crowded digs in, and heads for their own side."</li>
+  </ul>
+  <p class="keys">
+    <span class="with-keyboard">
+      <kbd>"←"</kbd> <kbd>"→"</kbd>
+      " steer. Hold "
+      <kbd>"↑"</kbd>
+      " to speed up, "
+      <kbd>"↓"</kbd>
+      " to slow down. "
+    </span>
+    "Press and drag on the trail to lead your horse. The faster the gait, the wider it turns."
+  </p>
+}
