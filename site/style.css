@@ -12,6 +12,7 @@
   --aye: #1766b5;
   --no: #c4401f;
   --gold: #ffd23f;
+  --success-green: #24753f;
 }
 
 .stage { position: fixed; inset: 0; overflow: hidden; color: var(--ink); user-select: none }

@@ -1,6 +1,7 @@
 // Division at a Gallop: a parliament on horseback votes by which side of a rock it passes.
 import icons { Icon }
 import ./game
+import ./hud { Hud }
 import ./input
 import ./menus { PauseDialog, TitleCard }
 import ./trail_view { TrailView }
@@ -17,6 +18,7 @@ view Stage() {
     if game.phase == :title {
       <TitleCard/>
     } else {
+      <Hud/>
       <div class="tools">
         <button class="icon" aria-label="Pause" on.click={game.pause()}>
           <Icon name={icons.pause}/>

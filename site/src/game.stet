@@ -1,16 +1,29 @@
 // The state of the game, and the clock that moves it.
 import ./horse { Reins }
 import ./input
+import ./record { Entry, entries_of }
 import ./ride { Ride }
 
 // In seconds. A slow frame is ridden in several steps, and a stall is mostly skipped.
 const longest_step = 0.02
 const longest_frame = 0.25
 
+const seconds_of_announcement = 4.5
+
 pub type Phase = title | riding | paused
 
 pub var phase = Phase.title
 pub var ride = Ride(1)
+
+pub live entries = entries_of(@ride)
+pub live orders_met = @entries.count(entry => entry.is_order_met)
+
+// The result at the last rock, while it's still news.
+pub live announcement: Entry? = if @ride.seconds_on_bill < seconds_of_announcement {
+  @entries.last()
+} else {
+  none
+}
 
 pub fn start(day: Int) {
   @ride = Ride(day)

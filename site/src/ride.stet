@@ -108,3 +108,8 @@ pub fn Ride.forecast(self) -> Tally {
 
   tally
 }
+
+// How long the middle of the House will take to reach the current rock, rounded up.
+pub fn Ride.seconds_to_rock(self) -> Int {
+  ((@divisions[@current()].rock - @house_y) / house_pace).ceil().to_int_clamped(low: 0)
+}

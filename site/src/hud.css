@@ -1,0 +1,68 @@
+.boards, .announcer, .gaits { position: absolute; pointer-events: none; line-height: 1.25 }
+
+.boards { inset: 14px 14px auto; display: flex; justify-content: space-between; align-items: start; gap: 6px }
+.boards section { display: grid; gap: 4px; padding: 10px 14px 12px }
+header { display: flex; justify-content: space-between; align-items: center; min-height: 1.3rem }
+h2 { font-size: 1.4rem; font-weight: bold }
+.law { font-style: italic }
+
+.bill { width: min(23rem, 42vw) }
+.order { margin-top: 4px; padding: 6px 10px; border-radius: 6px; background: var(--gold); font-size: 1.1rem }
+
+.score { display: flex; gap: 3px }
+.score i { width: 17px; height: 17px; border-radius: 50%; background: #e0d3b3; color: white }
+.score i { font: bold 12px/17px sans-serif; text-align: center }
+.score .missed, .outcome { background: var(--faded-ink) }
+.score .met, .outcome.met { background: var(--success-green) }
+
+.count { width: min(19rem, 36vw) }
+.clock { padding-inline: 6px; border-radius: 4px }
+.clock.is-close { background: var(--ink); color: var(--gold) }
+.figures { display: flex; justify-content: space-between; font-size: 1.2rem }
+.figures b { font-size: 2.5rem; line-height: 1; font-variant-numeric: lining-nums tabular-nums }
+
+.benches { display: flex; gap: 2px }
+.benches i { flex: 1; height: 16px; border-radius: 3px; background: #e0d3b3 }
+.benches :is(.aye, .no) { background: currentColor }
+/* The gap marks half the House. */
+.benches i:nth-child(12) { margin-right: 7px }
+
+.announcer { top: 14px; left: 50%; translate: -50%; width: min(21rem, 92vw) }
+.announcement { display: grid; gap: 3px; justify-items: center; padding: 10px 14px; text-align: center }
+.announcement h2 { font-size: 1.8rem }
+.outcome { padding: 2px 12px; border-radius: 1em; color: white; font-weight: bold }
+
+.gaits { left: 14px; bottom: 14px; display: flex; margin: 0; padding: 4px; list-style: none }
+.gaits li { margin: 0; padding: 6px 9px; border-radius: 6px }
+.gaits [aria-current="true"] { background: var(--ink); color: var(--gold) }
+
+@media (prefers-reduced-motion: no-preference) {
+  .announcement, .order { animation: arrive 0.45s cubic-bezier(0.3, 1.6, 0.5, 1) }
+}
+
+@keyframes arrive {
+  from { scale: 0.6; opacity: 0 }
+}
+
+@media (max-width: 1150px) {
+  .announcer { top: auto; bottom: 70px }
+}
+
+@media (max-width: 600px), (max-height: 520px) {
+  .boards { inset: 6px 6px auto }
+  .boards section { gap: 1px; padding: 5px 10px 7px }
+  h2 { font-size: 1.1rem }
+  .announcement h2 { font-size: 1.3rem }
+  .law, .order, .gaits { font-size: 0.9rem }
+  .order { padding-block: 3px }
+  .figures b { font-size: 1.5rem }
+  .benches i { height: 9px }
+  .bill { width: 15rem }
+  .count { width: 15rem }
+  .count .caption { letter-spacing: 0 }
+}
+
+@media (max-width: 600px) and (orientation: portrait) {
+  .boards { flex-direction: column }
+  .bill, .count { width: 100% }
+}

@@ -1,0 +1,53 @@
+import test_tabs { becomes_true, css, wait }
+import ./agenda { motions_for }
+import ./helpers { mount_up }
+
+with test_tabs
+
+test "the boards show the bill, the orders, the forecast and the time to the rock" {
+  tab = mount_up()
+  bill = motions_for(1)[0].bill
+  expect tab.texts(css(".bill h2, .bill p"))
+    == ["{bill.title} Bill", bill.law, "Your orders: Pass it"]
+  expect tab.texts(css(".figures span")) == ["Aye 12", "12 No"]
+  wait(10.6s)
+  expect tab.texts(css(".clock")) == ["Rock in 16 s"]
+}
+
+test "a tie is announced as a failure, and then the next bill is read" {
+  set_time_limit(2m)
+  tab = mount_up()
+  expect becomes_true(27s, () => tab.is_visible("Votes cast"))
+  wait(3s)
+  expect tab.texts(css(".announcement h2, .outcome"))
+    == ["Failed on a tie, 12–12", "× Orders missed"]
+  expect tab.is_visible("Bill 2 of 7") and tab.is_visible("Your orders: Defeat it")
+  expect (tab.count(css(".score .met")), tab.count(css(".score .missed"))) == (0, 1)
+  wait(12s)
+  expect tab.count(css(".announcement")) == 0
+  expect tab.texts(css(".figures span")) == ["Aye 16", "8 No"]
+  expect (tab.count(css(".benches .aye")), tab.count(css(".benches .no"))) == (16, 8)
+}
+
+test "the gait follows the keys, and goes back to a gallop" {
+  tab = mount_up()
+  (key, gait) = each(("up", "Charge"), ("down", "Trot"))
+  tab.key_down(key)
+  wait(1s)
+  expect tab.texts(css(".gaits [aria-current=true]")) == [gait]
+  tab.key_up(key)
+  wait(1s)
+  expect tab.texts(css(".gaits [aria-current=true]")) == ["Gallop"]
+}
+
+test "a pause stops the clock, and starting again resets it" {
+  tab = mount_up()
+  wait(3.6s)
+  tab.click("Pause")
+  wait(5s)
+  tab.click("Ride on")
+  expect tab.texts(css(".clock")) == ["Rock in 23 s"]
+  tab.click("Pause")
+  tab.click("Start the day again")
+  expect tab.texts(css(".clock")) == ["Rock in 26 s"]
+}
