@@ -27,6 +27,8 @@
   box-shadow: 0 4px 0 rgb(43 33 24 / 0.25);
 }
 
+.paper :where(h1, h2, h3, p, ul) { margin: 0 }
+
 .caption {
   color: var(--faded-ink);
   font-size: 0.75rem;

@@ -27,10 +27,12 @@ const plans: List<Plan> = [
   Plan { task: :dead_heat, leanings: [3, 2, -1, -2, -2, -3] },
   Plan { task: :carry, leanings: [3, 2, -1, -1, -2, -3] },
   Plan { task: :defeat, leanings: [2, -1, -1, -2, -3, -3] },
-  Plan { task: :landslide, leanings: [3, 2, -1, -2, -2, -3] },
+  Plan { task: :landslide, leanings: [3, 2, -1, -1, -3, -3] },
 ]
 
-const stations: List<F64> = [-8.0, -4.8, -1.6, 1.6, 4.8, 8.0]
+// There's one for each of a plan's leanings. Parties that think alike share a lane, so neighbors in
+// this list are far apart.
+const stations: List<F64> = [2.0, -6.0, 10.0, -10.0, -2.0, 6.0]
 
 pub fn motions_for(day: Int) -> List<Motion> {
   var rng = random.new(day), motions = List<Motion>()
@@ -61,12 +63,13 @@ fn draft(edit rng: Rng, bill: Bill, plan: Plan) -> Motion {
 }
 
 fn deal_stances(edit rng: Rng, leanings: [Int], wanted: Side) -> List<Stance> {
-  dealt_leanings = rng.sample(leanings, Party.all.size)
-  dealt_stations = rng.sample(stations, Party.all.size)
+  mirror = if rng.chance(0.5) { 1.0 } else { -1.0 }
+  var hands = List.filled_by(leanings.size, index => (leanings[index], mirror * stations[index]))
+  rng.shuffle(edit hands)
+
   var stances = List<Stance>()
   for seat in seats {
-    party = Int(party_of(seat))
-    leaning = dealt_leanings[party]
+    (leaning, party_station) = hands[Int(party_of(seat))]
     side = if leaning > 0 { wanted } else { wanted.opposite() }
 
     // Friends agree on the side, but some care more than others.
@@ -74,7 +77,7 @@ fn deal_stances(edit rng: Rng, leanings: [Int], wanted: Side) -> List<Stance> {
     opinion = Opinion { side, conviction: (leaning.abs() + whim).clamp(1, 3) }
 
     // A party rides two by two.
-    station = dealt_stations[party] + (if seat % 2 == 0 { 1.5 } else { -1.5 })
+    station = party_station + (if seat % 2 == 0 { 1.5 } else { -1.5 })
     stances.push(Stance { opinion, station })
   }
 

@@ -6,7 +6,7 @@ import ./trail
 import ./vector { Vector }
 
 // Over each stretch of this many meters, the ground draws e times nearer to the skyline.
-const curve = 25.0
+const curve = 27.0
 const view_distance = 130.0
 
 // The size of something on the skyline, compared with its size beside the House.

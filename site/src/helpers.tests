@@ -16,11 +16,14 @@ pub fn mount_up(address: Str = "/") -> BrowserTab {
   tab
 }
 
-// Looks along a row of the canvas for the Whip's yellow coat, and gives the x at which it starts.
+// Finds the Whip's yellow coat on the canvas, and gives the x at which it starts. The coat is only
+// a few pixels high and bobs with each stride, so this looks along several rows.
 pub fn whip_column(tab: BrowserTab) -> Int? {
-  for x in 100..900 by 10 {
-    color = tab.color_at(css("canvas"), F64(x), 418.0)
-    if color.r > 200 and color.g > 140 and color.b < 30 { return x }
+  for x in 300..700 by 10 {
+    for y in [408.0, 414.0, 420.0, 426.0] {
+      color = tab.color_at(css("canvas"), F64(x), y)
+      if color.r > 200 and color.g > 140 and color.b < 30 { return x }
+    }
   }
 
   none

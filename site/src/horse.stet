@@ -23,7 +23,7 @@ expect Gait.gallop.speed == trail.house_pace
 pub const widest_heading = 0.9
 
 // How far the horse will go ahead of the House, or drop behind it, before it changes gait unasked.
-pub const tether = 12.0
+pub const tether = 15.0
 
 const seconds_per_gait = 0.22
 

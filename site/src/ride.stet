@@ -36,7 +36,7 @@ pub fn Ride.new(day: Int) -> Ride {
   motions = motions_for(day)
   riders = List.filled_by(house_size, seat => {
     stance = motions[0].stances[seat]
-    lane = if seat % 4 < 2 { 5.0 } else { 7.5 }
+    lane = if seat % 4 < 2 { 4.0 } else { 6.8 }
     Rider {
       seat,
       stance,

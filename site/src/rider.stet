@@ -10,8 +10,8 @@ pub const sight = 8.0
 pub const whip_reach = 6.0
 pub const rival_reach = 5.0
 pub const whip_elbow_room = 2.6
-const elbow_room = 2.1
-const friendly_distance = 3.4
+const elbow_room = 2.3
+const friendly_distance = 3.8
 
 // The most that a member gains or loses on the House, in meters a second. It's under the House's
 // pace, so nobody ever stops or turns back.
@@ -46,7 +46,7 @@ fn Rider.advanced(self, riders: [Rider], around: Surroundings, seconds: F64) -> 
   for other in riders {
     if other.seat == @seat or (other.place - @place).length() > sight { continue }
     wish += @reaction_to(other)
-    crowding += 0.6 * closeness(flank_gap(@place - other.place), elbow_room)
+    crowding += 0.4 * closeness(flank_gap(@place - other.place), elbow_room)
   }
 
   drift = @drift + (limited(wish) - @drift) * min(1.0, responsiveness * seconds)

@@ -26,7 +26,7 @@ fn animate(canvas: HTMLCanvasElement) {
     (width, height) = (camera.width * density, camera.height * density)
     resize(canvas, width.to_int_clamped(), height.to_int_clamped())
     pen.set_transform(density, 0, 0, density, 0, 0)
-    paint_scene(pen, camera, game.ride)
+    paint_scene(pen, camera, game.ride, input.lure(game.ride))
     _ = await Window.next_frame()
   }
 }

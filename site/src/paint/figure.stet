@@ -31,7 +31,7 @@ fn Pose.new(camera: Camera, place: Vector, heading: F64, stride_offset: F64) -> 
   step = Vector { x: ahead.x - here.x, y: ahead.y - here.y }
 
   // A horse is foreshortened less than the ground is, or its rider would hide its head.
-  along = step * (0.95 / step.length())
+  along = step * (0.85 / step.length())
   across = Vector { x: 1.0 }
   Pose {
     forward: along * heading.cos() + across * heading.sin(),
@@ -57,6 +57,7 @@ pub fn paint_member(pen: Pen, camera: Camera, rider: Rider) {
   pose = Pose(camera, rider.place, heading, F64(rider.seat) * 2.4)
   party = party_of(rider.seat)
   drawn_at(pen, camera.spot(rider.place), () => {
+    pen.scale(0.88, 0.88)
     paint_horse(pen, pose, breeds[rider.seat % breeds.size])
     paint_person(pen, pose, coat_of(party), () => paint_hat(pen, party))
   })
@@ -65,7 +66,7 @@ pub fn paint_member(pen: Pen, camera: Camera, rider: Rider) {
 pub fn paint_whip(pen: Pen, camera: Camera, horse: Horse) {
   pose = Pose(camera, horse.place, horse.heading, 0.0)
   drawn_at(pen, camera.spot(horse.place), () => {
-    pen.scale(1.12, 1.12)
+    pen.scale(1.05, 1.05)
     paint_horse(pen, pose, Breed { hide: "#fffdf6", mane: "#9c958a" })
     paint_person(pen, pose, "#f5b301", () => paint_whip_hat(pen))
   })

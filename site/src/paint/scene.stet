@@ -3,8 +3,10 @@ import browser
 import ../camera { Camera }
 import ../house { Seat }
 import ../ride { Ride }
+import ../vector { Vector }
 import ./figure { paint_member, paint_whip }
 import ./ground { paint_fork, paint_ground }
+import ./marks { paint_badges, paint_ground_marks }
 import ./pen { Pen }
 import ./scenery { paint_countryside, paint_rock }
 import ./sky { paint_daylight, paint_sky }
@@ -12,10 +14,12 @@ import ./sky { paint_daylight, paint_sky }
 // Something on the trail that can hide what's behind it.
 type Standing = rock | whip | member(Seat)
 
-pub fn paint_scene(pen: Pen, camera: Camera, ride: Ride) {
+// `lure` is where the pointer is leading the horse, if it is.
+pub fn paint_scene(pen: Pen, camera: Camera, ride: Ride, lure: Vector?) {
   paint_sky(pen, camera)
   paint_ground(pen, camera)
   for division in ride.divisions { paint_fork(pen, camera, division.rock) }
+  paint_ground_marks(pen, camera, ride, lure)
   paint_countryside(pen, camera)
   for (y, standing) in furthest_first(camera, ride) {
     match standing {
@@ -26,6 +30,7 @@ pub fn paint_scene(pen: Pen, camera: Camera, ride: Ride) {
   }
 
   paint_daylight(pen, camera)
+  paint_badges(pen, camera, ride)
 }
 
 fn furthest_first(camera: Camera, ride: Ride) -> List<(F64, Standing)> {
