@@ -15,6 +15,12 @@
   --success-green: #24753f;
 }
 
+@media screen {
+  body { min-height: 100dvh; display: flow-root; background: linear-gradient(#5c5096, #ffa468) }
+}
+
+mark { background: var(--gold); color: var(--ink); print-color-adjust: exact }
+
 .stage { position: fixed; inset: 0; overflow: hidden; color: var(--ink); user-select: none }
 .stage canvas { display: block; width: 100%; height: 100%; touch-action: none }
 .stage canvas:focus-visible { outline: none }

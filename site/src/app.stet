@@ -1,6 +1,7 @@
 // Division at a Gallop: a parliament on horseback votes by which side of a rock it passes.
 import icons { Icon }
 import ./game
+import ./gazette { Gazette }
 import ./hud { Hud }
 import ./input
 import ./menus { PauseDialog, TitleCard }
@@ -8,7 +9,7 @@ import ./trail_view { TrailView }
 
 view Page() {
   <main class="light" on.keydown={key_down(event)} on.keyup={input.key_up(event)}>
-    <Stage/>
+    if game.phase == :record { <Gazette/> } else { <Stage/> }
   </main>
 }
 

@@ -1,4 +1,5 @@
 // The state of the game, and the clock that moves it.
+import router
 import ./horse { Reins }
 import ./input
 import ./record { Entry, entries_of }
@@ -10,10 +11,10 @@ const longest_frame = 0.25
 
 const seconds_of_announcement = 4.5
 
-pub type Phase = title | riding | paused
+pub type Phase = title | riding | paused | record
 
 pub var phase = Phase.title
-pub var ride = Ride(1)
+pub var ride = Ride(day_in_address())
 
 pub live entries = entries_of(@ride)
 pub live orders_met = @entries.count(entry => entry.is_order_met)
@@ -25,10 +26,16 @@ pub live announcement: Entry? = if @ride.seconds_on_bill < seconds_of_announceme
   none
 }
 
+// The day is kept in the address, so that a reload or a friend gets the same ride.
+fn day_in_address() -> Int { max(1, router.query("day")?.to_int() else 1) }
+
 pub fn start(day: Int) {
   @ride = Ride(day)
+  router.replace("?day={day}")
   resume()
 }
+
+pub fn start_next_day() { start(@ride.day.checked_add(1) else 1) }
 
 pub fn pause() {
   if @phase == :riding { @phase = :paused }
@@ -67,7 +74,10 @@ fn parade(seconds: F64) {
   ride_for(seconds, Reins {})
 }
 
-fn play(seconds: F64) { ride_for(seconds, input.reins(@ride)) }
+fn play(seconds: F64) {
+  ride_for(seconds, input.reins(@ride))
+  if @ride.is_over() and @announcement is none { @phase = :record }
+}
 
 fn ride_for(seconds: F64, reins: Reins) {
   steps = (seconds / longest_step).ceil()

@@ -1,0 +1,93 @@
+// The printed record that ends the day.
+import icons { Icon }
+import ./division { Side }
+import ./game
+import ./house { Seat, name_of }
+import ./record { Entry, rank_for }
+
+pub view Gazette() {
+  <article class="gazette paper">
+    <Masthead/>
+    <Laws/>
+    <section>
+      <h2>"Who went which way"</h2>
+      <p class="key">"A " <mark>"marked"</mark> " vote went against the member's own opinion."</p>
+      for index, entry in game.entries key index {
+        <DivisionReport number={index + 1} entry={entry}/>
+      }
+    </section>
+  </article>
+}
+
+view Masthead() {
+  <header class="masthead">
+    <p class="caption">"The official record · Day {game.ride.day} · Price one carrot"</p>
+    <h1 tabindex="-1" autofocus>"The Saddlebag Gazette"</h1>
+    <dl>
+      <div>
+        <dt class="caption">"Orders carried out"</dt>
+        <dd>"{game.orders_met} of {game.entries.size}"</dd>
+      </div>
+      <div><dt class="caption">"Your rank"</dt><dd>{rank_for(game.orders_met)}</dd></div>
+      <div>
+        <dt class="caption">"Votes turned"</dt>
+        <dd>"{game.entries.sum(entry => entry.turned.size)}"</dd>
+      </div>
+    </dl>
+    <div class="row">
+      <button class="primary" on.click={game.start_next_day()}>"Ride the next day"</button>
+      <button on.click={game.start(game.ride.day)}>"Ride this day again"</button>
+      <button on.click={Window.print()}><Icon name={icons.printer}/>"Print"</button>
+    </div>
+  </header>
+}
+
+view Laws() {
+  live passed = game.entries.filter(entry => entry.is_passed)
+
+  <section class="laws">
+    <h2>"Now the law of the land"</h2>
+    if @passed.is_empty() {
+      <p class="key">"Nothing passed today. The country is said to be relieved."</p>
+    }
+    <ul>
+      for entry in @passed key entry.bill.title {
+        <li><span class="caption">"{entry.bill.title} Act"</span><p>{entry.bill.law}</p></li>
+      }
+    </ul>
+  </section>
+}
+
+view DivisionReport(number: Int, entry: Entry) {
+  <section class="division" data-rock="{number}">
+    <header>
+      <p class="caption">"Rock {number}"</p>
+      <h3>"{entry.bill.title} Bill"</h3>
+      <p class="verdict" class.aye={entry.is_passed} class.no={not entry.is_passed}>
+        {entry.verdict()}
+      </p>
+      <p><i>{entry.consequence()}</i></p>
+      <p class="orders" class.met={entry.is_order_met}>
+        <b>
+          if entry.is_order_met { "✓ Carried out: " } else { "× Missed: " }
+        </b>
+        {entry.order.wording()}
+      </p>
+    </header>
+    <Voters side={:aye} voters={entry.ayes} turned={entry.turned}/>
+    <Voters side={:no} voters={entry.noes} turned={entry.turned}/>
+  </section>
+}
+
+view Voters(side: Side, voters: [Seat], turned: [Seat]) {
+  <div class="voters {side.name}">
+    <h4>"{side.label}: {voters.size}"</h4>
+    <ul>
+      for seat in voters {
+        <li>
+          if turned.has(seat) { <mark>{name_of(seat)}</mark> } else { {name_of(seat)} }
+        </li>
+      }
+    </ul>
+  </div>
+}

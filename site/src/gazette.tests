@@ -1,0 +1,85 @@
+import test_tabs { BrowserTab, becomes_true, css, wait }
+import ./agenda { motions_for }
+import ./helpers { mount_up, open_game }
+import ./house { seats }
+
+with test_tabs
+
+fn printed(tab: BrowserTab, rock: Int, selector: Str) -> List<Text> {
+  tab.texts(css("[data-rock='{rock}'] {selector}"))
+}
+
+test "when the Whip hangs back, the record has everyone voting as they think" {
+  set_time_limit(5m)
+  tab = open_game("/?day=3", width: 390)
+  tab.click("Mount up")
+  tab.key_down("down")
+  wait(190s)
+  expect tab.texts(css(".masthead dd")) == ["0 of 7", "Passenger", "0"]
+
+  var laws = List<Text>()
+  for index, motion in motions_for(3) {
+    for side in Side.all {
+      names = seats.filter(seat => motion.stances[seat].opinion.side == side).map(name_of)
+      expect printed(tab, index + 1, ".voters.{side.name} li") == names
+      if side == :aye and names.size > 12 { laws.push(motion.bill.law) }
+    }
+  }
+
+  expect tab.texts(css(".laws li p")) == laws
+  expect printed(tab, 1, ".verdict") == ["Failed on a tie, 12–12"]
+  expect printed(tab, 2, ".verdict") == ["Passed 16–8"]
+  expect printed(tab, 7, ".verdict") == ["Failed 8–16"]
+  expect not tab.overflows_horizontally(css("html"))
+
+  tab.click("Ride the next day")
+  expect tab.is_visible("{motions_for(4)[0].bill.title} Bill") and tab.address() == "/?day=4"
+  expect tab.count(css(".score .missed")) == 0
+}
+
+test "when the Whip meddles, the record matches what was announced on the trail" {
+  set_time_limit(5m)
+  tab = mount_up()
+
+  // The Whip rides out behind the Noes, comes up alongside them, and eases them over.
+  tab.point_at(css("canvas"), 480, 560)
+  tab.pointer_down()
+  for (x, y) in [
+    (480, 560), (740, 560), (690, 400), (610, 400), (570, 400), (530, 400), (490, 400), (460, 400),
+  ] {
+    tab.point_at(css("canvas"), F64(x), F64(y))
+    wait(3s)
+  }
+
+  var announced = List<Text>()
+  for _ in 0..7 {
+    expect becomes_true(30s, () => tab.count(css(".announcement")) == 1)
+    announced += tab.texts(css(".announcement h2"))
+    wait(20s)
+  }
+
+  expect tab.texts(css(".verdict")) == announced
+  expect printed(tab, 1, ".orders") == ["✓ Carried out: Pass it"]
+  for index, motion in motions_for(1) {
+    (ayes, noes) = (printed(tab, index + 1, ".aye li"), printed(tab, index + 1, ".no li"))
+    expect (ayes + noes).sorted() == seats.map(name_of).sorted()
+    expect announced[index].ends_with(" {ayes.size}–{noes.size}")
+    expect printed(tab, index + 1, "h4") == ["Aye: {ayes.size}", "No: {noes.size}"]
+    turned =
+      seats.filter(seat => ayes.has(name_of(seat)) != (motion.stances[seat].opinion.side == :aye))
+    expect printed(tab, index + 1, "mark").sorted() == turned.map(name_of).sorted()
+  }
+
+  figures = tab.texts(css(".masthead dd"))
+  (met, marked) = (tab.count(css(".orders.met")), tab.count(css(".voters mark")))
+  expect figures[0] == "{met} of 7" and figures[2] == "{marked}"
+
+  tab.pointer_up()
+  tab.click("Ride this day again")
+  expect tab.is_visible("{motions_for(1)[0].bill.title} Bill")
+}
+
+test "an address with no sensible day opens the first" {
+  tab = open_game(each("/?day=0", "/?day=-4", "/?day=soon", "/?day=99999999999999999999"))
+  expect tab.is_visible("Day 1 · 7 bills · about three minutes")
+}
