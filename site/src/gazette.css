@@ -1,4 +1,5 @@
 .gazette {
+  --background: var(--paper);
   display: grid;
   grid-template-columns: minmax(0, 1fr);
   gap: 28px;
@@ -40,6 +41,8 @@ li { margin: 0 }
 .voters h4 { margin: 0 0 6px; border-bottom: 3px solid; color: inherit; font-weight: bold }
 .voters ul { columns: 8rem; column-gap: 8px; color: var(--ink); font-size: 0.92rem }
 
+.gazette :global(th), .gazette :global(th *) { white-space: normal }
+
 @media screen and (max-width: 720px) {
   .division { grid-template-columns: 1fr 1fr; column-gap: 14px }
   .division header { grid-column: 1 / -1 }
@@ -47,6 +50,6 @@ li { margin: 0 }
 
 @media print {
   .gazette { display: block; border: none; box-shadow: none }
-  .masthead .row { display: none }
+  .masthead .row, .gazette :global([role="tablist"]) { display: none }
   .laws { margin-block: 20px }
 }

@@ -1,21 +1,17 @@
 // The printed record that ends the day.
 import icons { Icon }
+import widgets/tabs
 import ./division { Side }
 import ./game
 import ./house { Seat, name_of }
 import ./record { Entry, rank_for }
+import ./roll_call { RollCall }
 
 pub view Gazette() {
   <article class="gazette paper">
     <Masthead/>
     <Laws/>
-    <section>
-      <h2>"Who went which way"</h2>
-      <p class="key">"A " <mark>"marked"</mark> " vote went against the member's own opinion."</p>
-      for index, entry in game.entries key index {
-        <DivisionReport number={index + 1} entry={entry}/>
-      }
-    </section>
+    <Votes/>
   </article>
 }
 
@@ -55,6 +51,38 @@ view Laws() {
         <li><span class="caption">"{entry.bill.title} Act"</span><p>{entry.bill.law}</p></li>
       }
     </ul>
+  </section>
+}
+
+table Arrangement | label: Str {
+  by_bill         | "By bill"
+  by_member       | "By member"
+}
+
+view Votes() {
+  var arrangement = Arrangement.by_bill
+
+  <section>
+    <h2>"Who went which way"</h2>
+    <p class="key">"A " <mark>"marked"</mark> " vote went against the member's own opinion."</p>
+    <tabs.Tabs
+      id="votes"
+      aria-label="Votes"
+      items={Arrangement.all}
+      selected={@arrangement}
+      on.select={@arrangement = value}
+    >
+      view label(choice) { {choice.label} }
+    </tabs.Tabs>
+    <tabs.Panel id="votes">
+      if @arrangement == :by_member {
+        <RollCall entries={game.entries}/>
+      } else {
+        for index, entry in game.entries key index {
+          <DivisionReport number={index + 1} entry={entry}/>
+        }
+      }
+    </tabs.Panel>
   </section>
 }
 

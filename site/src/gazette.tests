@@ -9,6 +9,20 @@ fn printed(tab: BrowserTab, rock: Int, selector: Str) -> List<Text> {
   tab.texts(css("[data-rock='{rock}'] {selector}"))
 }
 
+fn expect_same_by_member(tab: BrowserTab) {
+  ayes = List.filled_by(7, index => printed(tab, index + 1, ".aye li"))
+  marked = tab.texts(css(".voters mark"))
+  tab.click("By member")
+  cells = tab.texts(css(".roll-call tbody tr > *"))
+  for seat in seats {
+    (name, row) = (name_of(seat), cells[seat * 10..seat * 10 + 10])
+    expect row[0] == name and row[9] == "{marked.count(other => other == name)}"
+    for rock, names in ayes {
+      expect row[2 + rock] == (if names.has(name) { "Aye" } else { "No" })
+    }
+  }
+}
+
 test "when the Whip hangs back, the record has everyone voting as they think" {
   set_time_limit(5m)
   tab = open_game("/?day=3", width: 390)
@@ -75,6 +89,7 @@ test "when the Whip meddles, the record matches what was announced on the trail"
   expect figures[0] == "{met} of 7" and figures[2] == "{marked}"
 
   tab.pointer_up()
+  expect_same_by_member(tab)
   tab.click("Ride this day again")
   expect tab.is_visible("{motions_for(1)[0].bill.title} Bill")
 }
