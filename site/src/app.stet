@@ -5,6 +5,7 @@ import ./gazette { Gazette }
 import ./hud { Hud }
 import ./input
 import ./menus { PauseDialog, TitleCard }
+import ./sound
 import ./trail_view { TrailView }
 
 view Page() {
@@ -21,6 +22,13 @@ view Stage() {
     } else {
       <Hud/>
       <div class="tools">
+        <button
+          class="icon"
+          aria-label={if sound.is_muted { "Unmute" } else { "Mute" }}
+          on.click={sound.toggle()}
+        >
+          <Icon name={if sound.is_muted { icons.volume_x } else { icons.volume_2 }}/>
+        </button>
         <button class="icon" aria-label="Pause" on.click={game.pause()}>
           <Icon name={icons.pause}/>
         </button>

@@ -57,3 +57,12 @@ test "leaving the tab pauses a ride, but not the title" {
   tab.show()
   expect tab.is_visible("The House is grazing")
 }
+
+test "muting outlasts a reload" {
+  tab = mount_up()
+  tab.click("Mute")
+  tab.reload()
+  tab.click("Mount up")
+  tab.click("Unmute")
+  expect tab.is_visible("Mute")
+}

@@ -1,9 +1,11 @@
 // The state of the game, and the clock that moves it.
 import router
+import ./cues { cues_since, noises_of }
 import ./horse { Reins }
 import ./input
 import ./record { Entry, entries_of }
 import ./ride { Ride }
+import ./sound
 
 // In seconds. A slow frame is ridden in several steps, and a stall is mostly skipped.
 const longest_step = 0.02
@@ -31,6 +33,7 @@ fn day_in_address() -> Int { max(1, router.query("day")?.to_int() else 1) }
 
 pub fn start(day: Int) {
   @ride = Ride(day)
+  sound.wake()
   router.replace("?day={day}")
   resume()
 }
@@ -75,7 +78,9 @@ fn parade(seconds: F64) {
 }
 
 fn play(seconds: F64) {
+  before = noises_of(@ride)
   ride_for(seconds, input.reins(@ride))
+  for cue in cues_since(before, @ride) { sound.play(cue) }
   if @ride.is_over() and @announcement is none { @phase = :record }
 }
 
