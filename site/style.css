@@ -16,7 +16,7 @@
 }
 
 @media screen {
-  body { min-height: 100dvh; display: flow-root; background: linear-gradient(#5c5096, #ffa468) }
+  main { min-height: 100dvh; display: flow-root; background: linear-gradient(#5c5096, #ffa468) }
 }
 
 mark { background: var(--gold); color: var(--ink); print-color-adjust: exact }
@@ -34,6 +34,8 @@ mark { background: var(--gold); color: var(--ink); print-color-adjust: exact }
 }
 
 .paper :where(h1, h2, h3, p, ul) { margin: 0 }
+
+.paper button:not(.primary, [role="tab"], th *) { background: #eadcb8 }
 
 .caption {
   color: var(--faded-ink);

@@ -4,7 +4,7 @@ import ./helpers { mount_up, open_game, whip_column }
 with test_tabs
 
 test "the trail runs between green fields, under a blue sky" {
-  tab = open_game()
+  tab = mount_up()
   wait(500ms)
   sky = tab.color_at(css("canvas"), 5, 2)
   field = tab.color_at(css("canvas"), 160, 400)

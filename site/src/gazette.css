@@ -1,5 +1,4 @@
 .gazette {
-  --background: var(--paper);
   display: grid;
   grid-template-columns: minmax(0, 1fr);
   gap: 28px;
@@ -41,6 +40,8 @@ li { margin: 0 }
 .voters h4 { margin: 0 0 6px; border-bottom: 3px solid; color: inherit; font-weight: bold }
 .voters ul { columns: 8rem; column-gap: 8px; color: var(--ink); font-size: 0.92rem }
 
+.gazette :global(tr) { --row-background: var(--paper) }
+.gazette :global(th) { padding-block: 6px; background: var(--paper) }
 .gazette :global(th), .gazette :global(th *) { white-space: normal }
 
 @media screen and (max-width: 720px) {

@@ -16,7 +16,7 @@ h2 { font-size: 1.4rem; font-weight: bold }
 .score .met, .outcome.met { background: var(--success-green) }
 
 .count { width: min(19rem, 36vw) }
-.clock { padding-inline: 6px; border-radius: 4px }
+.clock { padding-inline: 6px; border-radius: 4px; white-space: nowrap }
 .clock.is-close { background: var(--ink); color: var(--gold) }
 .figures { display: flex; justify-content: space-between; font-size: 1.2rem }
 .figures b { font-size: 2.5rem; line-height: 1; font-variant-numeric: lining-nums tabular-nums }
@@ -45,7 +45,8 @@ h2 { font-size: 1.4rem; font-weight: bold }
 }
 
 @media (max-width: 1150px) {
-  .announcer { top: auto; bottom: 70px }
+  /* With no room between the boards, the result covers the count while the House regroups. */
+  .announcer { left: auto; right: 14px; translate: none }
 }
 
 @media (max-width: 600px), (max-height: 520px) {
@@ -58,11 +59,14 @@ h2 { font-size: 1.4rem; font-weight: bold }
   .figures b { font-size: 1.5rem }
   .benches i { height: 9px }
   .bill { width: 15rem }
-  .count { width: 15rem }
+  .count, .announcer { width: 16rem }
+  .announcer { top: 6px; right: 6px }
+  .announcement { gap: 0; padding-block: 5px }
   .count .caption { letter-spacing: 0 }
 }
 
 @media (max-width: 600px) and (orientation: portrait) {
   .boards { flex-direction: column }
   .bill, .count { width: 100% }
+  .announcer { top: 120px; width: calc(100% - 12px) }
 }

@@ -38,8 +38,13 @@ kbd { margin-right: 2px; border-color: var(--faded-ink); background: white; colo
   .with-keyboard { display: none }
 }
 
+/* The card is cut down to leave the House in sight below it. The pause has all the advice. */
 @media (orientation: portrait) {
-  .title-card { left: 50%; translate: -50% -50% }
+  .title-card { top: 8px; left: 50%; translate: -50%; gap: 7px; padding: 12px 14px 8px }
+  .title-card li:is(:nth-child(2), :nth-child(3)) { display: none }
+  h1 { font-size: 2rem }
+  h1 small { display: inline }
+  .premise, .advice, .keys { font-size: 0.92rem }
 }
 
 @media (max-height: 520px) {

@@ -48,3 +48,11 @@ test "a House that's left alone votes as it thinks" {
 test "the first bill is heading for a tie" (day: Int) {
   expect Ride(day).forecast() == Tally { ayes: 12, noes: 12 }
 }
+
+test "nobody digs in while the Whip keeps away, at the back by the fence" {
+  var ride = Ride(each(1..=8))
+  while not ride.is_over() {
+    ride.advance(tick, Reins { heading: if ride.house_y > 40.0 { 1.0 } else { 0.0 }, gait: :trot })
+    expect ride.riders.all(rider => rider.temper is :willing(_))
+  }
+}

@@ -46,7 +46,10 @@ fn Rider.advanced(self, riders: [Rider], around: Surroundings, seconds: F64) -> 
   for other in riders {
     if other.seat == @seat or (other.place - @place).length() > sight { continue }
     wish += @reaction_to(other)
-    crowding += 0.4 * closeness(flank_gap(@place - other.place), elbow_room)
+
+    // Members forgive each other's jostling while they're all hurrying to their sides.
+    crowding += 0.4 * (1.0 - around.urgency)
+      * closeness(flank_gap(@place - other.place), elbow_room)
   }
 
   drift = @drift + (limited(wish) - @drift) * min(1.0, responsiveness * seconds)

@@ -1,8 +1,11 @@
 // The canvas, which fills the window.
 import browser
+import ./camera { Camera }
 import ./game
 import ./input
 import ./paint/scene { paint_scene }
+
+const title_card_width = 440.0
 
 pub view TrailView() {
   <canvas
@@ -26,9 +29,15 @@ fn animate(canvas: HTMLCanvasElement) {
     (width, height) = (camera.width * density, camera.height * density)
     resize(canvas, width.to_int_clamped(), height.to_int_clamped())
     pen.set_transform(density, 0, 0, density, 0, 0)
-    paint_scene(pen, camera, game.ride, input.lure(game.ride))
+    paint_scene(pen, clear_of_title(camera), game.ride, input.lure(game.ride))
     _ = await Window.next_frame()
   }
+}
+
+// In a wide window the title card is on the left, so the trail moves over to stay in sight.
+fn clear_of_title(camera: Camera) -> Camera {
+  if game.phase != :title or camera.width < camera.height { return camera }
+  Camera { ..camera, width: camera.width + title_card_width }
 }
 
 // Setting a canvas's size is costly even when it's the same.
