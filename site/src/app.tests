@@ -66,3 +66,9 @@ test "muting outlasts a reload" {
   tab.click("Unmute")
   expect tab.is_visible("Mute")
 }
+
+test "the page survives being clicked at random" {
+  set_time_limit(2m)
+  tab = open_game()
+  expect tab.run_random_steps(30) succeeds
+}

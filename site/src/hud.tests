@@ -18,6 +18,10 @@ test "a tie is announced as a failure, and then the next bill is read" {
   set_time_limit(2m)
   tab = mount_up()
   expect becomes_true(27s, () => tab.is_visible("Votes cast"))
+
+  // Only the leading party has reached the rock, and they're for the bill.
+  [ayes, noes] = tab.texts(css(".figures b")) else panic("there are two figures")
+  expect ayes.to_int() is some(1..=4) and noes == "0"
   wait(3s)
   expect tab.texts(css(".announcement h2, .outcome"))
     == ["Failed on a tie, 12–12", "× Orders missed"]

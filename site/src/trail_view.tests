@@ -1,0 +1,51 @@
+import test_tabs { BrowserTab, TestColor, css, open_blank_tab, wait }
+import ./helpers { mount_up, whip_column }
+import ./ride { Ride }
+
+with test_tabs
+
+const aye_blue = TestColor { r: 23, g: 102, b: 181, a: 255 }
+const no_red = TestColor { r: 196, g: 64, b: 31, a: 255 }
+
+test "each member's badge is drawn over their place, in the color of their opinion" {
+  tab = mount_up()
+  tab.click("Pause")
+  wait(1s)
+  camera = Camera { width: 960.0, height: 640.0, house_y: 0.0 }
+  for rider in Ride(1).riders {
+    // This is between a badge's top edge and its arrows.
+    spot = camera.spot(rider.place, up: 3.11)
+    color = tab.color_at(css("canvas"), spot.x, spot.y)
+    is_aye = rider.stance.opinion.side == :aye
+    expect (color.b > color.r) == is_aye and (spot.x < 480.0) == is_aye
+  }
+}
+
+// The dawn light darkens each color a little.
+fn column_has(tab: BrowserTab, x: F64, color: TestColor) -> Bool {
+  column = List.filled_by(30, row => tab.color_at(css("canvas"), x, F64(100 + 4 * row)))
+  column.any(it => (it.r - color.r).abs() + (it.g - color.g).abs() + (it.b - color.b).abs() < 12)
+}
+
+test "the rock's signpost has Aye on the left, and No on the right" {
+  set_time_limit(2m)
+  tab = mount_up()
+  wait(22s)
+  expect column_has(tab, 460.0, aye_blue) and not column_has(tab, 460.0, no_red)
+  expect column_has(tab, 500.0, no_red) and not column_has(tab, 500.0, aye_blue)
+}
+
+test "a finger leads the horse from below, so as not to hide it" {
+  tab = open_blank_tab()
+  tab.add_touch_screen()
+  tab.resize(960, 640)
+  tab.visit("/")
+  tab.set_frame_rate(4)
+  tab.tap("Mount up")
+  tab.finger_down(css("canvas"), 480, 505)
+  tab.finger_move(css("canvas"), 540, 505)
+  wait(3s)
+  tab.finger_up()
+  wait(1s)
+  expect whip_column(tab) is some(520..=550)
+}
