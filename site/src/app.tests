@@ -48,6 +48,16 @@ test "a key that's let go during a pause doesn't stay held" {
   expect whip_column(tab) is some(460..=490)
 }
 
+test "a key whose release is never reported is dropped when the ride resumes" {
+  tab = mount_up()
+  tab.key_down("left")
+  tab.hide()
+  tab.show()
+  tab.click("Ride on")
+  wait(2s)
+  expect whip_column(tab) is some(460..=490)
+}
+
 test "leaving the tab pauses a ride, but not the title" {
   tab = open_game()
   tab.hide()

@@ -13,3 +13,8 @@ test "a bill is printed only once it's decided, and a tie is printed as a failur
   expect entry.ayes == seats.filter(seat => ride.motions[0].stances[seat].opinion.side == :aye)
   expect entry.turned.is_empty() and not entry.is_order_met
 }
+
+expect rank_for(0) == "Passenger" and rank_for(7) == "Master of the Horse"
+expect rank_for(each(1, 2)) == "Stable Hand"
+expect rank_for(each(3, 4)) == "Junior Whip"
+expect rank_for(each(5, 6)) == "Chief Whip"

@@ -1,0 +1,14 @@
+import ../horse { Reins }
+
+test "each member calls out their own vote once past the rock, and then falls quiet" {
+  var ride = Ride(1)
+  rock = ride.divisions[0].rock
+  while ride.house_y < rock { ride.advance(0.02, Reins {}) }
+  for rider in ride.riders {
+    side: Side = if rider.place.x < 0.0 { :aye } else { :no }
+    expect fresh_vote(ride, rider) == (if rider.place.y >= rock { some(side) } else { none })
+  }
+
+  while ride.house_y < rock + 40.0 { ride.advance(0.02, Reins {}) }
+  expect ride.riders.all(rider => fresh_vote(ride, rider) is none)
+}
