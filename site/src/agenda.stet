@@ -2,7 +2,7 @@
 import random { Rng }
 import ./bills { Bill, bills }
 import ./division { Side }
-import ./house { Party, Seat, party_of, seats }
+import ./house { Party, Seat, house_size, party_of, seats }
 import ./order { Order }
 import ./trail { rock_count }
 
@@ -12,7 +12,7 @@ pub data Opinion { side: Side, conviction: Conviction }
 // What a member thinks of a bill, and how many meters ahead of the House's middle they ride for it.
 pub data Stance { opinion: Opinion, station: F64 }
 
-pub data Motion { bill: Bill, order: Order, stances: List<Stance> }
+pub data Motion { bill: Bill, order: Order, stances: List<Stance> } where stances.size == house_size
 
 type Task = carry | defeat | landslide | dead_heat | persuade
 
@@ -35,6 +35,8 @@ const plans: List<Plan> = [
 const stations: List<F64> = [2.0, -6.0, 10.0, -10.0, -2.0, 6.0]
 
 pub fn motions_for(day: Int) -> List<Motion> {
+  claim result.size == rock_count
+
   var rng = random.new(day), motions = List<Motion>()
   for index, bill in rng.sample(bills, rock_count) {
     motions.push(draft(edit rng, bill, plans[index]))

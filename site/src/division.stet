@@ -8,6 +8,8 @@ pub table Side | label: Str | direction: F64 {
 }
 
 pub fn Side.opposite(self) -> Side {
+  claim result != self
+
   if self == :aye { :no } else { :aye }
 }
 

@@ -1,4 +1,5 @@
 // The printed record of a day's ride.
+import ./agenda { Motion }
 import ./bills { Bill }
 import ./division { Division, Side }
 import ./house { Seat, seats }
@@ -21,6 +22,7 @@ pub data Entry {
 pub fn entries_of(ride: Ride) -> List<Entry> {
   claim result.size == ride.decided
   claim every index, entry in result { matches(entry, ride.divisions[index]) }
+  claim every index, entry in result { reports(entry, ride.motions[index]) }
 
   // Nobody is listed on both sides, or on neither.
   claim every entry in result {
@@ -40,6 +42,30 @@ spec fn matches(entry: Entry, division: Division) -> Bool {
       entry.ayes.has(seat) == (division.votes[seat] == some(Side.aye))
         and entry.noes.has(seat) == (division.votes[seat] == some(Side.no))
     }
+}
+
+// An entry has its own rock's bill and order. What it says of the order and of who was turned can
+// be checked against the names that it lists.
+spec fn reports(entry: Entry, motion: Motion) -> Bool {
+  entry.bill == motion.bill
+    and entry.order == motion.order
+    and entry.is_order_met == shows_order_met(entry)
+    and entry.turned
+      == seats.filter(seat => lists(entry, seat, motion.stances[seat].opinion.side.opposite()))
+}
+
+spec fn lists(entry: Entry, seat: Seat, side: Side) -> Bool {
+  if side == :aye { entry.ayes.has(seat) } else { entry.noes.has(seat) }
+}
+
+spec fn shows_order_met(entry: Entry) -> Bool {
+  match entry.order {
+    :carry => entry.ayes.size >= 13
+    :defeat => entry.noes.size >= 12
+    :landslide => entry.ayes.size >= 16
+    :dead_heat => entry.ayes.size == 12
+    :persuade(seat, side) => lists(entry, seat, side)
+  }
 }
 
 fn entry_at(ride: Ride, index: Int) -> Entry {
@@ -79,6 +105,8 @@ pub fn Entry.consequence(self) -> Str {
 }
 
 pub fn Entry.vote_of(self, seat: Seat) -> Side {
+  claim if @ayes.has(seat) != @noes.has(seat) { lists(self, seat, result) }
+
   if @ayes.has(seat) { :aye } else { :no }
 }
 

@@ -1,3 +1,4 @@
+import ./bills { bills }
 import ./horse { Reins }
 
 test "a bill is printed only once it's decided, and a tie is printed as a failure" {
@@ -12,6 +13,26 @@ test "a bill is printed only once it's decided, and a tie is printed as a failur
   expect entry.consequence() == ride.motions[0].bill.otherwise
   expect entry.ayes == seats.filter(seat => ride.motions[0].stances[seat].opinion.side == :aye)
   expect entry.turned.is_empty() and not entry.is_order_met
+}
+
+fn verdict_with(ayes: Int) -> Text {
+  Entry {
+    bill: bills[0],
+    order: :carry,
+    ayes: seats[..ayes],
+    noes: seats[ayes..],
+    turned: [],
+    is_passed: ayes >= 13,
+    is_order_met: ayes >= 13,
+  }.verdict()
+}
+
+test verdict_with {
+  0  => "Failed 0–24"
+  11 => "Failed 11–13"
+  12 => "Failed on a tie, 12–12"
+  13 => "Passed 13–11"
+  24 => "Passed 24–0"
 }
 
 expect rank_for(0) == "Passenger" and rank_for(7) == "Master of the Horse"

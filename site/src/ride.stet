@@ -22,7 +22,7 @@ pub type Ride {
   pub readonly seconds_on_bill: F64 = 0.0,
 }
   claim @riders.size == house_size and @divisions.size == rock_count
-  claim 0 <= @decided <= rock_count
+  claim @motions.size == rock_count and 0 <= @decided <= rock_count
   // No bill is decided until every member has voted on it.
   claim every index in 0..@decided {
     every vote in @divisions[index].votes { vote is not none }
