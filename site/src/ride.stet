@@ -1,6 +1,6 @@
 // One day's ride, from the first bill to the last rock.
 import ./agenda { Motion, motions_for }
-import ./division { Division, Tally, is_counted, side_of }
+import ./division { Division, Side, Tally, is_counted, side_of }
 import ./horse { Horse, Reins }
 import ./house { house_size }
 import ./rider { Rider, Surroundings, advance_all }
@@ -27,8 +27,18 @@ pub type Ride {
   claim every index in 0..@decided {
     every vote in @divisions[index].votes { vote is not none }
   }
+  // Each vote is taken where the trail forks.
+  claim every index, division in @divisions { identical(division.rock, rock_at(index)) }
+  // Each member rides in their own name, and holds their own opinion of the bill that's been read.
+  claim every seat, rider in @riders {
+    rider.seat == seat
+      and rider.stance.opinion == @motions[min(@decided, rock_count - 1)].stances[seat].opinion
+  }
+  // The day's business is settled before the ride starts.
+  claim every method { identical(@motions, old @motions) and @day == old @day }
 
 pub fn Ride.new(day: Int) -> Ride {
+  claim result.day == day and result.decided == 0
   claim every division in result.divisions {
     every vote in division.votes { vote is none }
   }
@@ -68,6 +78,11 @@ pub fn Ride.advance(edit self, seconds: F64, reins: Reins) {
   // A bill that's been decided is never reopened, and none is skipped.
   claim old @decided <= @decided <= old @decided + 1
 
+  // A bill is decided in the step after its last vote is cast.
+  claim if old @decided < rock_count {
+    (@decided > old @decided) == every vote in old @divisions[@decided].votes { vote is not none }
+  }
+
   @house_y += house_pace * seconds
   @seconds_on_bill += seconds
   @horse.advance(seconds, reins, @house_y)
@@ -98,15 +113,23 @@ pub fn Ride.current(self) -> Int { min(@decided, rock_count - 1) }
 // How the current bill would go, if those who have yet to vote kept to the side that they're on.
 pub fn Ride.forecast(self) -> Tally {
   claim result.ayes + result.noes == house_size
+  claim result.ayes == range_list(0, house_size).count(seat => @is_heading_for_aye(seat))
 
   var tally = Tally {}
   for seat, vote in @divisions[@current()].votes {
     invariant tally.ayes + tally.noes == seat
+    invariant tally.ayes == range_list(0, seat).count(other => @is_heading_for_aye(other))
 
     tally.add(vote else side_of(@riders[seat].place))
   }
 
   tally
+}
+
+spec fn Ride.is_heading_for_aye(self, seat: Int) -> Bool {
+  if not 0 <= seat < house_size { return false }
+  vote = @divisions[min(@decided, rock_count - 1)].votes[seat]
+  vote == some(Side.aye) or (vote is none and @riders[seat].place.x < 0.0)
 }
 
 // How long the middle of the House will take to reach the current rock, rounded up.

@@ -1,5 +1,4 @@
 import random
-import ./division { Side }
 import ./horse { Gait }
 import ./trail
 
@@ -47,6 +46,16 @@ test "a House that's left alone votes as it thinks" {
 
 test "the first bill is heading for a tie" (day: Int) {
   expect Ride(day).forecast() == Tally { ayes: 12, noes: 12 }
+}
+
+test "the forecast keeps the votes that are cast, and the clock counts down to each rock" {
+  var ride = Ride(1)
+  for index in 0..rock_count {
+    while ride.house_y < 260.0 * F64(index) + 205.0 { ride.advance(tick, Reins { gait: :trot }) }
+    expect ride.current() == index and ride.seconds_to_rock() == 6
+    while not ride.divisions[index].is_complete() { ride.advance(tick, Reins { gait: :trot }) }
+    expect ride.forecast() == ride.divisions[index].tally
+  }
 }
 
 test "nobody digs in while the Whip keeps away, at the back by the fence" {

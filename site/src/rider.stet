@@ -36,6 +36,9 @@ pub data Surroundings { whip: Vector, house_y: F64, urgency: F64 }
 // Everyone steers by where the others were, so the order of the seats favors nobody.
 pub fn advance_all(riders: [Rider], around: Surroundings, seconds: F64) -> List<Rider> {
   claim result.size == riders.size
+  claim every index, rider in result {
+    rider.seat == riders[index].seat and rider.stance.opinion == riders[index].stance.opinion
+  }
 
   riders.map(rider => rider.advanced(riders, around, seconds))
 }

@@ -13,7 +13,7 @@ pub const island_half_length = 14.0
 const clearance = 0.7
 
 // How far along the trail a rock stands. The first has index 0.
-pub fn rock_at(index: Int) -> F64 { F64(index + 1) * leg_length }
+pub fn rock_at(index: Int) -> F64 { (F64(index) + 1.0) * leg_length }
 
 // How much of an island's full width there is at this point of the trail, from 0 to 1.
 pub fn island_share(y: F64) -> F64 {
