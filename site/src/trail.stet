@@ -15,23 +15,65 @@ const clearance = 0.7
 // How far along the trail a rock stands. The first has index 0.
 pub fn rock_at(index: Int) -> F64 { (F64(index) + 1.0) * leg_length }
 
+pub spec fn is_near_rock(y: F64, index: Int, meters: F64) -> Bool {
+  rock_at(index) - meters <= y <= rock_at(index) + meters
+}
+
 // How much of an island's full width there is at this point of the trail, from 0 to 1.
 pub fn island_share(y: F64) -> F64 {
+  claim 0.0 <= result <= 1.001
+  claim every index in 0..rock_count {
+    if is_near_rock(y, index, 13.0) { result > 0.01 }
+  }
+
+  claim every index in 0..rock_count {
+    if is_near_rock(y, index, 1.0) { result > 0.9 }
+  }
+
+  if not 0.0 < y < rock_at(rock_count) { return 0.0 }
   nearest_rock = (y / leg_length).round().clamp(1.0, F64(rock_count)) * leg_length
   nearness = max(0.0, 1.0 - (y - nearest_rock).abs() / island_half_length)
+  prove every index in 0..rock_count {
+    if is_near_rock(y, index, 13.0) { nearness > 0.07 }
+  } by {
+    cases index
+  }
+
+  prove every index in 0..rock_count {
+    if is_near_rock(y, index, 1.0) { nearness > 0.92 }
+  } by {
+    cases index
+  }
+
   nearness * nearness * (3.0 - 2.0 * nearness)
 }
 
 // Where a horse ends up if it tries to move across the trail from `from` to `to`. The fences stop
 // it, and an island keeps it on the side that it came from.
 pub fn move_across(from: F64, to: F64, y: F64) -> F64 {
+  require not to.is_nan()
+  claim result.abs() < half_width
+  claim every index in 0..rock_count { keeps_to_branch(from, result, y, index) }
+
+  // Nothing hinders a move that keeps to one side, well clear of the island and the fence.
+  claim if (3.4 <= to <= 12.0 and from >= 0.0) or (-12.0 <= to <= -3.4 and from < 0.0) {
+    result == to
+  }
+
   outer = half_width - clearance
   inner = island_share(y) * (island_half_width + clearance)
   if inner == 0.0 { return to.clamp(-outer, outer) }
   if from < 0.0 { to.clamp(-outer, -inner) } else { to.clamp(inner, outer) }
 }
 
+// Nobody changes sides within 13 meters of a rock, or is on its island within a meter of it.
+pub spec fn keeps_to_branch(from: F64, to: F64, y: F64, index: Int) -> Bool {
+  (if is_near_rock(y, index, 13.0) { (to < 0.0) == (from < 0.0) })
+    and (if is_near_rock(y, index, 1.0) { to.abs() > island_half_width })
+}
+
 expect move_across(-1.0, 1.0, 100.0) == 1.0
+expect move_across(-1.0, 1.0, rock_at(each(0..rock_count)) + each(-14.0, 14.0, 130.0)) == 1.0
 expect move_across(-12.0, -20.0, 100.0).is_near(-12.3, 1e-9)
 expect move_across(-4.0, 5.0, rock_at(0)).is_near(-3.3, 1e-9)
 expect move_across(0.0, 0.0, rock_at(6)).is_near(3.3, 1e-9)
