@@ -10,7 +10,7 @@ pub type Conviction = Int where 1 <= it <= 3
 pub data Opinion { side: Side, conviction: Conviction }
 
 // What a member thinks of a bill, and how many meters ahead of the House's middle they ride for it.
-pub data Stance { opinion: Opinion, station: F64 }
+pub data Stance { opinion: Opinion, station: F64 } where -12.0 <= station <= 12.0
 
 pub data Motion { bill: Bill, order: Order, stances: List<Stance> } where stances.size == house_size
 

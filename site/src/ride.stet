@@ -4,7 +4,7 @@ import ./division { Division, Side, Tally, is_counted, side_of }
 import ./horse { Horse, Reins }
 import ./house { house_size }
 import ./rider { Rider, Surroundings, advance_all }
-import ./trail { house_pace, rock_at, rock_count }
+import ./trail { Step, house_pace, rock_at, rock_count }
 import ./vector { Vector }
 
 // How long the members hurry to their sides after a bill is read.
@@ -58,7 +58,7 @@ pub fn Ride.new(day: Int) -> Ride {
   Ride { day, motions, divisions, riders, horse: Horse { place: Vector { y: -6.0 } } }
 }
 
-pub fn Ride.advance(edit self, seconds: F64, reins: Reins) {
+pub fn Ride.advance(edit self, seconds: Step, reins: Reins) {
   // At every rock, each vote stands, or else is cast by where its member has just ridden to.
   claim every index in 0..rock_count {
     every seat in 0..house_size {

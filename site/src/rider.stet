@@ -2,7 +2,7 @@
 import ./agenda { Stance }
 import ./house { Seat, party_of, rival_of }
 import ./temper { Temper }
-import ./trail
+import ./trail { Step, is_on_trail, keeps_to_branch, rock_count }
 import ./vector { Vector }
 
 // How near, in meters, someone has to be to have each effect.
@@ -27,26 +27,45 @@ pub data Rider {
   place: Vector,
   drift: Vector = Vector {},
   temper: Temper = :willing(0.0),
-}
+} where is_on_trail(place) and is_within(drift, fastest_drift)
 
 // What a member knows besides where the others are. `whip` is where the player is. `urgency` is 1
 // when a bill has just been read and everyone is hurrying to their side, and then fades to 0.
 pub data Surroundings { whip: Vector, house_y: F64, urgency: F64 }
+  where is_within(whip, 1e20) and 0.0 <= house_y <= 1e20 and 0.0 <= urgency <= 1.0
 
 // Everyone steers by where the others were, so the order of the seats favors nobody.
-pub fn advance_all(riders: [Rider], around: Surroundings, seconds: F64) -> List<Rider> {
+pub fn advance_all(riders: [Rider], around: Surroundings, seconds: Step) -> List<Rider> {
   claim result.size == riders.size
   claim every index, rider in result {
     rider.seat == riders[index].seat and rider.stance.opinion == riders[index].stance.opinion
   }
 
+  claim every index, rider in result { is_stride(riders[index].place, rider.place, seconds) }
+
   riders.map(rider => rider.advanced(riders, around, seconds))
 }
 
-fn Rider.advanced(self, riders: [Rider], around: Surroundings, seconds: F64) -> Rider {
+// In one step a member never goes back, and keeps to their branch of a fork. Until long after the
+// last rock, they also gain ground at nearly half the House's pace or more, but never a whole
+// meter.
+pub spec fn is_stride(from: Vector, to: Vector, seconds: F64) -> Bool {
+  from.y <= to.y
+    and (if from.y < 1e4 { from.y + 4.9 * seconds - 1e-9 <= to.y <= from.y + 0.8 })
+    and every index in 0..rock_count { keeps_to_branch(from.x, to.x, to.y, index) }
+}
+
+fn Rider.advanced(self, riders: [Rider], around: Surroundings, seconds: Step) -> Rider {
+  claim never panics
+  claim result.seat == @seat and result.stance.opinion == @stance.opinion
+  claim is_stride(@place, result.place, seconds)
+
   var wish = @own_wish(around) + @push_from_whip(around.whip)
   var crowding = 4.0 * closeness(flank_gap(@place - around.whip), whip_elbow_room)
   for other in riders {
+    // This only has to rule out NaN. A float that large no longer grows by small amounts.
+    invariant is_within(wish, 1e20)
+
     if other.seat == @seat or (other.place - @place).length() > sight { continue }
     wish += @reaction_to(other)
 
@@ -55,7 +74,7 @@ fn Rider.advanced(self, riders: [Rider], around: Surroundings, seconds: F64) -> 
       * closeness(flank_gap(@place - other.place), elbow_room)
   }
 
-  drift = @drift + (limited(wish) - @drift) * min(1.0, responsiveness * seconds)
+  drift = Vector { x: eased(@drift.x, wish.x, seconds), y: eased(@drift.y, wish.y, seconds) }
   y = @place.y + (trail.house_pace + drift.y) * seconds
   x = trail.move_across(@place.x, @place.x + drift.x * seconds, y)
   Rider { ..self, place: Vector { x, y }, drift, temper: @temper.after(seconds, crowding) }
@@ -64,6 +83,8 @@ fn Rider.advanced(self, riders: [Rider], around: Surroundings, seconds: F64) -> 
 // The firmer the opinion, the further out a member likes to ride, and the faster they go back
 // there.
 fn Rider.own_wish(self, around: Surroundings) -> Vector {
+  claim is_within(result, 10.0)
+
   opinion = @stance.opinion
   lane = opinion.side.direction * (2.4 + 2.2 * F64(opinion.conviction))
   resolve = if @temper is :dug_in(_) { 2.0 } else { 0.04 + 0.13 * F64(opinion.conviction) }
@@ -76,6 +97,9 @@ fn Rider.own_wish(self, around: Surroundings) -> Vector {
 
 // Members mostly give way sideways, since none of them wants to be last to the rock.
 fn Rider.push_from_whip(self, whip: Vector) -> Vector {
+  require is_within(whip, 1e20)
+  claim is_within(result, 10.0)
+
   if @temper is :dug_in(_) { return Vector {} }
   away = @place - whip
   push = direction_of(away) * (5.0 * closeness(away.length(), whip_reach))
@@ -83,8 +107,12 @@ fn Rider.push_from_whip(self, whip: Vector) -> Vector {
 }
 
 fn Rider.reaction_to(self, other: Rider) -> Vector {
+  claim is_within(result, 20.0)
+
   away = @place - other.place
+  prove is_within(away, 1e21)
   dodge = direction_of(away) * (7.0 * closeness(flank_gap(away), elbow_room))
+  prove is_within(dodge, 8.0)
   if @is_rival_of(other) {
     return dodge + direction_of(away) * (1.5 * closeness(away.length(), rival_reach))
   }
@@ -106,11 +134,20 @@ fn closeness(distance: F64, reach: F64) -> F64 { max(0.0, 1.0 - distance / reach
 // A horse is longer than it's wide, so a gap from nose to tail counts for less.
 fn flank_gap(offset: Vector) -> F64 { Vector { x: offset.x, y: offset.y * 0.62 }.length() }
 
-fn direction_of(offset: Vector) -> Vector { offset / max(offset.length(), 0.01) }
+fn direction_of(offset: Vector) -> Vector {
+  claim if is_within(offset, 1e21) { is_within(result, 1.1) }
 
-fn limited(wish: Vector) -> Vector {
-  Vector {
-    x: wish.x.clamp(-fastest_drift, fastest_drift),
-    y: wish.y.clamp(-fastest_drift, fastest_drift),
-  }
+  offset / max(offset.length(), 0.01)
+}
+
+fn is_within(vector: Vector, limit: F64) -> Bool {
+  -limit <= vector.x <= limit and -limit <= vector.y <= limit
+}
+
+// A horse gives only part of what's asked of it in each step.
+fn eased(drift: F64, wish: F64, seconds: Step) -> F64 {
+  require -fastest_drift <= drift <= fastest_drift and not wish.is_nan()
+  claim -fastest_drift <= result <= fastest_drift
+
+  drift + (wish.clamp(-fastest_drift, fastest_drift) - drift) * min(1.0, responsiveness * seconds)
 }

@@ -72,3 +72,8 @@ test "a member who has dug in makes for their own side, whatever the Whip and th
   pestered = first_after(4, [stubborn, member(friend, 9.0, side: :no)], whip_gap: 3.0)
   expect pestered == first_after(4, [stubborn]) and pestered.place.x < 0.0
 }
+
+test "members who share one spot with each other and the Whip still ride on" {
+  huddle = [member(0, 2.0), member(friend, 2.0), member(rival, 2.0, side: :no)]
+  expect first_after(1, huddle, whip_gap: 0.0).place.y > 4.9
+}

@@ -1,4 +1,5 @@
 // The lie of the land. Distances are in meters.
+import ./vector { Vector }
 
 pub const half_width = 13.0  // From the middle of the trail to either fence.
 pub const house_pace = 10.0  // In meters a second.
@@ -9,8 +10,16 @@ pub const leg_length = 260.0  // From one rock to the next.
 pub const island_half_width = 2.6
 pub const island_half_length = 14.0
 
+// The longest time, in seconds, that's ridden in one go. Nobody can jump an island in that.
+pub type Step = F64 where 0.0 <= it <= 0.05
+
 // A horse's middle stays this far from a fence or an island.
 const clearance = 0.7
+
+// The trail has no end, but floats stop growing long before 1e20. This rules out NaN too.
+pub fn is_on_trail(place: Vector) -> Bool {
+  -half_width < place.x < half_width and -100.0 <= place.y <= 1e20
+}
 
 // How far along the trail a rock stands. The first has index 0.
 pub fn rock_at(index: Int) -> F64 { (F64(index) + 1.0) * leg_length }
