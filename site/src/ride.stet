@@ -3,8 +3,10 @@ import ./agenda { Motion, motions_for }
 import ./division { Division, Side, Tally, is_counted, side_of }
 import ./horse { Horse, Reins }
 import ./house { house_size }
-import ./rider { Rider, Surroundings, advance_all }
-import ./trail { Step, house_pace, rock_at, rock_count }
+import ./rider { Rider, Surroundings, advance_all, is_stride }
+import ./trail {
+  Step, house_pace, is_near_rock, is_on_trail, island_half_width, rock_at, rock_count,
+}
 import ./vector { Vector }
 
 // How long the members hurry to their sides after a bill is read.
@@ -34,8 +36,54 @@ pub type Ride {
     rider.seat == seat
       and rider.stance.opinion == @motions[min(@decided, rock_count - 1)].stances[seat].opinion
   }
+  claim every index in 0..rock_count {
+    every seat in 0..house_size {
+      fits_place(@divisions[index].votes[seat], @riders[seat].place, index)
+    }
+  }
+  // A vote that's been cast stands, whatever is done to the ride.
+  claim every method {
+    every index in 0..rock_count {
+      every seat in 0..house_size {
+        if old @divisions[index].votes[seat] is some(side) {
+          @divisions[index].votes[seat] == some(side)
+        }
+      }
+    }
+  }
   // The day's business is settled before the ride starts.
   claim every method { identical(@motions, old @motions) and @day == old @day }
+
+// A member has a vote at just those rocks that they've reached. They're never on the island at a
+// rock, and for 13 meters beyond it they can still be seen on the side that they're counted for.
+spec fn fits_place(vote: Side?, place: Vector, index: Int) -> Bool {
+  (vote is none) == (place.y < rock_at(index))
+    and (if is_near_rock(place.y, index, 1.0) { place.x.abs() > island_half_width })
+    and (if is_near_rock(place.y, index, 13.0) and vote is some(side) {
+      (side == :aye) == (place.x < 0.0)
+    })
+}
+
+// The step from `from` to `to` takes a member past the rock, wholly on this side of its island.
+spec fn passes_on(side: Side, from: Vector, to: Vector, index: Int) -> Bool {
+  from.y < rock_at(index) <= to.y and match side {
+    :aye => from.x < -island_half_width and to.x < -island_half_width
+    :no => from.x > island_half_width and to.x > island_half_width
+  }
+}
+
+spec fn crosses_cleanly(from: Vector, to: Vector, index: Int) -> Bool {
+  if from.y < rock_at(index) and to.y >= rock_at(index) {
+    passes_on(if to.x < 0.0 { :aye } else { :no }, from, to, index)
+  }
+}
+
+// A stride is under a meter, so both ends of one that passes a rock are beside the island.
+proof fn stride_crosses_cleanly(vote: Side?, from: Vector, to: Vector, seconds: F64, index: Int) {
+  require 0 <= index < rock_count and is_on_trail(from) and is_on_trail(to)
+  require fits_place(vote, from, index) and is_stride(from, to, seconds)
+  claim crosses_cleanly(from, to, index)
+}
 
 pub fn Ride.new(day: Int) -> Ride {
   claim result.day == day and result.decided == 0
@@ -75,6 +123,20 @@ pub fn Ride.advance(edit self, seconds: Step, reins: Reins) {
     identical(@divisions[index].rock, old @divisions[index].rock)
   }
 
+  // Nobody is counted for a side that they didn't ride past the rock on.
+  claim every index in 0..rock_count {
+    every seat in 0..house_size {
+      if old @divisions[index].votes[seat] is none and @divisions[index].votes[seat] is some(side) {
+        passes_on(side, old @riders[seat].place, @riders[seat].place, index)
+      }
+    }
+  }
+
+  // Nobody can hang back to hold up a vote.
+  claim every seat in 0..house_size {
+    is_stride(old @riders[seat].place, @riders[seat].place, seconds)
+  }
+
   // A bill that's been decided is never reopened, and none is skipped.
   claim old @decided <= @decided <= old @decided + 1
 
@@ -98,6 +160,20 @@ pub fn Ride.advance(edit self, seconds: Step, reins: Reins) {
   }
 
   places = @riders.map(rider => rider.place)
+  prove every index in 0..rock_count {
+    every seat in 0..house_size {
+      crosses_cleanly(old @riders[seat].place, places[seat], index)
+    }
+  } by {
+    stride_crosses_cleanly(
+      old @divisions[index].votes[seat],
+      old @riders[seat].place,
+      places[seat],
+      seconds,
+      index,
+    )
+  }
+
   for edit division in @divisions { division.count(places) }
 }
 
