@@ -1,5 +1,5 @@
 // The player's horse.
-import ./trail
+import ./trail { Step }
 import ./vector { Vector }
 
 // Speeds are in meters a second. `radius` is that of the tightest circle that the horse can ride.
@@ -28,27 +28,50 @@ pub const tether = 15.0
 const seconds_per_gait = 0.22
 
 // What the rider asks for. A heading is in radians, and is positive to the right.
-pub data Reins { heading: F64 = 0.0, gait: Gait = :gallop }
+pub data Reins { heading: F64 = 0.0, gait: Gait = :gallop } where not heading.is_nan()
 
 pub data Horse {
   place: Vector,
   heading: F64 = 0.0,
   gait: Gait = :gallop,
   seconds_in_gait: F64 = 0.0,
-}
+} where -1.0 <= heading <= 1.0
 
-pub fn Horse.advance(edit self, seconds: F64, reins: Reins, house_y: F64) {
+pub fn Horse.advance(edit self, seconds: Step, reins: Reins, house_y: F64) {
+  // Whatever the rider asks for, the horse turns no tighter than the gait that it's in allows.
+  claim (@heading - old @heading).abs() <= widest_turn(@gait, seconds) + 1e-9
+
+  // Among the House, it turns that tightly whenever it's asked to.
+  claim if old @place.y - house_y >= -tether and reins.heading.abs() <= widest_heading {
+    (@heading - reins.heading).abs()
+      <= max(0.0, (old @heading - reins.heading).abs() - widest_turn(@gait, seconds)) + 1e-9
+  }
+
+  // It can't drop from a charge to a trot for one sharp turn.
+  claim (Int(@gait) - Int(old @gait)).abs() <= 1
+
   obeyed = within_tether(reins, @place.y - house_y)
   @shift_toward(obeyed.gait, seconds)
 
   distance = @gait.speed * seconds
   sharpest = distance / @gait.radius
-  wanted = obeyed.heading.clamp(-widest_heading, widest_heading)
-  @heading += (wanted - @heading).clamp(-sharpest, sharpest)
+  prove 0.0 <= sharpest <= 1.0 by { cases @gait }
+  @heading = turned(@heading, obeyed.heading.clamp(-widest_heading, widest_heading), sharpest)
 
   @place.y += distance * @heading.cos()
   @place.x = trail.move_across(@place.x, @place.x + distance * @heading.sin(), @place.y)
 }
+
+fn turned(heading: F64, wanted: F64, sharpest: F64) -> F64 {
+  require -1.0 <= heading <= 1.0, -1.0 <= wanted <= 1.0, 0.0 <= sharpest <= 1.0
+  claim (result - heading).abs() <= sharpest + 1e-9
+  claim (result - wanted).abs() <= max(0.0, (heading - wanted).abs() - sharpest) + 1e-9
+
+  heading + (wanted - heading).clamp(-sharpest, sharpest)
+}
+
+// The angle that a step takes up, on the gait's tightest circle.
+spec fn widest_turn(gait: Gait, seconds: F64) -> F64 { gait.speed * seconds / gait.radius }
 
 // A horse that's been left behind also straightens up, or it would never gain on the others.
 fn within_tether(reins: Reins, lead: F64) -> Reins {
