@@ -122,10 +122,24 @@ fn Rider.reaction_to(self, other: Rider) -> Vector {
   dodge - direction_of(away) * longing + Vector { x: 0.15 * other.drift.x }
 }
 
-pub fn Rider.is_friend_of(self, other: Rider) -> Bool { party_of(other.seat) == party_of(@seat) }
+pub fn Rider.is_friend_of(self, other: Rider) -> Bool {
+  claim result == (@seat / 4 == other.seat / 4)
+
+  party_of(other.seat) == party_of(@seat)
+}
 
 pub fn Rider.is_rival_of(self, other: Rider) -> Bool {
+  // Each block of eight seats holds a pair of rival parties.
+  claim result == (@seat / 8 == other.seat / 8 and @seat / 4 != other.seat / 4)
+
   party_of(other.seat) == rival_of(party_of(@seat))
+}
+
+// No feeling is one-sided, and nobody is both a friend and a rival.
+pub proof fn feelings_are_mutual(one: Rider, other: Rider) {
+  claim one.is_friend_of(other) == other.is_friend_of(one)
+  claim one.is_rival_of(other) == other.is_rival_of(one)
+  claim not (one.is_friend_of(other) and one.is_rival_of(other))
 }
 
 // This is 1 at no distance, and falls to 0 at `reach`.

@@ -1,5 +1,7 @@
+import random
 import ./agenda { Conviction, Opinion }
 import ./division { Side }
+import ./house { seats }
 
 // Seats, by what they are to seat 0.
 const friend = 1
@@ -27,6 +29,14 @@ fn first_after(seconds: Int, start: [Rider], whip_gap: F64 = far_away) -> Rider 
   riders[0]
 }
 
+fn one_step(
+  riders: [Rider],
+  whip: Vector = Vector { x: far_away },
+  urgency: F64 = 0.0,
+) -> List<Rider> {
+  advance_all(riders, Surroundings { whip, house_y: 0.0, urgency }, 0.02)
+}
+
 test "a member who's left alone crosses to the side of their opinion" {
   expect first_after(15, [member(0, 1.0, side: :aye)]).place.x < 0.0
   expect first_after(15, [member(0, -1.0, side: :no)]).place.x > 0.0
@@ -46,6 +56,42 @@ test "a member follows a friend, but not a stranger" {
 test "a member shies from a rival, but not from a stranger" {
   expect first_after(2, [member(0, home), member(rival, -2.0, side: :no)]).place.x < home - 0.5
   expect first_after(2, [member(0, home), member(stranger, -2.0, side: :no)]).place.x == home
+}
+
+test "each of the 24 follows three friends, shies from four rivals, and ignores the rest" {
+  (watched, side) = (each(seats), each(Side.all))
+
+  // The other member is further in, and wants the other side.
+  start = member(watched, -home * side.direction, side: side)
+  var followed = List<Seat>(), shunned = List<Seat>()
+  for seat in seats {
+    if seat == watched { continue }
+    (near, far) = (2.0 * side.direction, -1.0 * side.direction)
+    beside = first_after(2, [start, member(seat, near, side: side.opposite())])
+    across = first_after(2, [start, member(seat, far, side: side.opposite())])
+    if (across.place.x - start.place.x) * side.direction < -0.5 {
+      followed.push(seat)
+    } else if (beside.place.x - start.place.x) * side.direction > 0.5 {
+      shunned.push(seat)
+    } else {
+      expect beside.place.x == start.place.x and across.place.x == start.place.x
+    }
+  }
+
+  rivals_from = [4, 0, 12, 8, 20, 16][watched / 4]
+  expect followed == seats.filter(seat => seat / 4 == watched / 4 and seat != watched)
+  expect shunned == seats[rivals_from..rivals_from + 4]
+}
+
+test "a friend draws a member on from seven meters, and sweeps them along from close by" {
+  expect first_after(1, [member(0, home), member(friend, home - 7.0)]).place.x < home - 0.1
+  swerving = Rider { ..member(friend, home + 3.0), drift: Vector { x: -4.0 } }
+  expect one_step([member(0, home), swerving])[0].drift.x < 0.0
+}
+
+test "members of any party keep out of each other's way" {
+  other = member(each(friend, rival, stranger), home + 1.0)
+  expect first_after(1, [member(0, home), other]).place.x < home - 0.3
 }
 
 test "a rider who's out of sight makes no difference" {
@@ -76,4 +122,67 @@ test "a member who has dug in makes for their own side, whatever the Whip and th
 test "members who share one spot with each other and the Whip still ride on" {
   huddle = [member(0, 2.0), member(friend, 2.0), member(rival, 2.0, side: :no)]
   expect first_after(1, huddle, whip_gap: 0.0).place.y > 4.9
+}
+
+// The whole House, scattered over the trail with all kinds of opinions, speeds and tempers.
+fn scattered_house(seed: Int) -> List<Rider> {
+  var rng = random.new(seed), riders = List<Rider>()
+  for seat in seats {
+    riders.push(Rider {
+      ..member(seat, 0.0, side: Side.all[rng.below(2)], conviction: 1 + rng.below(3)),
+      place: Vector { x: 24.0 * rng.float() - 12.0, y: 24.0 * rng.float() - 12.0 },
+      drift: Vector { x: 4.0 * rng.float() - 2.0, y: 4.0 * rng.float() - 2.0 },
+      temper: if rng.chance(0.2) { :dug_in(3.0) } else { :willing(0.5) },
+    })
+  }
+
+  riders
+}
+
+fn is_same_move(one: Rider, other: Rider) -> Bool {
+  (one.place - other.place).length() < 1e-9 and (one.drift - other.drift).length() < 1e-9
+}
+
+test "in any crowd, only the riders within eight meters make a difference" (seed: Int) {
+  riders = scattered_house(seed)
+  for seat, moved in one_step(riders) {
+    nearby = riders.filter(other => (other.place - riders[seat].place).length() <= 8.0)
+    expect one_step(nearby).has(moved)
+  }
+}
+
+test "in any crowd, nobody can read another's mind" (seed: Int, watched: Seat) {
+  riders = scattered_house(seed)
+  contrary = riders.map(rider => if rider.seat == watched { rider } else { opposed(rider) })
+  expect one_step(contrary)[watched] == one_step(riders)[watched]
+}
+
+test "in any crowd, the order of the seats favors nobody" (seed: Int) {
+  riders = scattered_house(seed)
+  backward = one_step(riders.reversed(), whip: Vector { x: 3.0 }).reversed()
+  for seat, moved in one_step(riders, whip: Vector { x: 3.0 }) {
+    expect is_same_move(moved, backward[seat])
+  }
+}
+
+fn opposed(rider: Rider) -> Rider {
+  var changed = rider
+  changed.stance.opinion.side = rider.stance.opinion.side.opposite()
+  changed
+}
+
+fn mirrored(rider: Rider) -> Rider {
+  Rider {
+    ..opposed(rider),
+    place: Vector { ..rider.place, x: -rider.place.x },
+    drift: Vector { ..rider.drift, x: -rider.drift.x },
+  }
+}
+
+test "in any crowd, steering favors neither Aye nor No" (seed: Int) {
+  (riders, urgency) = (scattered_house(seed), each(0.0, 1.0))
+  reflected = one_step(riders.map(mirrored), whip: Vector { x: -3.0 }, urgency: urgency)
+  for seat, moved in one_step(riders, whip: Vector { x: 3.0 }, urgency: urgency) {
+    expect is_same_move(moved, mirrored(reflected[seat]))
+  }
 }
