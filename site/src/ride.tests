@@ -1,4 +1,5 @@
 import random
+import ./controls { reins_toward }
 import ./horse { Gait }
 import ./trail
 
@@ -63,5 +64,14 @@ test "nobody digs in while the Whip keeps away, at the back by the fence" {
   while not ride.is_over() {
     ride.advance(tick, Reins { heading: if ride.house_y > 40.0 { 1.0 } else { 0.0 }, gait: :trot })
     expect ride.riders.all(rider => rider.temper is :willing(_))
+  }
+}
+
+test "a Whip who rides at a member makes them dig in, even in the first scramble" {
+  var ride = Ride(each(1..=8))
+  nearest = ride.riders.sorted_by(rider => (rider.place - ride.horse.place).length())[0].seat
+  while ride.riders[nearest].temper is :willing(_) {
+    ride.advance(tick, reins_toward(ride.horse, ride.riders[nearest].place))
+    expect ride.seconds_on_bill < 3.5
   }
 }

@@ -1,7 +1,7 @@
 // How a member steers: by their own opinion, and by the riders nearby.
 import ./agenda { Stance }
 import ./house { Seat, party_of, rival_of }
-import ./temper { Temper }
+import ./temper { Temper, is_provoked }
 import ./trail { Step, is_on_trail, keeps_to_branch, rock_count }
 import ./vector { Vector }
 
@@ -60,11 +60,17 @@ fn Rider.advanced(self, riders: [Rider], around: Surroundings, seconds: Step) ->
   claim result.seat == @seat and result.stance.opinion == @stance.opinion
   claim is_stride(@place, result.place, seconds)
 
+  // Half a second of the Whip at their elbow makes anyone dig in, in the scramble or out of it.
+  claim if is_within(@place - around.whip, 0.8) {
+    is_provoked(@temper, result.temper, 2.0 * seconds)
+  }
+
   var wish = @own_wish(around) + @push_from_whip(around.whip)
   var crowding = 4.0 * closeness(flank_gap(@place - around.whip), whip_elbow_room)
   for other in riders {
     // This only has to rule out NaN. A float that large no longer grows by small amounts.
-    invariant is_within(wish, 1e20)
+    invariant is_within(wish, 1e20) and 0.0 <= crowding <= 1e20
+    invariant if is_within(@place - around.whip, 0.8) { crowding >= 2.4 }
 
     if other.seat == @seat or (other.place - @place).length() > sight { continue }
     wish += @reaction_to(other)

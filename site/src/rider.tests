@@ -108,6 +108,34 @@ test "a Whip who rides too close makes a member dig in" {
   expect first_after(1, [member(0, home)], whip_gap: 1.0).temper is :dug_in(_)
 }
 
+// How many steps of a fiftieth of a second the first of these riders puts up with, if everyone is
+// held in place. It's none if they never dig in.
+fn patience(start: [Rider], whip: Vector, urgency: F64) -> Int? {
+  var riders: List<Rider> = start
+  for step in 1..=500 {
+    riders[0].temper = one_step(riders, whip: whip, urgency: urgency)[0].temper
+    if riders[0].temper is :dug_in(_) { return step }
+  }
+
+  none
+}
+
+test "the Whip's crowding counts the same from either side, in the scramble or out of it" {
+  (rider, urgency) = (member(each(seats), 0.0), each(0.0, 0.5, 1.0))
+  direction = each(-1.0, 1.0)
+  expect patience([rider], Vector { x: direction }, urgency) == 25
+  expect patience([rider], Vector { x: 2.0 * direction }, urgency) == 96
+  expect patience([rider], Vector { x: 2.4 * direction }, urgency) is none
+}
+
+test "other members' crowding is forgiven in the scramble, and counts for more as that fades" {
+  crush = List.filled_by(7, seat => member(seat, 0.0))
+  whip = Vector { x: far_away }
+  expect patience(crush, whip, 1.0) is none
+  expect patience(crush, whip, 0.5) == 63
+  expect patience(crush, whip, 0.1) == 29
+}
+
 test "a member who's crushed against the fence by other members digs in" {
   crush = List.filled_by(12, seat => member(seat, -12.3 + 0.01 * F64(seat)))
   expect first_after(1, crush).temper is :dug_in(_)

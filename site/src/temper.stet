@@ -5,10 +5,25 @@ pub const seconds_dug_in = 6.0
 // A member puts up with this much crowding for ever. Any more makes them bristle.
 const tolerated_crowding = 0.4
 
-// `bristle` runs from 0 to 1, where the member digs in.
-pub type Temper = willing(bristle: F64) | dug_in(seconds_left: F64)
+// A member digs in when this would reach 1.
+pub type Bristle = F64 where 0.0 <= it < 1.0
+pub type Temper = willing(bristle: Bristle) | dug_in(seconds_left: F64)
 
 pub fn Temper.after(self, seconds: F64, crowding: F64) -> Temper {
+  claim if 0.0 <= seconds <= 1.0 and 2.4 <= crowding <= 1e20 {
+    is_provoked(self, result, 2.0 * seconds)
+  }
+
+  // Digging in always lasts its full time, and then ends.
+  claim if self is :willing(_) and result is :dug_in(left) { left == 6.0 }
+  claim if self is :dug_in(left) {
+    if left > seconds {
+      result is :dug_in(rest) and identical(rest, left - seconds)
+    } else {
+      result == :willing(0.0)
+    }
+  }
+
   match self {
     :dug_in(left) => if left > seconds { :dug_in(left - seconds) } else { :willing(0.0) }
     :willing(bristle) => {
@@ -16,6 +31,11 @@ pub fn Temper.after(self, seconds: F64, crowding: F64) -> Temper {
       if raised >= 1.0 { :dug_in(seconds_dug_in) } else { :willing(max(0.0, raised)) }
     }
   }
+}
+
+// The member has dug in, or else has gone at least this much further toward it.
+pub spec fn is_provoked(before: Temper, after: Temper, amount: F64) -> Bool {
+  if before is :willing(was) and after is :willing(now) { was + amount - 1e-9 <= now }
 }
 
 expect Temper.willing(0.5).after(100.0, 0.4) == :willing(0.5)
