@@ -1,0 +1,136 @@
+// Reads the horses and the calls back from the canvas, and holds them against the Gazette.
+//
+// To know where to look, a test rides a twin of the page's ride, a frame at a time.
+import test_tabs { BrowserTab, TestColor, css, wait }
+import ../camera { Spot }
+import ../controls { reins_for_keys }
+import ../division { Side }
+import ../helpers { open_game }
+import ../house { name_of, seats }
+
+with test_tabs
+
+const frame = 250ms
+
+// Large enough that a call of "Aye!" is five pixels longer at each end than one of "No!".
+const width = 1440
+const height = 960
+
+// In the order of the seats, a coat changes with every fourth member, and a horse with each.
+const coats = [0x3b3a45, 0xe8639f, 0x17a0a6, 0x7a4cc2, 0xffffff, 0x4c9130]
+const hides = [0x8a5630, 0x5d4030, 0xb5733a, 0x8f8a86, 0xa3603a]
+const aye_blue = 0x1766b5
+const no_red = 0xc4401f
+
+// Where to look for those, in meters to the right of a member's place and above it.
+const on_coat = [(0.0, 1.06), (-0.22, 1.2), (0.22, 1.2), (0.0, 0.85), (-0.45, 1.3), (0.45, 1.3)]
+const on_rump = [(-0.25, 0.3), (0.25, 0.3), (-0.25, 0.05), (0.25, 0.05), (0.0, 0.5)]
+
+fn follow_frame(edit twin: Ride, keys: List<Text> = []) {
+  for _ in 0..13 { twin.advance(0.25 / 13.0, reins_for_keys(Set.of(keys))) }
+}
+
+// Brings the page and its twin to the first frame in which the House has got this far.
+fn ride_to(edit twin: Ride, house_y: F64) {
+  var frames = 0
+  while twin.house_y < house_y {
+    follow_frame(edit twin)
+    frames += 1
+  }
+
+  wait(frame * frames)
+}
+
+fn spot_of(twin: Ride, seat: Seat, up: F64) -> Spot {
+  Camera { width: F64(width), height: F64(height), house_y: twin.house_y }.spot(
+    twin.riders[seat].place,
+    up: up,
+  )
+}
+
+// Whether the canvas has this color, so many meters to the right of a spot and above it. Even
+// around noon, the daylight tints it a little.
+fn has_color(tab: BrowserTab, spot: Spot, right: F64, up: F64, color: Int) -> Bool {
+  found = tab.color_at(css("canvas"), spot.x + right * spot.scale, spot.y - up * spot.scale)
+  (found.r - (color >> 16)).abs() < 8
+    and (found.g - ((color >> 8) & 255)).abs() < 8
+    and (found.b - (color & 255)).abs() < 8
+}
+
+// The side of the rock on which this member's coat is seen, on this member's horse.
+fn side_seen(tab: BrowserTab, twin: Ride, seat: Seat) -> Side? {
+  spot = spot_of(twin, seat, 0.0)
+  is_seen = on_coat.any(((right, up)) => has_color(tab, spot, right, up, coats[seat / 4]))
+    and on_rump.any(((right, up)) => has_color(tab, spot, right, up, hides[seat % 5]))
+  if not is_seen { return none }
+  if spot.x < F64(width) / 2.0 { :aye } else { :no }
+}
+
+// The call over this member's head. Its word can't be read, but its length tells which it is.
+fn side_called(tab: BrowserTab, twin: Ride, seat: Seat) -> Side? {
+  spot = spot_of(twin, seat, 2.9)
+  for (side, color) in [(Side.aye, aye_blue), (Side.no, no_red)] {
+    if not has_color(tab, spot, 0.0, 0.39, color) { continue }
+    is_long = [-0.885, 0.885].all(right => has_color(tab, spot, right, 0.0, color))
+    if is_long == (side == :aye) { return side }
+  }
+
+  none
+}
+
+// What a player sees of each member within 13 meters of a rock. A rider or a badge can hide another
+// for a moment, so this looks at every frame. Each set should end up holding just one side.
+data Sightings { horses: List<Set<Side>>, calls: List<Set<Side>> }
+
+fn watch_rock(tab: BrowserTab, edit twin: Ride, rock: F64) -> Sightings {
+  nothing = List.filled(seats.size, Set<Side>())
+  var seen = Sightings { horses: nothing, calls: nothing }
+  ride_to(edit twin, rock - 27.0)
+  tab.resize(width, height)
+  while twin.house_y < rock + 25.0 {
+    ride_to(edit twin, twin.house_y + 1.0)
+    for seat in seats {
+      if (twin.riders[seat].place.y - rock).abs() > 13.0 { continue }
+      if side_seen(tab, twin, seat) is some(side) { seen.horses[seat].add(side) }
+      if twin.riders[seat].place.y < rock { continue }
+      if side_called(tab, twin, seat) is some(side) { seen.calls[seat].add(side) }
+    }
+  }
+
+  tab.resize(390, 640)
+  seen
+}
+
+fn names_seen_on(side: Side, sightings: [Set<Side>]) -> List<Text> {
+  seats.filter(seat => sightings[seat].has(side)).map(name_of)
+}
+
+test "each member is seen to pass, and to call out, on the side that the Gazette prints" {
+  set_time_limit(5m)
+  tab = open_game(width: 390)
+  tab.click("Mount up")
+
+  // The Whip swerves in among the Ayes and stays there, which turns a few votes.
+  var twin = Ride(1)
+  tab.key_down("left")
+  wait(frame * 4)
+  for _ in 0..4 { follow_frame(edit twin, keys: ["ArrowLeft"]) }
+  tab.key_up("left")
+
+  // The light is nearly white at these rocks, and no name tag hides a call.
+  var watched = List<(Int, Sightings)>()
+  for number in [2, 4] {
+    watched.push((number, watch_rock(tab, edit twin, 260.0 * F64(number))))
+  }
+
+  wait(85s)
+
+  for (number, seen) in watched {
+    expect tab.count(css("[data-rock='{number}'] mark")) > 0
+    for side in Side.all {
+      printed = tab.texts(css("[data-rock='{number}'] .voters.{side.name} li"))
+      expect names_seen_on(side, seen.horses) == printed
+      expect names_seen_on(side, seen.calls) == printed
+    }
+  }
+}
