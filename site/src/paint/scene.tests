@@ -2,6 +2,7 @@
 //
 // To know where to look, a test rides a twin of the page's ride, a frame at a time.
 import test_tabs { BrowserTab, TestColor, css, wait }
+import ../rider { Rider }
 import ../camera { Spot }
 import ../controls { reins_for_keys }
 import ../division { Side }
@@ -21,6 +22,9 @@ const coats = [0x3b3a45, 0xe8639f, 0x17a0a6, 0x7a4cc2, 0xffffff, 0x4c9130]
 const hides = [0x8a5630, 0x5d4030, 0xb5733a, 0x8f8a86, 0xa3603a]
 const aye_blue = 0x1766b5
 const no_red = 0xc4401f
+const gold = 0xffd23f
+const ink = 0x2b2118
+const bristling_orange = 0xff8a1f
 
 // Where to look for those, in meters to the right of a member's place and above it.
 const on_coat = [(0.0, 1.06), (-0.22, 1.2), (0.22, 1.2), (0.0, 0.85), (-0.45, 1.3), (0.45, 1.3)]
@@ -28,6 +32,17 @@ const on_rump = [(-0.25, 0.3), (0.25, 0.3), (-0.25, 0.05), (0.25, 0.05), (0.0, 0
 
 fn follow_frame(edit twin: Ride, keys: List<Text> = []) {
   for _ in 0..13 { twin.advance(0.25 / 13.0, reins_for_keys(Set.of(keys))) }
+}
+
+// The Whip swerves in among the Ayes and stays there, which turns a few votes. Returns the twin.
+fn start_meddling(tab: BrowserTab) -> Ride {
+  var twin = Ride(1)
+  tab.click("Mount up")
+  tab.key_down("left")
+  wait(frame * 4)
+  for _ in 0..4 { follow_frame(edit twin, keys: ["ArrowLeft"]) }
+  tab.key_up("left")
+  twin
 }
 
 // Brings the page and its twin to the first frame in which the House has got this far.
@@ -108,14 +123,7 @@ fn names_seen_on(side: Side, sightings: [Set<Side>]) -> List<Text> {
 test "each member is seen to pass, and to call out, on the side that the Gazette prints" {
   set_time_limit(5m)
   tab = open_game(width: 390)
-  tab.click("Mount up")
-
-  // The Whip swerves in among the Ayes and stays there, which turns a few votes.
-  var twin = Ride(1)
-  tab.key_down("left")
-  wait(frame * 4)
-  for _ in 0..4 { follow_frame(edit twin, keys: ["ArrowLeft"]) }
-  tab.key_up("left")
+  var twin = start_meddling(tab)
 
   // The light is nearly white at these rocks, and no name tag hides a call.
   var watched = List<(Int, Sightings)>()
@@ -133,4 +141,41 @@ test "each member is seen to pass, and to call out, on the side that the Gazette
       expect names_seen_on(side, seen.calls) == printed
     }
   }
+}
+
+fn badge_color(rider: Rider) -> Int {
+  match rider.temper {
+    :dug_in(_) => ink
+    :willing(bristle) if bristle > 0.1 => bristling_orange
+    :willing(_) => if rider.stance.opinion.side == :aye { aye_blue } else { no_red }
+  }
+}
+
+test "between rocks, the badges show who thinks what, who's cross and who's to be persuaded" {
+  set_time_limit(3m)
+  tab = open_game(width: 390)
+  var twin = start_meddling(tab)
+  ride_to(edit twin, 350.0)
+  tab.resize(width, height)
+
+  // A badge can be hidden for a while, so it's enough to find it once in each color that it takes.
+  var due = Set<(Seat, Int)>(), found = Set<(Seat, Int)>()
+  while twin.house_y < 490.0 {
+    ride_to(edit twin, twin.house_y + 4.0)
+    for seat, rider in twin.riders {
+      badge: (Seat, Int) = (seat, badge_color(rider))
+      due.add(badge)
+      if found.has(badge) { continue }
+      up = if [aye_blue, no_red].has(badge.1) { 0.23 } else { 0.38 }
+      if has_color(tab, spot_of(twin, seat, 2.9), 0.12, up, badge.1) { found.add(badge) }
+    }
+  }
+
+  expect Set.of(due.map(badge => badge.1)) == Set.of([aye_blue, no_red, bristling_orange, ink])
+  expect found == due
+
+  // The third order names a member. The point under their name is the same size at any distance.
+  ride_to(edit twin, 620.0)
+  :persuade(target, _) = twin.motions[2].order else panic("the third order names a member")
+  expect has_color(tab, Spot { ..spot_of(twin, target, 3.4), scale: 1.0 }, 0.0, 5.0, gold)
 }
