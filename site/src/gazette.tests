@@ -1,7 +1,7 @@
 import test_tabs { BrowserTab, becomes_true, css, wait }
 import ./agenda { motions_for }
 import ./helpers { mount_up, open_game }
-import ./house { seats }
+import ./house { Party, seats }
 
 with test_tabs
 
@@ -12,14 +12,23 @@ fn printed(tab: BrowserTab, rock: Int, selector: Str) -> List<Text> {
 fn expect_same_by_member(tab: BrowserTab) {
   ayes = List.filled_by(7, index => printed(tab, index + 1, ".aye li"))
   marked = tab.texts(css(".voters mark"))
+  turned = List.filled_by(7, index => printed(tab, index + 1, "mark"))
+  bills = tab.texts(css(".division h3"))
   tab.click("By member")
+  expect tab.texts(css(".roll-call thead th"))[2..9].map(title => "{title} Bill") == bills
   cells = tab.texts(css(".roll-call tbody tr > *"))
   for seat in seats {
     (name, row) = (name_of(seat), cells[seat * 10..seat * 10 + 10])
     expect row[0] == name and row[9] == "{marked.count(other => other == name)}"
+    expect row[1] == Party.all[seat / 4].title
     for rock, names in ayes {
       expect row[2 + rock] == (if names.has(name) { "Aye" } else { "No" })
     }
+  }
+
+  for rock, names in turned {
+    rows = css(".roll-call tbody tr:has(> :nth-child({rock + 3}) mark) > :first-child")
+    expect tab.texts(rows).sorted() == names.sorted()
   }
 }
 
@@ -33,14 +42,16 @@ test "when the Whip hangs back, the record has everyone voting as they think" {
 
   var laws = List<Text>()
   for index, motion in motions_for(3) {
+    expect printed(tab, index + 1, "h3") == ["{motion.bill.title} Bill"]
+    expect printed(tab, index + 1, ".orders") == ["× Missed: {motion.order.wording()}"]
     for side in Side.all {
       names = seats.filter(seat => motion.stances[seat].opinion.side == side).map(name_of)
       expect printed(tab, index + 1, ".voters.{side.name} li") == names
-      if side == :aye and names.size > 12 { laws.push(motion.bill.law) }
+      if side == :aye and names.size > 12 { laws += ["{motion.bill.title} Act", motion.bill.law] }
     }
   }
 
-  expect tab.texts(css(".laws li p")) == laws
+  expect tab.texts(css(".laws li > *")) == laws
   expect printed(tab, 1, ".verdict") == ["Failed on a tie, 12–12"]
   expect printed(tab, 2, ".verdict") == ["Passed 16–8"]
   expect printed(tab, 7, ".verdict") == ["Failed 8–16"]
@@ -67,14 +78,18 @@ test "when the Whip meddles, the record matches what was announced on the trail"
     wait(3s)
   }
 
-  var announced = List<Text>()
+  var announced = List<Text>(), news = List<Text>(), praised = List<Bool>()
   for _ in 0..7 {
     expect becomes_true(30s, () => tab.count(css(".announcement")) == 1)
     announced += tab.texts(css(".announcement h2"))
+    news += tab.texts(css(".announcement .caption, .announcement .law"))
+    praised.push(tab.texts(css(".outcome")) == ["✓ Orders carried out"])
     wait(20s)
   }
 
   expect tab.texts(css(".verdict")) == announced
+  expect tab.texts(css(".division h3, .division i")) == news
+  expect tab.texts(css(".division .orders")).map(line => line.starts_with("✓")) == praised
   expect printed(tab, 1, ".orders") == ["✓ Carried out: Pass it"]
   for index, motion in motions_for(1) {
     (ayes, noes) = (printed(tab, index + 1, ".aye li"), printed(tab, index + 1, ".no li"))
