@@ -53,4 +53,7 @@ li { margin: 0 }
   .gazette { display: block; border: none; box-shadow: none }
   .masthead .row, .gazette :global([role="tablist"]) { display: none }
   .laws { margin-block: 20px }
+
+  /* Paper can't scroll, so the table's ten columns have to fit across it. */
+  .gazette :global(th), .gazette :global(th *), .gazette :global(td) { font-size: 0.72rem }
 }

@@ -111,6 +111,31 @@ test "when the Whip meddles, the record matches what was announced on the trail"
   expect tab.is_visible("{motions_for(1)[0].bill.title} Bill")
 }
 
+// An A4 sheet has about this many pixels between its margins.
+const sheet_width = 718
+
+test "every vote fits on the paper, by bill or by member" {
+  set_time_limit(5m)
+
+  // Of the first hundred days, this one has the longest words in its bills' titles.
+  tab = open_game("/?day=2", width: 390)
+  tab.click("Mount up")
+  wait(190s)
+  tab.resize(sheet_width, 1000)
+  for (arrangement, votes) in [
+    ("By bill", ".voters li"),
+    ("By member", ".roll-call td :is(b, mark)"),
+  ] {
+    tab.click(arrangement)
+    tab.set_printing(true)
+    boxes = tab.bounding_boxes(css(votes))
+    expect boxes.size == 7 * 24 and not tab.is_visible("Print")
+    expect boxes.all(box => box.width > 0.0 and box.x + box.width <= F64(sheet_width))
+    expect not tab.overflows_horizontally(css("html"))
+    tab.set_printing(false)
+  }
+}
+
 test "an address with no sensible day opens the first" {
   tab = open_game(each("/?day=0", "/?day=-4", "/?day=soon", "/?day=99999999999999999999"))
   expect tab.is_visible("Day 1 · 7 bills · about three minutes")
