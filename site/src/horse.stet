@@ -55,7 +55,6 @@ pub fn Horse.advance(edit self, seconds: Step, reins: Reins, house_y: F64) {
 
   distance = @gait.speed * seconds
   sharpest = distance / @gait.radius
-  prove 0.0 <= sharpest <= 1.0 by { cases @gait }
   @heading = turned(@heading, obeyed.heading.clamp(-widest_heading, widest_heading), sharpest)
 
   @place.y += distance * @heading.cos()

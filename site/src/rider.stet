@@ -81,9 +81,16 @@ fn Rider.advanced(self, riders: [Rider], around: Surroundings, seconds: Step) ->
   }
 
   drift = Vector { x: eased(@drift.x, wish.x, seconds), y: eased(@drift.y, wish.y, seconds) }
-  y = @place.y + (trail.house_pace + drift.y) * seconds
-  x = trail.move_across(@place.x, @place.x + drift.x * seconds, y)
-  Rider { ..self, place: Vector { x, y }, drift, temper: @temper.after(seconds, crowding) }
+  place = after_stride(@place, drift, seconds)
+  Rider { ..self, place, drift, temper: @temper.after(seconds, crowding) }
+}
+
+fn after_stride(place: Vector, drift: Vector, seconds: Step) -> Vector {
+  require is_on_trail(place) and is_within(drift, fastest_drift)
+  claim is_on_trail(result) and is_stride(place, result, seconds)
+
+  y = place.y + (trail.house_pace + drift.y) * seconds
+  Vector { x: trail.move_across(place.x, place.x + drift.x * seconds, y), y }
 }
 
 // The firmer the opinion, the further out a member likes to ride, and the faster they go back
