@@ -3,7 +3,7 @@ import ./agenda { Motion, motions_for }
 import ./division { Division, Side, Tally, is_counted, side_of }
 import ./horse { Horse, Reins }
 import ./house { house_size }
-import ./rider { Rider, Surroundings, advance_all, is_stride }
+import ./rider { Rider, Surroundings, advance_all, is_stride, minds_crowding }
 import ./trail {
   Step, house_pace, is_near_rock, is_on_trail, island_half_width, rock_at, rock_count,
 }
@@ -135,6 +135,10 @@ pub fn Ride.advance(edit self, seconds: Step, reins: Reins) {
   // Nobody can hang back to hold up a vote.
   claim every seat in 0..house_size {
     is_stride(old @riders[seat].place, @riders[seat].place, seconds)
+  }
+
+  claim every seat in 0..house_size {
+    minds_crowding(old @riders[seat], @riders[seat].temper, @horse.place, seconds)
   }
 
   // A bill that's been decided is never reopened, and none is skipped.

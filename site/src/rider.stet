@@ -1,7 +1,7 @@
 // How a member steers: by their own opinion, and by the riders nearby.
 import ./agenda { Stance }
 import ./house { Seat, party_of, rival_of }
-import ./temper { Temper, is_provoked }
+import ./temper { Temper, is_provoked, sits_out }
 import ./trail { Step, is_on_trail, keeps_to_branch, rock_count }
 import ./vector { Vector }
 
@@ -42,6 +42,9 @@ pub fn advance_all(riders: [Rider], around: Surroundings, seconds: Step) -> List
   }
 
   claim every index, rider in result { is_stride(riders[index].place, rider.place, seconds) }
+  claim every index, rider in result {
+    minds_crowding(riders[index], rider.temper, around.whip, seconds)
+  }
 
   riders.map(rider => rider.advanced(riders, around, seconds))
 }
@@ -55,15 +58,20 @@ pub spec fn is_stride(from: Vector, to: Vector, seconds: F64) -> Bool {
     and every index in 0..rock_count { keeps_to_branch(from.x, to.x, to.y, index) }
 }
 
+// About half a second of the Whip at their elbow makes anyone dig in, in the scramble or out of it,
+// and nothing cuts that short.
+pub spec fn minds_crowding(before: Rider, after: Temper, whip: Vector, seconds: F64) -> Bool {
+  sits_out(before.temper, after, seconds)
+    and (if is_within(before.place - whip, 0.8) {
+      is_provoked(before.temper, after, 2.0 * seconds)
+    })
+}
+
 fn Rider.advanced(self, riders: [Rider], around: Surroundings, seconds: Step) -> Rider {
   claim never panics
   claim result.seat == @seat and result.stance.opinion == @stance.opinion
   claim is_stride(@place, result.place, seconds)
-
-  // Half a second of the Whip at their elbow makes anyone dig in, in the scramble or out of it.
-  claim if is_within(@place - around.whip, 0.8) {
-    is_provoked(@temper, result.temper, 2.0 * seconds)
-  }
+  claim minds_crowding(self, result.temper, around.whip, seconds)
 
   var wish = @own_wish(around) + @push_from_whip(around.whip)
   var crowding = 4.0 * closeness(flank_gap(@place - around.whip), whip_elbow_room)

@@ -16,19 +16,24 @@ pub fn Temper.after(self, seconds: F64, crowding: F64) -> Temper {
 
   // Digging in always lasts its full time, and then ends.
   claim if self is :willing(_) and result is :dug_in(left) { left == 6.0 }
-  claim if self is :dug_in(left) {
-    if left > seconds {
-      result is :dug_in(rest) and identical(rest, left - seconds)
-    } else {
-      result == :willing(0.0)
-    }
-  }
+  claim sits_out(self, result, seconds)
 
   match self {
     :dug_in(left) => if left > seconds { :dug_in(left - seconds) } else { :willing(0.0) }
     :willing(bristle) => {
       raised = bristle + (crowding - tolerated_crowding) * seconds
       if raised >= 1.0 { :dug_in(seconds_dug_in) } else { :willing(max(0.0, raised)) }
+    }
+  }
+}
+
+// A member who has dug in stays so until their time is up, and is then calm.
+pub spec fn sits_out(before: Temper, after: Temper, seconds: F64) -> Bool {
+  if before is :dug_in(left) {
+    if left > seconds {
+      after is :dug_in(rest) and identical(rest, left - seconds)
+    } else {
+      after == :willing(0.0)
     }
   }
 }
