@@ -1,6 +1,6 @@
 import test_tabs { becomes_true, css, wait }
 import ./agenda { motions_for }
-import ./helpers { mount_up }
+import ./helpers { mount_up, open_game }
 
 with test_tabs
 
@@ -26,6 +26,8 @@ test "a tie is announced as a failure, and then the next bill is read" {
   expect tab.texts(css(".announcement h2, .outcome"))
     == ["Failed on a tie, 12–12", "× Orders missed"]
   expect tab.is_visible("Bill 2 of 7") and tab.is_visible("Your orders: Defeat it")
+  second = motions_for(1)[1].bill
+  expect tab.texts(css(".bill h2, .bill .law")) == ["{second.title} Bill", second.law]
   expect (tab.count(css(".score .met")), tab.count(css(".score .missed"))) == (0, 1)
   wait(12s)
   expect tab.count(css(".announcement")) == 0
@@ -54,4 +56,13 @@ test "a pause stops the clock, and starting again resets it" {
   tab.click("Pause")
   tab.click("Start the day again")
   expect tab.texts(css(".clock")) == ["Rock in 26 s"]
+}
+
+test "votes that were cast behind the title don't count" {
+  set_time_limit(2m)
+  tab = open_game(width: 390)
+  wait(30s)
+  tab.click("Mount up")
+  expect tab.is_visible("Bill 1 of 7") and tab.texts(css(".clock")) == ["Rock in 26 s"]
+  expect tab.count(css(".score .missed, .announcement")) == 0
 }

@@ -47,18 +47,21 @@ fn paint_relation(pen: Pen, camera: Camera, rider: Rider, other: Rider) {
   }
 }
 
-// This is the path that the horse would take if it turned as hard as its gait allows.
 fn paint_tightest_turn(pen: Pen, camera: Camera, horse: Horse, direction: F64) {
-  radius = direction * horse.gait.radius
-  center = horse.place + rightward_of(horse.heading) * radius
-  path = List.filled_by(13, step => {
-    heading = horse.heading + (direction * widest_heading - horse.heading) * F64(step) / 12.0
-    pixel(camera, center - rightward_of(heading) * radius)
-  })
-
+  path = tightest_turn(horse, direction).map(place => pixel(camera, place))
   pen.set_line_dash([1, 8])
   line(pen, "rgb(120 80 0 / 0.6)", 3.5, path)
   pen.set_line_dash(List<Int>())
+}
+
+// This is the path that the horse would take if it turned as hard as its gait allows.
+fn tightest_turn(horse: Horse, direction: F64) -> List<Vector> {
+  radius = direction * horse.gait.radius
+  center = horse.place + rightward_of(horse.heading) * radius
+  List.filled_by(13, step => {
+    heading = horse.heading + (direction * widest_heading - horse.heading) * F64(step) / 12.0
+    center - rightward_of(heading) * radius
+  })
 }
 
 fn rightward_of(heading: F64) -> Vector { Vector { x: heading.cos(), y: -heading.sin() } }

@@ -1,4 +1,4 @@
-import ../horse { Reins }
+import ../horse { Gait, Reins }
 
 test "each member calls out their own vote once past the rock, and then falls quiet" {
   var ride = Ride(1)
@@ -23,4 +23,17 @@ test "at every rock, a member calls out the side that they're riding on, and no 
       expect fresh_vote(ride, rider) == (if is_calling { some(side) } else { none })
     }
   }
+}
+
+test "the dotted guide is the path that the horse really takes, at each gait" {
+  (gait, direction) = (each(Gait.all), each(-1.0, 1.0))
+  var horse = Horse { place: Vector {}, heading: each(0.0, 0.3), gait }
+  guide = tightest_turn(horse, direction)
+  var prints: List<Vector> = [horse.place]
+  for _ in 0..700 {
+    horse.advance(0.002, Reins { heading: 9.0 * direction, gait }, horse.place.y)
+    prints.push(horse.place)
+  }
+
+  expect guide.all(dot => prints.any(print => (print - dot).length() < 0.05))
 }

@@ -24,6 +24,9 @@ const aye_blue = 0x1766b5
 const no_red = 0xc4401f
 const gold = 0xffd23f
 const ink = 0x2b2118
+const paper = 0xfbf3de
+const stone = 0x8b8984
+const island_green = 0x7aab4e
 const bristling_orange = 0xff8a1f
 
 // Where to look for those, in meters to the right of a member's place and above it.
@@ -56,11 +59,12 @@ fn ride_to(edit twin: Ride, house_y: F64) {
   wait(frame * frames)
 }
 
+fn camera_on(twin: Ride) -> Camera {
+  Camera { width: F64(width), height: F64(height), house_y: twin.house_y }
+}
+
 fn spot_of(twin: Ride, seat: Seat, up: F64) -> Spot {
-  Camera { width: F64(width), height: F64(height), house_y: twin.house_y }.spot(
-    twin.riders[seat].place,
-    up: up,
-  )
+  camera_on(twin).spot(twin.riders[seat].place, up: up)
 }
 
 // Whether the canvas has this color, so many meters to the right of a spot and above it. Even
@@ -97,11 +101,24 @@ fn side_called(tab: BrowserTab, twin: Ride, seat: Seat) -> Side? {
 // for a moment, so this looks at every frame. Each set should end up holding just one side.
 data Sightings { horses: List<Set<Side>>, calls: List<Set<Side>> }
 
+// The stone, its island and the line across the trail all stand where the votes are taken.
+fn expect_fork_at(tab: BrowserTab, twin: Ride, rock: F64) {
+  camera = camera_on(twin)
+  expect has_color(tab, camera.spot(Vector { y: rock }), 1.0, 0.5, stone)
+  for direction in [-1.0, 1.0] {
+    expect has_color(tab, camera.spot(Vector { x: 12.0 * direction, y: rock }), 0.0, 0.0, paper)
+    on_island = camera.spot(Vector { x: 1.3 * direction, y: rock - 5.0 })
+    expect has_color(tab, on_island, 0.0, 0.0, island_green)
+  }
+}
+
 fn watch_rock(tab: BrowserTab, edit twin: Ride, rock: F64) -> Sightings {
   nothing = List.filled(seats.size, Set<Side>())
   var seen = Sightings { horses: nothing, calls: nothing }
-  ride_to(edit twin, rock - 27.0)
+  ride_to(edit twin, rock - 35.0)
   tab.resize(width, height)
+  ride_to(edit twin, rock - 27.0)
+  expect_fork_at(tab, twin, rock)
   while twin.house_y < rock + 25.0 {
     ride_to(edit twin, twin.house_y + 1.0)
     for seat in seats {
@@ -151,6 +168,22 @@ fn badge_color(rider: Rider) -> Int {
   }
 }
 
+// An opinion has an arrow for each degree of conviction, which is broad at the end away from its
+// side.
+fn shows_badge(tab: BrowserTab, spot: Spot, rider: Rider) -> Bool {
+  color = badge_color(rider)
+  if color == ink or color == bristling_orange { return has_color(tab, spot, 0.12, 0.38, color) }
+  arrows: List<F64> = match rider.stance.opinion.conviction {
+    1 => [0.0]
+    2 => [-0.16, 0.16]
+    else => [-0.32, 0.0, 0.32]
+  }
+
+  to_broad_end = if color == aye_blue { 0.08 } else { -0.08 }
+  has_color(tab, spot, 0.12, 0.23, color)
+    and arrows.all(middle => has_color(tab, spot, middle + to_broad_end, 0.075, paper))
+}
+
 test "between rocks, the badges show who thinks what, who's cross and who's to be persuaded" {
   set_time_limit(3m)
   tab = open_game(width: 390)
@@ -166,8 +199,7 @@ test "between rocks, the badges show who thinks what, who's cross and who's to b
       badge: (Seat, Int) = (seat, badge_color(rider))
       due.add(badge)
       if found.has(badge) { continue }
-      up = if [aye_blue, no_red].has(badge.1) { 0.23 } else { 0.38 }
-      if has_color(tab, spot_of(twin, seat, 2.9), 0.12, up, badge.1) { found.add(badge) }
+      if shows_badge(tab, spot_of(twin, seat, 2.9), rider) { found.add(badge) }
     }
   }
 
