@@ -26,28 +26,58 @@ Stet's pages are experimental. This one has been tried only in Chromium.
 
 **Proved,** however the player rides:
 
-- A member's vote at a rock is cast in the first step that ends with them level with it or past it,
-  for the side that they're then on. It's never cast sooner, and never changes.
-- No bill is decided until all 24 have voted, and the count has each of them once.
+- A member's vote at a rock is cast in the first step that ends with them level with it or past it.
+  It's never cast sooner, and never changes.
+- The vote is for the side that they rode past on. Both ends of that step are clear of the island,
+  on that side, and nobody changes sides within 13 meters of a rock.
+- Every member stays between the fences and never turns back. While the ride runs, each gains at
+  least 4.9 meters a second until past the last rock, so nobody can hold up a vote.
+- A bill is decided in the step after all 24 have voted, and no sooner. The count has each of them
+  once.
 - A bill passes if and only if 13 or more vote Aye, so a tie fails.
-- The record has an entry for each decided bill. It lists each seat once, on the side that it voted
-  for, and its totals are those that were counted at the rock.
-- In the table of gaits, each faster one has a wider turning circle.
+- The forecast counts each vote that's been cast, and each other member by the side that they're on.
+- The record has an entry for each decided bill, with that rock's own bill and order. It lists each
+  seat once, on the side that it voted for, and its totals are those that were counted at the rock.
+  It marks just those who voted against their opinion, and calls an order met just when its lists
+  show that.
+- Each faster gait has a wider turning circle. The horse's heading never turns faster than the
+  circle of the gait that it's in allows, and it never skips a gait.
+- Each member holds their own opinion of the bill that's before the House. Friendship and rivalry
+  are mutual.
+- A Whip within 0.8 meters brings a member to digging in at a rate that takes about half a second,
+  even in the scramble. Digging in lasts six seconds, even if a new bill is read.
+
+The proofs stop at places, headings and the record's entries. None covers what the page draws or
+prints, or the clock that moves the ride.
+
+**Checked as it runs,** since the proofs rely on them. The ride would stop if one failed:
+
+- No step is longer than 0.05 seconds.
+- The Whip's place and heading, and the House's place, are numbers in a sensible range. The prover
+  can't follow the sines that move the horse.
+- Each bill comes with an opinion for every member, and a place to ride within 12 meters of the
+  House's middle.
 
 **Only tested:**
 
-- Every member does reach every rock, and rides round it and not through it. Whole days of wild
-  riding are compared with what a watcher at each rock would see.
-- The horse's hoofprints follow the circles in that table.
-- Members steer by their own opinions and by riders within eight meters. Friends follow friends,
-  rivals keep apart, and anyone who's crowded too hard digs in.
-- The boards, the announcements and the Gazette show the right names and figures. The canvas has
-  each member's badge in its starting place, and the signpost the right way round.
+- The horse's hoofprints follow its heading round those circles, even while it changes gait, and so
+  does the dotted guide. A fence or an island can push it aside more sharply.
+- Members steer by their own opinions and by riders within eight meters, and neither a seat nor a
+  side is favored. Friends follow friends and rivals keep apart, which is tried for every pair of
+  seats.
+- A member who has dug in heads for their own side. Crowding by other members counts too, except in
+  the scramble.
+- At two rocks of one day, every member's horse and call are read from the canvas, and compared with
+  the Gazette. A call is told by its color and its length. The rock, its island, the signpost and
+  the badges are read back too.
+- The boards, the announcements and the Gazette show the right names and figures, and the Gazette
+  fits across an A4 sheet.
 - No order is met if everyone votes as they think, and a simple scripted player usually meets each.
 - The keys, the pointer, touch and pausing.
 
 Nobody has listened to the sounds or looked at a paper printout. The rest of the drawing was checked
-by eye.
+by eye. Riders, badges and the signpost can hide one another, and the name over a member who's to be
+persuaded can cover the badges of the pair ahead.
 
 ## Where the brief was silent
 
