@@ -15,7 +15,6 @@ pub fn Temper.after(self, seconds: F64, crowding: F64) -> Temper {
   }
 
   // Digging in always lasts its full time, and then ends.
-  claim if self is :willing(_) and result is :dug_in(left) { left == 6.0 }
   claim sits_out(self, result, seconds)
 
   match self {
@@ -27,7 +26,7 @@ pub fn Temper.after(self, seconds: F64, crowding: F64) -> Temper {
   }
 }
 
-// A member who has dug in stays so until their time is up, and is then calm.
+// A member who digs in stays so for six seconds, and is then calm.
 pub spec fn sits_out(before: Temper, after: Temper, seconds: F64) -> Bool {
   if before is :dug_in(left) {
     if left > seconds {
@@ -35,6 +34,8 @@ pub spec fn sits_out(before: Temper, after: Temper, seconds: F64) -> Bool {
     } else {
       after == :willing(0.0)
     }
+  } else {
+    if after is :dug_in(left) { left == 6.0 }
   }
 }
 
