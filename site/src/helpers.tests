@@ -1,5 +1,5 @@
 // What the page tests share.
-import test_tabs { BrowserTab, css, open_blank_tab }
+import test_tabs { BrowserTab, TestColor, css, open_blank_tab }
 
 // Few frames and a small window keep a long ride cheap.
 pub fn open_game(address: Str = "/", width: Int = 960, height: Int = 640) -> BrowserTab {
@@ -16,13 +16,14 @@ pub fn mount_up(address: Str = "/") -> BrowserTab {
   tab
 }
 
+pub fn is_whip_yellow(color: TestColor) -> Bool { color.r > 200 and color.g > 140 and color.b < 30 }
+
 // Finds the Whip's yellow coat on the canvas, and gives the x at which it starts. The coat is only
 // a few pixels high and bobs with each stride, so this looks along several rows.
 pub fn whip_column(tab: BrowserTab) -> Int? {
   for x in 300..700 by 10 {
     for y in [408.0, 414.0, 420.0, 426.0] {
-      color = tab.color_at(css("canvas"), F64(x), y)
-      if color.r > 200 and color.g > 140 and color.b < 30 { return x }
+      if is_whip_yellow(tab.color_at(css("canvas"), F64(x), y)) { return x }
     }
   }
 

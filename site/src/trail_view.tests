@@ -1,5 +1,5 @@
 import test_tabs { BrowserTab, TestColor, css, open_blank_tab, wait }
-import ./helpers { mount_up, whip_column }
+import ./helpers { is_whip_yellow, mount_up, open_game, whip_column }
 import ./ride { Ride }
 
 with test_tabs
@@ -48,4 +48,22 @@ test "a finger leads the horse from below, so as not to hide it" {
   tab.finger_up()
   wait(1s)
   expect whip_column(tab) is some(520..=550)
+}
+
+fn has_whip_at_lower_left(tab: BrowserTab) -> Bool {
+  for y in 730..830 by 10 {
+    for x in 0..100 by 10 {
+      if is_whip_yellow(tab.color_at(css("canvas"), F64(x), F64(y))) { return true }
+    }
+  }
+
+  false
+}
+
+test "a horse that drops back along the fence stays in a tall window" {
+  tab = open_game(width: 900, height: 1000)
+  tab.click("Mount up")
+  tab.key_down("left")
+  wait(9s)
+  expect has_whip_at_lower_left(tab)
 }
