@@ -2,6 +2,7 @@
 //
 // The ground curves away like the top of a hill. In true perspective, a view that was low enough
 // to show the next rock would have the riders hiding one another.
+import ./horse { tether }
 import ./trail
 import ./vector { Vector }
 
@@ -9,8 +10,15 @@ import ./vector { Vector }
 const curve = 27.0
 const view_distance = 130.0
 
-// The size of something on the skyline, compared with its size beside the House.
+// The size of something on the skyline, compared with its size beside the House, in a wide window.
 const distant_size = 0.36
+
+// Nobody drops further behind the House than this. A horse overshoots its tether a little.
+const rear = tether + 3.0
+
+// The gaits and the buttons cover this many pixels at the foot of the window.
+const covered_foot = 60.0
+const coat_height = 1.4
 
 // Sizes are in CSS pixels.
 pub data Camera { width: F64, height: F64, house_y: F64 }
@@ -20,7 +28,7 @@ pub data Spot { x: F64, y: F64, scale: F64 }
 
 // `up` is a height above the ground.
 pub fn Camera.spot(self, place: Vector, up: F64 = 0.0) -> Spot {
-  nearness = ((@house_y - place.y) / curve).exp()
+  nearness = nearness_at(@house_y - place.y)
   scale = @scale_at(nearness)
   Spot { x: @width / 2.0 + place.x * scale, y: @skyline() + nearness * @drop() - up * scale, scale }
 }
@@ -42,12 +50,22 @@ fn Camera.skyline(self) -> F64 {
   @height * (if @width < @height { 0.32 } else { 0.19 })
 }
 
-// The pixels from the skyline down to the middle of the House.
-fn Camera.drop(self) -> F64 { @height * 0.6 - @skyline() }
+// This is 0 on the skyline, and 1 beside the House.
+fn nearness_at(meters_behind: F64) -> F64 { (meters_behind / curve).exp() }
 
+// The pixels from the skyline down to the middle of the House. A low window has fewer, to keep a
+// rider at the rear above its foot.
+fn Camera.drop(self) -> F64 {
+  lowest_hooves = @height - covered_foot + coat_height * @scale_at(nearness_at(rear))
+  fitting = (lowest_hooves - @skyline()) / nearness_at(rear)
+  min(@height * 0.6 - @skyline(), max(fitting, @height * 0.2))
+}
+
+// Things grow less quickly in a narrow window, to keep both fences in it as far back as the rear.
 fn Camera.scale_at(self, nearness: F64) -> F64 {
   beside_house = min(@width / (2.4 * trail.half_width), @height / 32.0)
-  beside_house * (distant_size + (1.0 - distant_size) * nearness)
+  fitting = (@width / (2.0 * trail.half_width) - beside_house) / (nearness_at(rear) - 1.0)
+  beside_house + min((1.0 - distant_size) * beside_house, fitting) * (nearness - 1.0)
 }
 
 test "a place is found again from its pixel, and the ground ends at the horizon" {
