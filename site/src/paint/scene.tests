@@ -211,3 +211,17 @@ test "between rocks, the badges show who thinks what, who's cross and who's to b
   :persuade(target, _) = twin.motions[2].order else panic("the third order names a member")
   expect has_color(tab, Spot { ..spot_of(twin, target, 3.4), scale: 1.0 }, 0.0, 5.0, gold)
 }
+
+test "the name of the member who's to be persuaded leaves the pair ahead their badges" {
+  set_time_limit(3m)
+  tab = open_game(width: 390)
+  tab.click("Mount up")
+  var twin = Ride(1)
+  ride_to(edit twin, 660.0)
+  tab.resize(width, height)
+  ride_to(edit twin, 665.0)
+  expect twin.motions[2].order == :persuade(3, :no)
+  for seat in [0, 2] {
+    expect shows_badge(tab, spot_of(twin, seat, 2.9), twin.riders[seat])
+  }
+}
