@@ -225,3 +225,49 @@ test "the name of the member who's to be persuaded leaves the pair ahead their b
     expect shows_badge(tab, spot_of(twin, seat, 2.9), twin.riders[seat])
   }
 }
+
+// Whether a nearer member's badge could reach the middle of this one.
+fn is_behind_a_badge(twin: Ride, seat: Seat) -> Bool {
+  spot = spot_of(twin, seat, 2.9)
+  twin.riders.any(other => {
+    over = spot_of(twin, other.seat, 2.9)
+    other.seat != seat
+      and other.place.y <= twin.riders[seat].place.y
+      and (over.x - spot.x).abs() < 1.2 * over.scale
+      and (over.y - spot.y).abs() < 0.95 * over.scale
+  })
+}
+
+fn shows_badge_or_call(tab: BrowserTab, twin: Ride, seat: Seat, rock: Int) -> Bool {
+  (rider, division) = (twin.riders[seat], twin.divisions[rock])
+  spot = spot_of(twin, seat, 2.9)
+  if division.rock <= rider.place.y < division.rock + 14.0 {
+    return has_color(tab, spot, 0.0, 0.39, if rider.place.x < 0.0 { aye_blue } else { no_red })
+  }
+
+  color = badge_color(rider)
+  if color == ink or color == bristling_orange { return shows_badge(tab, spot, rider) }
+
+  // This is between the badge's top edge and its arrows.
+  has_color(tab, spot, 0.0, 0.22, color)
+}
+
+test "while a member is being persuaded, only a nearer badge ever hides a badge or a call" {
+  set_time_limit(3m)
+  day = each(1..=3)
+  tab = open_game("/?day={day}", width: 390)
+  tab.click("Mount up")
+  var twin = Ride(day), checked = Set<Seat>()
+  ride_to(edit twin, 740.0)
+  tab.resize(width, height)
+  while twin.house_y < 785.0 {
+    ride_to(edit twin, twin.house_y + 4.0)
+    for seat in seats {
+      if is_behind_a_badge(twin, seat) { continue }
+      expect shows_badge_or_call(tab, twin, seat, 2)
+      checked.add(seat)
+    }
+  }
+
+  expect checked.size >= 20
+}
