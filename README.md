@@ -76,8 +76,7 @@ prints, or the clock that moves the ride.
 - The keys, the pointer, touch and pausing.
 
 Nobody has listened to the sounds or looked at a paper printout. The rest of the drawing was checked
-by eye. Riders, badges and the signpost can hide one another, and the name over a member who's to be
-persuaded can cover the badges of the pair ahead.
+by eye. Riders, badges and the signpost can hide one another.
 
 ## Where the brief was silent
 

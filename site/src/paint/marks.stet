@@ -6,7 +6,7 @@ import ../agenda { Opinion }
 import ../camera { Camera, Spot }
 import ../division { Side }
 import ../horse { Horse, widest_heading }
-import ../house { name_of, party_of }
+import ../house { Seat, name_of, party_of }
 import ../ride { Ride }
 import ../rider { Rider, rival_reach, sight, whip_reach }
 import ../trail { island_half_length }
@@ -76,12 +76,12 @@ fn pixel(camera: Camera, place: Vector) -> Point {
 }
 
 pub fn paint_badges(pen: Pen, camera: Camera, ride: Ride) {
-  for rider in ride.riders.sorted_by(rider => -rider.place.y) {
-    drawn_at(pen, camera.spot(rider.place, up: badge_height), () => paint_badge(pen, ride, rider))
+  if ride.motions[ride.current()].order is :persuade(seat, _) {
+    paint_name(pen, camera, ride, seat)
   }
 
-  if ride.motions[ride.current()].order is :persuade(seat, _) {
-    paint_name(pen, camera, ride.riders[seat])
+  for rider in ride.riders.sorted_by(rider => -rider.place.y) {
+    drawn_at(pen, camera.spot(rider.place, up: badge_height), () => paint_badge(pen, ride, rider))
   }
 }
 
@@ -125,14 +125,21 @@ fn paint_bristle(pen: Pen, bristle: F64) {
   write(pen, ink, "!", 0.0, 0.05, 0.85)
 }
 
-fn paint_name(pen: Pen, camera: Camera, rider: Rider) {
-  spot = camera.spot(rider.place, up: badge_height + 0.5)
+// The name flies ahead of the whole House, where it hides nobody, on a string that ends in a halo
+// round the member's badge.
+fn paint_name(pen: Pen, camera: Camera, ride: Ride, seat: Seat) {
+  var foremost = ride.horse.place.y
+  for rider in ride.riders { foremost = max(foremost, rider.place.y) }
 
   // The name stays large enough to read on any screen.
-  drawn_at(pen, Spot { x: spot.x, y: spot.y - 20.0, scale: 24.0 }, () => {
-    polygon(pen, gold, [(-0.35, 0.3), (0.35, 0.3), (0.0, 0.9)])
-    paint_tag(pen, name_of(rider.seat), gold, ink)
-  })
+  ahead = camera.spot(Vector { y: foremost }, up: badge_height + 0.5)
+  tag = Spot { x: ahead.x, y: ahead.y - 14.0, scale: 24.0 }
+  badge = camera.spot(ride.riders[seat].place, up: badge_height)
+  string = [(badge.x, badge.y), (tag.x, tag.y)]
+  line(pen, ink, 4.5, string)
+  line(pen, gold, 3.0, string)
+  disc(pen, gold, badge.x, badge.y, 0.8 * badge.scale)
+  drawn_at(pen, tag, () => paint_tag(pen, name_of(seat), gold, ink))
 }
 
 fn paint_tag(pen: Pen, text: Str, background: Str, color: Str) {

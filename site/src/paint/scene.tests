@@ -142,7 +142,7 @@ test "each member is seen to pass, and to call out, on the side that the Gazette
   tab = open_game(width: 390)
   var twin = start_meddling(tab)
 
-  // The light is nearly white at these rocks, and no name tag hides a call.
+  // The light is nearly white at these rocks.
   var watched = List<(Int, Sightings)>()
   for number in [2, 4] {
     watched.push((number, watch_rock(tab, edit twin, 260.0 * F64(number))))
@@ -206,10 +206,13 @@ test "between rocks, the badges show who thinks what, who's cross and who's to b
   expect Set.of(due.map(badge => badge.1)) == Set.of([aye_blue, no_red, bristling_orange, ink])
   expect found == due
 
-  // The third order names a member. The point under their name is the same size at any distance.
+  // The third order names a member. They have a halo, and their name is ahead of everyone.
   ride_to(edit twin, 620.0)
   :persuade(target, _) = twin.motions[2].order else panic("the third order names a member")
-  expect has_color(tab, Spot { ..spot_of(twin, target, 3.4), scale: 1.0 }, 0.0, 5.0, gold)
+  expect [-0.55, 0.55].all(up => has_color(tab, spot_of(twin, target, 2.9), 0.0, up, gold))
+  leader = twin.riders.max_by(rider => rider.place.y) else panic("the House has members")
+  ahead = Spot { ..camera_on(twin).spot(Vector { y: leader.place.y }, up: 3.4), scale: 1.0 }
+  expect [-76.0, 76.0].all(right => has_color(tab, ahead, right, 14.0, gold))
 }
 
 test "the name of the member who's to be persuaded leaves the pair ahead their badges" {
