@@ -58,6 +58,13 @@ test "a key whose release is never reported is dropped when the ride resumes" {
   expect whip_column(tab) is some(460..=490)
 }
 
+test "the ride stays paused while Escape is held down" {
+  tab = mount_up()
+  tab.key_down("escape")
+  tab.key_repeat("escape")
+  expect tab.is_visible("The House is grazing")
+}
+
 test "leaving the tab pauses a ride, but not the title" {
   tab = open_game()
   tab.hide()
