@@ -65,6 +65,22 @@ test "the ride stays paused while Escape is held down" {
   expect tab.is_visible("The House is grazing")
 }
 
+test "a key that's held pauses or resumes the ride once, however often it repeats" {
+  set_time_limit(2m)
+  tab = mount_up()
+  (focused, key) =
+    each((css("canvas"), "escape"), ("Mute", "escape"), ("Pause", "enter"), ("Pause", "space"))
+  for repeats in 0..=2 {
+    tab.focus(focused)
+    for is_paused in [true, false] {
+      tab.key_down(key)
+      for _ in 0..repeats { tab.key_repeat(key) }
+      tab.key_up(key)
+      expect tab.is_visible("The House is grazing") == is_paused
+    }
+  }
+}
+
 test "leaving the tab pauses a ride, but not the title" {
   tab = open_game()
   tab.hide()
