@@ -18,7 +18,13 @@ pub view TitleCard() {
 }
 
 pub view PauseDialog() {
-  <dialog.Dialog class="recess paper" aria-label="Paused" on.close={game.resume()}>
+  // The Escape that opened the dialog may still be down, and its repeats would close it again.
+  <dialog.Dialog
+    class="recess paper"
+    aria-label="Paused"
+    on.close={game.resume()}
+    on.keydown.escape={if event.repeat { event.prevent_default() }}
+  >
     <h2>"The House is grazing"</h2>
     <Advice/>
     <div class="row">
