@@ -35,18 +35,33 @@ test "the rock's signpost has Aye on the left, and No on the right" {
   expect column_has(tab, 500.0, no_red) and not column_has(tab, 500.0, aye_blue)
 }
 
-test "a finger leads the horse from below, so as not to hide it" {
+fn mount_up_by_touch() -> BrowserTab {
   tab = open_blank_tab()
   tab.add_touch_screen()
   tab.resize(960, 640)
   tab.visit("/")
   tab.set_frame_rate(4)
   tab.tap("Mount up")
+  tab
+}
+
+test "a finger leads the horse from below, so as not to hide it" {
+  tab = mount_up_by_touch()
   tab.finger_down(css("canvas"), 480, 505)
   tab.finger_move(css("canvas"), 540, 505)
   wait(3s)
   tab.finger_up()
   wait(1s)
+  expect whip_column(tab) is some(520..=550)
+}
+
+test "a finger goes on leading the horse after another has brushed the screen" {
+  tab = mount_up_by_touch()
+  tab.finger_down(css("canvas"), 480, 505)
+  tab.finger_down(css("canvas"), 900, 400, finger: 2)
+  tab.finger_up(finger: 2)
+  tab.finger_move(css("canvas"), 540, 505)
+  wait(3s)
   expect whip_column(tab) is some(520..=550)
 }
 
