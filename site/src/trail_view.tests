@@ -65,6 +65,25 @@ test "a finger goes on leading the horse after another has brushed the screen" {
   expect whip_column(tab) is some(520..=550)
 }
 
+test "the horse follows the newest finger that's still down, in whatever order they're lifted" {
+  set_time_limit(2m)
+  tab = mount_up_by_touch()
+  columns = [540, 420, 480]
+  var down: List<Int> = [0, 1, 2]
+  for index in down {
+    tab.finger_down(css("canvas"), F64(columns[index]), 505, finger: index + 1)
+  }
+
+  for _ in 0..2 {
+    // Moving a finger, even the oldest, doesn't change which one leads.
+    tab.finger_move(css("canvas"), F64(columns[down[0]]), 506, finger: down[0] + 1)
+    tab.finger_up(finger: down.remove(each(0..down.size)) + 1)
+    wait(3s)
+    found = whip_column(tab) else panic("the Whip is in sight")
+    expect (found - columns[down[down.size - 1]]).abs() <= 20
+  }
+}
+
 fn has_whip_at_lower_left(tab: BrowserTab) -> Bool {
   for y in 730..830 by 10 {
     for x in 0..100 by 10 {
