@@ -11,7 +11,9 @@ const finger_clearance = 50.0
 data Press { pointer_id: Int, x: F64, y: F64 }
 
 var held_keys = Set<Text>()
-var press: Press? = none
+
+// The pointers that are down, oldest first. The newest leads the horse.
+var presses = List<Press>()
 
 pub fn key_down(event: KeyEvent) {
   if aid_for(event.code) is none or event.ctrl or event.meta or event.alt { return }
@@ -22,15 +24,21 @@ pub fn key_down(event: KeyEvent) {
 pub fn key_up(event: KeyEvent) { @held_keys.swap_remove(event.code) }
 
 pub fn pointer_down(event: PointerEvent) {
-  if event.button == 0 { @press = press_of(event) }
+  if event.button != 0 { return }
+
+  // A mouse's last release may never have been reported.
+  pointer_up(event)
+  @presses.push(press_of(event))
 }
 
 pub fn pointer_move(event: PointerEvent) {
-  if @press?.pointer_id == event.id { @press = press_of(event) }
+  if @presses.find_where(press => press.pointer_id == event.id) is some(index) {
+    @presses[index] = press_of(event)
+  }
 }
 
 pub fn pointer_up(event: PointerEvent) {
-  if @press?.pointer_id == event.id { @press = none }
+  @presses.retain(press => press.pointer_id != event.id)
 }
 
 fn press_of(event: PointerEvent) -> Press {
@@ -43,7 +51,7 @@ fn press_of(event: PointerEvent) -> Press {
 
 pub fn let_go() {
   @held_keys = Set<Text>()
-  @press = none
+  @presses = []
 }
 
 // The canvas fills the window.
@@ -54,7 +62,7 @@ pub fn camera_on(ride: Ride) -> Camera {
 
 // The place on the ground that the pointer is leading the horse to.
 pub fn lure(ride: Ride) -> Vector? {
-  held = try @press
+  held = try @presses.last()
   camera_on(ride).place_at(held.x, held.y)
 }
 
