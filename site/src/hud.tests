@@ -66,3 +66,9 @@ test "votes that were cast behind the title don't count" {
   expect tab.is_visible("Bill 1 of 7") and tab.texts(css(".clock")) == ["Rock in 26 s"]
   expect tab.count(css(".score .missed, .announcement")) == 0
 }
+
+test "on a narrow phone, the Mute button leaves the gaits in view" {
+  tab = open_game(width: 320, height: 568)
+  tab.click("Mount up")
+  expect not tab.bounding_box("Mute").overlaps(tab.bounding_box(css(".gaits")))
+}
