@@ -72,3 +72,33 @@ test "on a narrow phone, the Mute button leaves the gaits in view" {
   tab.click("Mount up")
   expect not tab.bounding_box("Mute").overlaps(tab.bounding_box(css(".gaits")))
 }
+
+// Narrow phones, either side of each change in the layout, and a monitor.
+const windows = [
+  (320, 568), (344, 880), (360, 640), (480, 320), (568, 320), (600, 800), (601, 800), (844, 390),
+  (1150, 700), (1151, 700), (1920, 1080),
+]
+
+test "in any window, the orders, the result, the gaits and the buttons keep clear of each other" {
+  set_time_limit(3m)
+  tab = open_game(width: 390)
+  tab.click("Mount up")
+
+  // The third order is the longest, and it's read while the second result is announced.
+  wait(54.5s)
+  tab.click("Pause")
+  wait(1s)
+  expect tab.is_visible("Your orders: Get Dame Prudence Stiff to vote No")
+  for (width, height) in windows {
+    tab.resize(width, height)
+    boxes = tab.bounding_boxes(css(".bill, .announcement, .gaits, .tools"))
+    expect boxes.size == 4
+    for index, box in boxes {
+      expect box.x >= 0.0 and box.x + box.width <= F64(width)
+      expect not boxes[..index].any(other => other.overlaps(box))
+    }
+
+    // The camera keeps the riders above this.
+    expect boxes[2..].all(box => box.y >= F64(height - 60))
+  }
+}
