@@ -1,6 +1,6 @@
-.boards, .announcer, .gaits { position: absolute; pointer-events: none; line-height: 1.25 }
+.boards, .gaits { position: absolute; pointer-events: none; line-height: 1.25 }
 
-.boards { inset: 14px 14px auto; display: flex; justify-content: space-between; align-items: start; gap: 6px }
+.boards { inset: 14px 14px auto; display: grid; grid-template-columns: 1fr auto 1fr; align-items: start; gap: 6px }
 .boards section { display: grid; gap: 4px; padding: 10px 14px 12px }
 header { display: flex; justify-content: space-between; align-items: center; min-height: 1.3rem }
 h2 { font-size: 1.4rem; font-weight: bold }
@@ -15,7 +15,7 @@ h2 { font-size: 1.4rem; font-weight: bold }
 .score .missed, .outcome { background: var(--faded-ink) }
 .score .met, .outcome.met { background: var(--success-green) }
 
-.count { width: min(19rem, 36vw) }
+.count { grid-area: 1 / 3; justify-self: end; width: min(19rem, 36vw) }
 .clock { padding-inline: 6px; border-radius: 4px; white-space: nowrap }
 .clock.is-close { background: var(--ink); color: var(--gold) }
 .figures { display: flex; justify-content: space-between; font-size: 1.2rem }
@@ -27,7 +27,7 @@ h2 { font-size: 1.4rem; font-weight: bold }
 /* The gap marks half the House. */
 .benches i:nth-child(12) { margin-right: 7px }
 
-.announcer { top: 14px; left: 50%; translate: -50%; width: min(21rem, 92vw) }
+.announcer { grid-area: 1 / 2; width: 21rem }
 .announcement { display: grid; gap: 3px; justify-items: center; padding: 10px 14px; text-align: center }
 .announcement h2 { font-size: 1.8rem }
 .outcome { padding: 2px 12px; border-radius: 1em; color: white; font-weight: bold }
@@ -46,7 +46,8 @@ h2 { font-size: 1.4rem; font-weight: bold }
 
 @media (max-width: 1150px) {
   /* With no room between the boards, the result covers the count while the House regroups. */
-  .announcer { left: auto; right: 14px; translate: none }
+  .boards { grid-template-columns: auto minmax(0, 1fr) }
+  .count, .announcer { grid-area: 1 / 2; justify-self: end; max-width: 100% }
 }
 
 @media (max-width: 600px), (max-height: 520px) {
@@ -60,13 +61,16 @@ h2 { font-size: 1.4rem; font-weight: bold }
   .benches i { height: 9px }
   .bill { width: 15rem }
   .count, .announcer { width: 16rem }
-  .announcer { top: 6px; right: 6px }
   .announcement { gap: 0; padding-block: 5px }
   .count .caption { letter-spacing: 0 }
 }
 
 @media (max-width: 600px) and (orientation: portrait) {
-  .boards { flex-direction: column }
-  .bill, .count { width: 100% }
-  .announcer { top: 120px; width: calc(100% - 12px) }
+  .boards { grid-template-columns: minmax(0, 1fr) }
+  .bill, .count, .announcer { width: 100% }
+  .count, .announcer { grid-area: 2 / 1 }
+}
+
+@media (max-width: 359px) {
+  .gaits li { padding-inline: 4px }
 }

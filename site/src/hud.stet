@@ -6,9 +6,12 @@ import ./record { Entry }
 import ./trail { rock_count }
 
 pub view Hud() {
-  <div class="boards"><BillBoard/><CountBoard/></div>
-  <div class="announcer" role="status">
-    if game.announcement is some(entry) { <Announcement entry={entry}/> }
+  <div class="boards">
+    <BillBoard/>
+    <CountBoard/>
+    <div class="announcer" role="status">
+      if game.announcement is some(entry) { <Announcement entry={entry}/> }
+    </div>
   </div>
   <ol class="gaits paper" aria-label="Gait">
     for gait in Gait.all {
