@@ -1,4 +1,4 @@
-import test_tabs { BrowserTab, becomes_true, css, wait }
+import test_tabs { BrowserTab, becomes_true, css, role, wait }
 import ./agenda { motions_for }
 import ./helpers { mount_up, open_game }
 import ./house { Party, seats }
@@ -134,6 +134,16 @@ test "every vote fits on the paper, by bill or by member" {
     expect not tab.overflows_horizontally(css("html"))
     tab.set_printing(false)
   }
+}
+
+test "on a monitor, the table by member shows its last column" {
+  set_time_limit(5m)
+  tab = open_game("/?day=2", width: 390)
+  tab.click("Mount up")
+  wait(190s)
+  tab.resize(1280, 800)
+  tab.click("By member")
+  expect not tab.overflows_horizontally(role(:region, "Each member's votes"))
 }
 
 test "an address with no sensible day opens the first" {
