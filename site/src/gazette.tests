@@ -114,13 +114,27 @@ test "when the Whip meddles, the record matches what was announced on the trail"
 // An A4 sheet has about this many pixels between its margins.
 const sheet_width = 718
 
-test "every vote fits on the paper, by bill or by member" {
-  set_time_limit(5m)
+// A column can't be narrower than the longest word of its bill's title.
+fn letters_across(day: Int) -> Int {
+  motions_for(day)
+    .sum(motion => motion.bill.title.words().list().map(word => word.size).max() else 0)
+}
 
-  // Of the first hundred days, this one has the longest words in its bills' titles.
-  tab = open_game("/?day=2", width: 390)
+fn widest_of(days: Int) -> Int {
+  List.filled_by(days, index => index + 1).max_by(letters_across) else panic("there are days")
+}
+
+test "every vote fits on a monitor and on the paper, by bill or by member" {
+  set_time_limit(5m)
+  tab = open_game("/?day={each(2, widest_of(5000))}", width: 390)
   tab.click("Mount up")
   wait(190s)
+  tab.click("By member")
+  for width in [1100, 1280, 1920] {
+    tab.resize(width, 800)
+    expect not tab.overflows_horizontally(role(:region, "Each member's votes"))
+  }
+
   tab.resize(sheet_width, 1000)
   for (arrangement, votes) in [
     ("By bill", ".voters li"),
