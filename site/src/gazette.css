@@ -42,7 +42,7 @@ li { margin: 0 }
 
 .gazette :global(tr) { --row-background: var(--paper) }
 .gazette :global(th) { padding-block: 6px; background: var(--paper) }
-.gazette :global(th), .gazette :global(th *) { white-space: normal }
+.gazette :global(th), .gazette :global(th *), .gazette :global(td) { white-space: normal }
 
 @media screen and (max-width: 720px) {
   .division { grid-template-columns: 1fr 1fr; column-gap: 14px }

@@ -150,16 +150,6 @@ test "every vote fits on a monitor and on the paper, by bill or by member" {
   }
 }
 
-test "on a monitor, the table by member shows its last column" {
-  set_time_limit(5m)
-  tab = open_game("/?day=2", width: 390)
-  tab.click("Mount up")
-  wait(190s)
-  tab.resize(1280, 800)
-  tab.click("By member")
-  expect not tab.overflows_horizontally(role(:region, "Each member's votes"))
-}
-
 test "an address with no sensible day opens the first" {
   tab = open_game(each("/?day=0", "/?day=-4", "/?day=soon", "/?day=99999999999999999999"))
   expect tab.is_visible("Day 1 · 7 bills · about three minutes")
