@@ -1,5 +1,5 @@
 // The player's horse.
-import ./trail { Step }
+import ./trail { Step, half_width, keeps_to_branch, rock_count }
 import ./vector { Vector }
 
 // Speeds are in meters a second. `radius` is that of the tightest circle that the horse can ride.
@@ -38,17 +38,13 @@ pub data Horse {
 } where -1.0 <= heading <= 1.0
 
 pub fn Horse.advance(edit self, seconds: Step, reins: Reins, house_y: F64) {
-  // Whatever the rider asks for, the horse turns no tighter than the gait that it's in allows.
-  claim (@heading - old @heading).abs() <= widest_turn(@gait, seconds) + 1e-9
+  claim is_fair_step(old self, self, seconds)
 
   // Among the House, it turns that tightly whenever it's asked to.
   claim if old @place.y - house_y >= -tether and reins.heading.abs() <= widest_heading {
     (@heading - reins.heading).abs()
       <= max(0.0, (old @heading - reins.heading).abs() - widest_turn(@gait, seconds)) + 1e-9
   }
-
-  // It can't drop from a charge to a trot for one sharp turn.
-  claim (Int(@gait) - Int(old @gait)).abs() <= 1
 
   obeyed = within_tether(reins, @place.y - house_y)
   @shift_toward(obeyed.gait, seconds)
@@ -59,6 +55,17 @@ pub fn Horse.advance(edit self, seconds: Step, reins: Reins, house_y: F64) {
 
   @place.y += distance * @heading.cos()
   @place.x = trail.move_across(@place.x, @place.x + distance * @heading.sin(), @place.y)
+}
+
+// Whatever the rider asks for, the horse turns no tighter than the gait that it's in allows, and
+// can't drop from a charge to a trot for one sharp turn. Nor can it jump a fence or an island.
+pub spec fn is_fair_step(before: Horse, after: Horse, seconds: F64) -> Bool {
+  (after.heading - before.heading).abs() <= widest_turn(after.gait, seconds) + 1e-9
+    and (Int(after.gait) - Int(before.gait)).abs() <= 1
+    and after.place.x.abs() < half_width
+    and every index in 0..rock_count {
+      keeps_to_branch(before.place.x, after.place.x, after.place.y, index)
+    }
 }
 
 fn turned(heading: F64, wanted: F64, sharpest: F64) -> F64 {

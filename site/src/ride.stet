@@ -1,7 +1,7 @@
 // One day's ride, from the first bill to the last rock.
 import ./agenda { Motion, motions_for }
 import ./division { Division, Side, Tally, is_counted, side_of }
-import ./horse { Horse, Reins }
+import ./horse { Horse, Reins, is_fair_step }
 import ./house { house_size }
 import ./rider { Rider, Surroundings, advance_all, is_stride, minds_crowding }
 import ./trail {
@@ -131,6 +131,8 @@ pub fn Ride.advance(edit self, seconds: Step, reins: Reins) {
       }
     }
   }
+
+  claim is_fair_step(old @horse, @horse, seconds)
 
   // Nobody can hang back to hold up a vote.
   claim every seat in 0..house_size {
