@@ -37,9 +37,7 @@ pub fn pointer_move(event: PointerEvent) {
   }
 }
 
-pub fn pointer_up(event: PointerEvent) {
-  @presses.retain(press => press.pointer_id != event.id)
-}
+pub fn pointer_up(event: PointerEvent) { @presses.retain(press => press.pointer_id != event.id) }
 
 fn press_of(event: PointerEvent) -> Press {
   Press {
