@@ -3,7 +3,8 @@ import ./agenda { Motion, motions_for }
 import ./division { Division, Side, Tally, is_counted, side_of }
 import ./horse { Horse, Reins, is_fair_step }
 import ./house { house_size }
-import ./rider { Rider, Surroundings, advance_all, is_stride, minds_crowding }
+import ./rider { Rider, Surroundings, advance_all, has_room, is_stride, minds_crowding }
+import ./temper { is_no_crosser }
 import ./trail {
   Step, house_pace, is_near_rock, is_on_trail, island_half_width, rock_at, rock_count,
 }
@@ -141,6 +142,13 @@ pub fn Ride.advance(edit self, seconds: Step, reins: Reins) {
 
   claim every seat in 0..house_size {
     minds_crowding(old @riders[seat], @riders[seat].temper, @horse.place, seconds)
+  }
+
+  // Nobody digs in without being crowded.
+  claim every seat in 0..house_size {
+    if has_room(old @riders[seat], old @riders, @horse.place) {
+      is_no_crosser(old @riders[seat].temper, @riders[seat].temper)
+    }
   }
 
   // A bill that's been decided is never reopened, and none is skipped.

@@ -1,7 +1,7 @@
 // How a member steers: by their own opinion, and by the riders nearby.
 import ./agenda { Stance }
 import ./house { Seat, party_of, rival_of }
-import ./temper { Temper, is_provoked, sits_out }
+import ./temper { Temper, is_no_crosser, is_provoked, sits_out }
 import ./trail { Step, is_on_trail, keeps_to_branch, rock_count }
 import ./vector { Vector }
 
@@ -46,6 +46,12 @@ pub fn advance_all(riders: [Rider], around: Surroundings, seconds: Step) -> List
     minds_crowding(riders[index], rider.temper, around.whip, seconds)
   }
 
+  claim every index, rider in result {
+    if has_room(riders[index], riders, around.whip) {
+      is_no_crosser(riders[index].temper, rider.temper)
+    }
+  }
+
   riders.map(rider => rider.advanced(riders, around, seconds))
 }
 
@@ -67,11 +73,21 @@ pub spec fn minds_crowding(before: Rider, after: Temper, whip: Vector, seconds: 
     })
 }
 
+// Neither the Whip nor any other member is within five meters.
+pub spec fn has_room(rider: Rider, riders: [Rider], whip: Vector) -> Bool {
+  is_well_clear(rider.place - whip) and every other in riders {
+    other.seat == rider.seat or is_well_clear(rider.place - other.place)
+  }
+}
+
+spec fn is_well_clear(offset: Vector) -> Bool { offset.x.abs() > 5.0 or offset.y.abs() > 5.0 }
+
 fn Rider.advanced(self, riders: [Rider], around: Surroundings, seconds: Step) -> Rider {
   claim never panics
   claim result.seat == @seat and result.stance.opinion == @stance.opinion
   claim is_stride(@place, result.place, seconds)
   claim minds_crowding(self, result.temper, around.whip, seconds)
+  claim if has_room(self, riders, around.whip) { is_no_crosser(@temper, result.temper) }
 
   var wish = @own_wish(around) + @push_from_whip(around.whip)
   var crowding = 4.0 * closeness(flank_gap(@place - around.whip), whip_elbow_room)
@@ -79,6 +95,7 @@ fn Rider.advanced(self, riders: [Rider], around: Surroundings, seconds: Step) ->
     // This only has to rule out NaN. A float that large no longer grows by small amounts.
     invariant is_within(wish, 1e20) and 0.0 <= crowding <= 1e20
     invariant if is_within(@place - around.whip, 0.8) { crowding >= 2.4 }
+    invariant if has_room(self, riders, around.whip) { crowding == 0.0 }
 
     if other.seat == @seat or (other.place - @place).length() > sight { continue }
     wish += @reaction_to(other)

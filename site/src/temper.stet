@@ -14,6 +14,8 @@ pub fn Temper.after(self, seconds: F64, crowding: F64) -> Temper {
     is_provoked(self, result, 2.0 * seconds)
   }
 
+  claim if 0.0 <= seconds <= 1.0 and crowding == 0.0 { is_no_crosser(self, result) }
+
   // Digging in always lasts its full time, and then ends.
   claim sits_out(self, result, seconds)
 
@@ -42,6 +44,11 @@ pub spec fn sits_out(before: Temper, after: Temper, seconds: F64) -> Bool {
 // The member has dug in, or else has gone at least this much further toward it.
 pub spec fn is_provoked(before: Temper, after: Temper, amount: F64) -> Bool {
   if before is :willing(was) and after is :willing(now) { was + amount - 1e-9 <= now }
+}
+
+// A willing member stays so, and gets no nearer to digging in.
+pub spec fn is_no_crosser(before: Temper, after: Temper) -> Bool {
+  if before is :willing(was) { after is :willing(now) and now <= was }
 }
 
 expect Temper.willing(0.5).after(100.0, 0.4) == :willing(0.5)
