@@ -195,7 +195,17 @@ fn having_heard(riders: [Rider], motion: Motion) -> List<Rider> {
   riders.map(rider => Rider { ..rider, stance: motion.stances[rider.seat] })
 }
 
-pub fn Ride.is_over(self) -> Bool { @decided == rock_count }
+pub fn Ride.is_over(self) -> Bool {
+  // The record has an entry for each decided bill, so none is left out of it.
+  claim result == (@decided == @motions.size)
+  claim if result {
+    every division in @divisions {
+      every vote in division.votes { vote is not none }
+    }
+  }
+
+  @decided == rock_count
+}
 
 // The index of the bill that's before the House, or of the last one once the ride is over.
 pub fn Ride.current(self) -> Int { min(@decided, rock_count - 1) }
