@@ -22,6 +22,19 @@ always has the same bills, orders and opinions.
 
 Stet's pages are experimental. This one has been tried only in Chromium.
 
+## Questions for the owner
+
+- **Should the Gazette outlast a reload?** It isn't saved, so a reload, or either of its buttons to
+  ride again, loses the day's record for good. The latest one could be kept on the device.
+- **Should a fence or an island turn the horse more sharply than its gait can?** They push it aside
+  at no cost. An island bends a charge round 10 meters, where its own circle is 16. The horse could
+  be slowed there instead.
+- **Should the dotted guide show the turning circle, or the path?** It shows the circle, out to 52°
+  and through any fence or island. A key straightens the horse at 32°, and the pointer at 40°, so at
+  a charge the guide's tip is up to a meter from where the horse would go.
+- **Should the keys be able to hold a canter?** Only the pointer can. The keys pass through it on
+  the way to a trot, and it could have a key of its own.
+
 ## The rules that it keeps
 
 **Proved,** however the player rides:
@@ -33,7 +46,7 @@ Stet's pages are experimental. This one has been tried only in Chromium.
 - Every member stays between the fences and never turns back. While the ride runs, each gains at
   least 4.9 meters a second until past the last rock, so nobody can hold up a vote.
 - A bill is decided in the step after all 24 have voted, and no sooner. The count has each of them
-  once.
+  once. The ride isn't over until all seven are decided.
 - A bill passes if and only if 13 or more vote Aye, so a tie fails.
 - The forecast counts each vote that's been cast, and each other member by the side that they're on.
 - The record has an entry for each decided bill, with that rock's own bill and order. It lists each
@@ -41,11 +54,14 @@ Stet's pages are experimental. This one has been tried only in Chromium.
   It marks just those who voted against their opinion, and calls an order met just when its lists
   show that.
 - Each faster gait has a wider turning circle. The horse's heading never turns faster than the
-  circle of the gait that it's in allows, and it never skips a gait.
+  circle of the gait that it's in allows, and it never skips a gait. It stays between the fences,
+  and keeps to one side of each island as the members do.
 - Each member holds their own opinion of the bill that's before the House. Friendship and rivalry
   are mutual.
 - A Whip within 0.8 meters brings a member to digging in at a rate that takes about half a second,
   even in the scramble. Digging in lasts six seconds, even if a new bill is read.
+- A member gets no nearer to digging in while the Whip and each other member are more than five
+  meters away, across the trail or along it.
 
 The proofs stop at places, headings and the record's entries. None covers what the page draws or
 prints, or the clock that moves the ride.
@@ -70,13 +86,17 @@ prints, or the clock that moves the ride.
 - At two rocks of one day, every member's horse and call are read from the canvas, and compared with
   the Gazette. A call is told by its color and its length. The rock, its island, the signpost and
   the badges are read back too.
-- The boards, the announcements and the Gazette show the right names and figures, and the Gazette
-  fits across an A4 sheet.
+- In a window of 320 to 2,560 pixels each way, the Whip and every member stay inside it, and above
+  the gaits and the buttons. Around the third rock, only a nearer badge hides a badge or a call.
+- The boards, the announcements and the Gazette show the right names and figures. The orders, the
+  result, the gaits and the buttons keep clear of each other, and the Gazette fits across a monitor
+  and an A4 sheet.
 - No order is met if everyone votes as they think, and a simple scripted player usually meets each.
-- The keys, the pointer, touch and pausing.
+- The keys, the pointer, touch with several fingers, and pausing.
 
-Nobody has listened to the sounds or looked at a paper printout. The rest of the drawing was checked
-by eye. Riders, badges and the signpost can hide one another.
+Nobody has listened to the sounds, and the printout has been seen only as a PDF. The rest of the
+drawing was checked by eye. Riders, badges and the signpost can hide one another. On the smallest
+phones the boards can cover the name of a member who's to be persuaded, who still has a halo.
 
 ## Where the brief was silent
 
@@ -85,6 +105,7 @@ by eye. Riders, badges and the signpost can hide one another.
   that they believe in. Other members can crowd them into it too, except in the scramble just after
   a bill is read.
 - The horse won't leave the House. About 15 meters ahead or behind, it changes gait by itself.
+- If several fingers are down, the newest leads the horse.
 - Leaving the window pauses the ride, and a reload starts the day again. Only muting is saved.
 
 ## The code

@@ -54,7 +54,7 @@ fn Camera.skyline(self) -> F64 {
 fn nearness_at(meters_behind: F64) -> F64 { (meters_behind / curve).exp() }
 
 // The pixels from the skyline down to the middle of the House. A low window has fewer, to keep a
-// rider at the rear above its foot.
+// rider at the rear above its foot, but even one that's all foot still gets a trail.
 fn Camera.drop(self) -> F64 {
   lowest_hooves = @height - covered_foot + coat_height * @scale_at(nearness_at(rear))
   fitting = (lowest_hooves - @skyline()) / nearness_at(rear)

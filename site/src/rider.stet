@@ -73,7 +73,7 @@ pub spec fn minds_crowding(before: Rider, after: Temper, whip: Vector, seconds: 
     })
 }
 
-// Neither the Whip nor any other member is within five meters.
+// The Whip and each other member are more than five meters away, across the trail or along it.
 pub spec fn has_room(rider: Rider, riders: [Rider], whip: Vector) -> Bool {
   is_well_clear(rider.place - whip) and every other in riders {
     other.seat == rider.seat or is_well_clear(rider.place - other.place)
