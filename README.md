@@ -9,6 +9,7 @@ anyone so hard that they dig in. At dusk, the Gazette prints the new laws and wh
 |-|-|
 | Steer | ← and →, or A and D |
 | Change gait | Hold ↑ or W to speed up, and ↓ or S to slow down. Let go to keep pace with the House |
+| Canter | Hold C |
 | Lead the horse | Press and drag on the trail, with a mouse or a finger |
 | Pause | Escape, or the button |
 
@@ -22,18 +23,26 @@ always has the same bills, orders and opinions.
 
 Stet's pages are experimental. This one has been tried only in Chromium.
 
-## Questions for the owner
+## The horse and its guide
 
-- **Should the Gazette outlast a reload?** It isn't saved, so a reload, or either of its buttons to
-  ride again, loses the day's record for good. The latest one could be kept on the device.
-- **Should a fence or an island turn the horse more sharply than its gait can?** They push it aside
-  at no cost. An island bends a charge round 10 meters, where its own circle is 16. The horse could
-  be slowed there instead.
-- **Should the dotted guide show the turning circle, or the path?** It shows the circle, out to 52°
-  and through any fence or island. A key straightens the horse at 32°, and the pointer at 40°, so at
-  a charge the guide's tip is up to a meter from where the horse would go.
-- **Should the keys be able to hold a canter?** Only the pointer can. The keys pass through it on
-  the way to a trot, and it could have a key of its own.
+- A key to speed up or slow down outranks C. If both of those are held they cancel, and C counts.
+  A key that's pressed with Ctrl, Alt or Meta is left to the browser.
+- The dotted guide shows the turning circle, as far as the horse could follow it. Each arm ends at
+  the sharpest heading that any control gives, about 40°, or where the horse would first brush a
+  fence or an island.
+- Fences and islands push the horse aside at no cost, and can do so more sharply than its gait turns.
+
+## The last Gazette
+
+- When the seventh bill of your ride is decided, its Gazette is kept on the device, in place of any
+  earlier one. An unfinished ride keeps nothing and erases nothing. Nor does the House that rides
+  behind the title card.
+- The title card then offers it, whichever day is in the address. Its buttons to ride go by its own
+  day.
+- Its bills, orders and votes are saved with it, so it stays as printed even if a later version
+  deals that day differently.
+- If the device won't save, the ride still ends with its Gazette. If what's saved can't be read, or
+  isn't a whole and consistent record, it isn't offered.
 
 ## The rules that it keeps
 
@@ -106,7 +115,8 @@ phones the boards can cover the name of a member who's to be persuaded, who stil
   a bill is read.
 - The horse won't leave the House. About 15 meters ahead or behind, it changes gait by itself.
 - If several fingers are down, the newest leads the horse.
-- Leaving the window pauses the ride, and a reload starts the day again. Only muting is saved.
+- Leaving the window pauses the ride, and a reload starts the day again. Only muting and the last
+  Gazette are saved.
 
 ## The code
 
