@@ -5,7 +5,7 @@ import ./vector { Vector }
 // How far off straight a key turns the horse. A sharper turn would lose it too much ground.
 const key_heading = 0.55
 
-pub type Aid = left | right | faster | slower
+pub type Aid = left | right | faster | slower | canter
 
 // Keys go by their position, so WASD is in the same place on any keyboard.
 pub table aid_for(code: Str) -> Aid? {
@@ -13,6 +13,7 @@ pub table aid_for(code: Str) -> Aid? {
   "ArrowRight" or "KeyD" => :right
   "ArrowUp" or "KeyW"    => :faster
   "ArrowDown" or "KeyS"  => :slower
+  "KeyC"                 => :canter
   else                   => none
 }
 
@@ -21,17 +22,18 @@ pub fn reins_for_keys(held: Set<Text>) -> Reins {
   gait: Gait = match balance(held, :slower, :faster) {
     1 => :charge
     -1 => :trot
-    else => :gallop
+    else => if is_held(held, :canter) { :canter } else { :gallop }
   }
 
   Reins { heading: key_heading * F64(balance(held, :left, :right)), gait }
 }
 
 fn balance(held: Set<Text>, less: Aid, more: Aid) -> Int {
-  is_less = held.any(code => aid_for(code) == some(less))
-  is_more = held.any(code => aid_for(code) == some(more))
+  (is_less, is_more) = (is_held(held, less), is_held(held, more))
   if is_less == is_more { 0 } else if is_more { 1 } else { -1 }
 }
+
+fn is_held(held: Set<Text>, aid: Aid) -> Bool { held.any(code => aid_for(code) == some(aid)) }
 
 // Leads the horse to a place that's moving along with the House.
 pub fn reins_toward(horse: Horse, target: Vector) -> Reins {

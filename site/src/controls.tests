@@ -13,6 +13,14 @@ expect holding(["ArrowLeft", "KeyA", "KeyW"]) == Reins { heading: -0.55, gait: :
 expect holding(["KeyD", "ArrowDown"]) == Reins { heading: 0.55, gait: :trot }
 expect holding(["ArrowLeft", "ArrowRight", "ArrowUp", "KeyS"]) == holding([])
 
+test "C asks for a canter, unless just one of the other paces is asked for" {
+  (up, down) = (each("ArrowUp", "KeyW"), each("ArrowDown", "KeyS"))
+  expect holding(["KeyC"]) == Reins { heading: 0.0, gait: :canter }
+  expect holding(["KeyC", "KeyA"]) == Reins { heading: -0.55, gait: :canter }
+  expect holding(["KeyC", up]).gait == :charge and holding([down, "KeyC"]).gait == :trot
+  expect holding([up, "KeyC", down]).gait == :canter
+}
+
 test "a horse that's led to a place gets there, and settles into a gallop" {
   var target = Vector { x: each(-11.0, 0.0, 4.0), y: each(-9.0, 0.0, 9.0) }
   var horse = Horse { place: Vector {} }

@@ -1,4 +1,4 @@
-import test_tabs { becomes_true, css, wait }
+import test_tabs { BrowserTab, becomes_true, css, wait }
 import ./agenda { motions_for }
 import ./helpers { mount_up, open_game }
 
@@ -35,15 +35,38 @@ test "a tie is announced as a failure, and then the next bill is read" {
   expect (tab.count(css(".benches .aye")), tab.count(css(".benches .no"))) == (16, 8)
 }
 
+fn gait_shown(tab: BrowserTab) -> Text { tab.texts(css(".gaits [aria-current=true]")).join(" ") }
+
 test "the gait follows the keys, and goes back to a gallop" {
+  set_time_limit(2m)
   tab = mount_up()
-  (key, gait) = each(("up", "Charge"), ("down", "Trot"))
-  tab.key_down(key)
+  (keys, gait) = each(
+    ("up", "Charge"),
+    ("down", "Trot"),
+    ("c", "Canter"),
+    ("c down", "Trot"),
+    ("c up", "Charge"),
+    ("c up down", "Canter"),
+  )
+  for key in keys.words() { tab.key_down(key) }
   wait(1s)
-  expect tab.texts(css(".gaits [aria-current=true]")) == [gait]
-  tab.key_up(key)
+  expect gait_shown(tab) == gait
+  for key in keys.words() { tab.key_up(key) }
   wait(1s)
-  expect tab.texts(css(".gaits [aria-current=true]")) == ["Gallop"]
+  expect gait_shown(tab) == "Gallop"
+}
+
+test "C with Ctrl, Alt or Meta is left to the browser" {
+  tab = mount_up()
+  tab.key_down(each("ctrl", "alt", "meta"))
+  tab.key_down("c")
+  wait(1s)
+  expect gait_shown(tab) == "Gallop"
+}
+
+test "the advice on the keys names the one for a canter" {
+  tab = open_game()
+  expect tab.has_text(css(".keys"), "C to canter")
 }
 
 test "a pause stops the clock, and starting again resets it" {

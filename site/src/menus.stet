@@ -50,7 +50,9 @@ view Advice() {
       <kbd>"↑"</kbd>
       " to speed up, "
       <kbd>"↓"</kbd>
-      " to slow down. "
+      " to slow down, "
+      <kbd>"C"</kbd>
+      " to canter. "
     </span>
     "Press and drag on the trail to lead your horse. The faster the gait, the wider it turns."
   </p>
