@@ -27,6 +27,10 @@ Stet's pages are experimental. This one has been tried only in Chromium.
 
 - A key to speed up or slow down outranks C. If both of those are held they cancel, and C counts.
   A key that's pressed with Ctrl, Alt or Meta is left to the browser.
+- The horse won't leave the House. About 15 meters ahead or behind, it settles into a gallop, and
+  answers at once when it's ridden back. A gallop on a slant loses ground, so a horse that's steered
+  there makes up a few meters at a charge now and then. With a key held, that's less than one change
+  of gait a second.
 - The dotted guide shows the turning circle, as far as the horse could follow it. Each arm ends at
   the sharpest heading that any control gives, about 40°, or where the horse would first brush a
   fence or an island.
@@ -113,7 +117,6 @@ phones the boards can cover the name of a member who's to be persuaded, who stil
 - A member who digs in ignores the Whip and their friends for six seconds, and heads for the side
   that they believe in. Other members can crowd them into it too, except in the scramble just after
   a bill is read.
-- The horse won't leave the House. About 15 meters ahead or behind, it changes gait by itself.
 - If several fingers are down, the newest leads the horse.
 - Leaving the window pauses the ride, and a reload starts the day again. Only muting and the last
   Gazette are saved.

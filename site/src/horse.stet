@@ -25,6 +25,14 @@ pub const widest_heading = 0.9
 // How far the horse will go ahead of the House, or drop behind it, before it changes gait unasked.
 pub const tether = 15.0
 
+// A horse that has reached its tether stays at the limit until it's this many meters nearer. That's
+// more than the briefest charge gains, so one change of gait never brings on another.
+const slack = 1.5
+
+// No gait keeps pace with the House on a slant, so a horse that's steered at the limit has to
+// alternate between two. These extra meters of room make it do that slowly.
+const steering_leeway = 2.5
+
 const seconds_per_gait = 0.22
 
 // What the rider asks for. A heading is in radians, and is positive to the right.
@@ -35,6 +43,7 @@ pub data Horse {
   heading: F64 = 0.0,
   gait: Gait = :gallop,
   seconds_in_gait: F64 = 0.0,
+  is_at_limit: Bool = false,
 } where -1.0 <= heading <= 1.0
 
 pub fn Horse.advance(edit self, seconds: Step, reins: Reins, house_y: F64) {
@@ -46,7 +55,7 @@ pub fn Horse.advance(edit self, seconds: Step, reins: Reins, house_y: F64) {
       <= max(0.0, (old @heading - reins.heading).abs() - widest_turn(@gait, seconds)) + 1e-9
   }
 
-  obeyed = within_tether(reins, @place.y - house_y)
+  obeyed = @keep_to_tether(reins, @place.y - house_y)
   @shift_toward(obeyed.gait, seconds)
 
   distance = @gait.speed * seconds
@@ -79,14 +88,28 @@ fn turned(heading: F64, wanted: F64, sharpest: F64) -> F64 {
 // The angle that a step takes up, on the gait's tightest circle.
 spec fn widest_turn(gait: Gait, seconds: F64) -> F64 { gait.speed * seconds / gait.radius }
 
-// A horse that's been left behind also straightens up, or it would never gain on the others.
-fn within_tether(reins: Reins, lead: F64) -> Reins {
-  if lead < -tether {
-    return Reins { heading: reins.heading.clamp(-0.6, 0.6), gait: :charge }
-  }
+// Returns the reins that the horse obeys. At the limit it won't ride any further from the House,
+// and gallops to keep pace. `lead` is how many meters it's ahead of the House's middle.
+fn Horse.keep_to_tether(edit self, reins: Reins, lead: F64) -> Reins {
+  spare = tether - lead.abs()
+  leeway = if reins.heading.abs() > 0.1 { steering_leeway } else { 0.0 }
+  is_riding_back = if lead > 0.0 { reins.gait is :trot | :canter } else { reins.gait == :charge }
+  @is_at_limit = not is_riding_back and spare < (if @is_at_limit { leeway + slack } else { 0.0 })
 
-  if lead > tether and reins.gait != :trot { return Reins { ..reins, gait: :canter } }
-  reins
+  // A gallop that isn't straight falls behind, so the horse charges until it has leeway again. It
+  // also straightens up while it's past its tether, or it might never gain on the others.
+  is_falling_behind = lead < -tether and @heading != 0.0
+  is_catching_up = lead < 0.0 and @gait == :charge and spare < leeway
+  Reins {
+    heading: if lead < -tether { reins.heading.clamp(-0.6, 0.6) } else { reins.heading },
+    gait: if not @is_at_limit {
+      reins.gait
+    } else if is_falling_behind or is_catching_up {
+      :charge
+    } else {
+      :gallop
+    },
+  }
 }
 
 // The horse goes through its gaits one at a time.
