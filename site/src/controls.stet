@@ -5,6 +5,9 @@ import ./vector { Vector }
 // How far off straight a key turns the horse. A sharper turn would lose it too much ground.
 const key_heading = 0.55
 
+// The sharpest heading that any control gives, which is the pointer's.
+pub const sharpest_heading = 0.7
+
 pub type Aid = left | right | faster | slower | canter
 
 // Keys go by their position, so WASD is in the same place on any keyboard.
@@ -39,7 +42,7 @@ fn is_held(held: Set<Text>, aid: Aid) -> Bool { held.any(code => aid_for(code) =
 pub fn reins_toward(horse: Horse, target: Vector) -> Reins {
   gap = target - horse.place
   Reins {
-    heading: gap.x.atan2(horse.gait.radius / 2.0 + 1.0).clamp(-0.7, 0.7),
+    heading: gap.x.atan2(horse.gait.radius / 2.0 + 1.0).clamp(-sharpest_heading, sharpest_heading),
     gait: gait_to_gain(gap.y),
   }
 }

@@ -20,7 +20,7 @@ claim every slow: Gait {
 expect Gait.gallop.speed == trail.house_pace
 
 // In radians from straight ahead. The horse won't turn its back on the herd.
-pub const widest_heading = 0.9
+const widest_heading = 0.9
 
 // How far the horse will go ahead of the House, or drop behind it, before it changes gait unasked.
 pub const tether = 15.0

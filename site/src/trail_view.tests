@@ -1,6 +1,7 @@
 import test_tabs { BrowserTab, TestColor, css, open_blank_tab, wait }
 import ./helpers { is_whip_yellow, mount_up, open_game, whip_column }
 import ./ride { Ride }
+import ./vector { Vector }
 
 with test_tabs
 
@@ -100,4 +101,30 @@ test "a horse that drops back along the fence stays in a tall window" {
   tab.key_down("left")
   wait(9s)
   expect has_whip_at_lower_left(tab)
+}
+
+// Whether the guide has a dot between these headings, on the circle of a gallop from this place.
+// A dot is much less blue than the trail, or than a pebble.
+fn has_guide_dot(tab: BrowserTab, start: Vector, direction: F64, from: F64, to: F64) -> Bool {
+  camera = Camera { width: 1920.0, height: 1280.0, house_y: 0.0 }
+  for step in 0..=20 {
+    heading = from + (to - from) * F64(step) / 20.0
+    turn = Vector { x: direction * (1.0 - heading.cos()), y: heading.sin() } * 8.0
+    spot = camera.spot(start + turn)
+    color = tab.color_at(css("canvas"), spot.x, spot.y)
+    if color.b < 100 and color.r > color.g > color.b + 40 { return true }
+  }
+
+  false
+}
+
+test "the dots of the guide are drawn out to 40°, and no further" {
+  tab = open_game(width: 1920, height: 1280)
+  tab.click("Mount up")
+  tab.click("Pause")
+  wait(1s)
+  for direction in [-1.0, 1.0] {
+    expect has_guide_dot(tab, Ride(1).horse.place, direction, 0.62, 0.7)
+    expect not has_guide_dot(tab, Ride(1).horse.place, direction, 0.73, 0.9)
+  }
 }

@@ -4,18 +4,22 @@ import browser
 import math { pi, tau }
 import ../agenda { Opinion }
 import ../camera { Camera, Spot }
+import ../controls { sharpest_heading }
 import ../division { Side }
-import ../horse { Horse, widest_heading }
+import ../horse { Horse }
 import ../house { Seat, name_of, party_of }
 import ../ride { Ride }
 import ../rider { Rider, rival_reach, sight, whip_reach }
-import ../trail { island_half_length }
+import ../trail { island_half_length, move_across }
 import ../vector { Vector }
 import ./costume { coat_of }
 import ./pen { Pen, Point, color_of, disc, drawn_at, gold, ink, line, paper, polygon, write }
 
 // In meters above the ground, which is just over a hat.
 const badge_height = 2.9
+
+// Even on the guide's longest arm, this many pieces are each under 20 centimeters.
+const guide_pieces = 120
 
 const grumbles = ["Harrumph!", "Shan't!", "I say!", "Never!", "Cad!"]
 
@@ -54,14 +58,20 @@ fn paint_tightest_turn(pen: Pen, camera: Camera, horse: Horse, direction: F64) {
   pen.set_line_dash(List<Int>())
 }
 
-// This is the path that the horse would take if it turned as hard as its gait allows.
+// This is the path that the horse would take if it turned as hard as its gait allows. It ends where
+// no control would turn it further, or where a fence or an island would push it aside.
 fn tightest_turn(horse: Horse, direction: F64) -> List<Vector> {
   radius = direction * horse.gait.radius
   center = horse.place + rightward_of(horse.heading) * radius
-  List.filled_by(13, step => {
-    heading = horse.heading + (direction * widest_heading - horse.heading) * F64(step) / 12.0
-    center - rightward_of(heading) * radius
-  })
+  turn = direction * sharpest_heading - horse.heading
+  var path: List<Vector> = [horse.place]
+  for piece in 1..=guide_pieces {
+    place = center - rightward_of(horse.heading + turn * F64(piece) / F64(guide_pieces)) * radius
+    if move_across(path[piece - 1].x, place.x, place.y) != place.x { break }
+    path.push(place)
+  }
+
+  path
 }
 
 fn rightward_of(heading: F64) -> Vector { Vector { x: heading.cos(), y: -heading.sin() } }
