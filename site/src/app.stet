@@ -10,7 +10,7 @@ import ./trail_view { TrailView }
 
 view Page() {
   <main class="light" on.keydown={key_down(event)} on.keyup={input.key_up(event)}>
-    if game.phase == :record { <Gazette/> } else { <Stage/> }
+    if game.phase is :reading(record) { <Gazette record={record}/> } else { <Stage/> }
   </main>
 }
 

@@ -3,7 +3,7 @@ import router
 import ./cues { cues_since, noises_of }
 import ./horse { Reins }
 import ./input
-import ./record { Entry, entries_of }
+import ./record { Entry, Record, entries_of, record_of }
 import ./ride { Ride }
 import ./sound
 
@@ -13,7 +13,7 @@ const longest_frame = 0.25
 
 const seconds_of_announcement = 4.5
 
-pub type Phase = title | riding | paused | record
+pub type Phase = title | riding | paused | reading(Record)
 
 pub var phase = Phase.title
 pub var ride = Ride(day_in_address())
@@ -38,7 +38,9 @@ pub fn start(day: Int) {
   resume()
 }
 
-pub fn start_next_day() { start(@ride.day.checked_add(1) else 1) }
+pub fn start_day_after(day: Int) { start(day.checked_add(1) else 1) }
+
+pub fn read(record: Record) { @phase = :reading(record) }
 
 pub fn pause() {
   if @phase == :riding { @phase = :paused }
@@ -81,7 +83,8 @@ fn play(seconds: F64) {
   before = noises_of(@ride)
   ride_for(seconds, input.reins(@ride))
   for cue in cues_since(before, @ride) { sound.play(cue) }
-  if @ride.is_over() and @announcement is none { @phase = :record }
+  record = record_of(@ride) else return
+  if @announcement is none { read(record) }
 }
 
 fn ride_for(seconds: F64, reins: Reins) {

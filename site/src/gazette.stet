@@ -4,42 +4,46 @@ import widgets/tabs
 import ./division { Side }
 import ./game
 import ./house { Seat, name_of }
-import ./record { Entry, rank_for }
+import ./record { Entry, Record, rank_for }
 import ./roll_call { RollCall }
 
-pub view Gazette() {
+pub view Gazette(record: Record) {
   <article class="gazette paper">
-    <Masthead/>
-    <Laws/>
-    <Votes/>
+    <Masthead record={record}/>
+    <Laws entries={record.entries}/>
+    <Votes entries={record.entries}/>
   </article>
 }
 
-view Masthead() {
+view Masthead(record: Record) {
+  live orders_met = record.entries.count(entry => entry.is_order_met)
+
   <header class="masthead">
-    <p class="caption">"The official record · Day {game.ride.day} · Price one carrot"</p>
+    <p class="caption">"The official record · Day {record.day} · Price one carrot"</p>
     <h1 tabindex="-1" autofocus>"The Saddlebag Gazette"</h1>
     <dl>
       <div>
         <dt class="caption">"Orders carried out"</dt>
-        <dd>"{game.orders_met} of {game.entries.size}"</dd>
+        <dd>"{@orders_met} of {record.entries.size}"</dd>
       </div>
-      <div><dt class="caption">"Your rank"</dt><dd>{rank_for(game.orders_met)}</dd></div>
+      <div><dt class="caption">"Your rank"</dt><dd>{rank_for(@orders_met)}</dd></div>
       <div>
         <dt class="caption">"Votes turned"</dt>
-        <dd>"{game.entries.sum(entry => entry.turned.size)}"</dd>
+        <dd>"{record.entries.sum(entry => entry.turned.size)}"</dd>
       </div>
     </dl>
     <div class="row">
-      <button class="primary" on.click={game.start_next_day()}>"Ride the next day"</button>
-      <button on.click={game.start(game.ride.day)}>"Ride this day again"</button>
+      <button class="primary" on.click={game.start_day_after(record.day)}>
+        "Ride the next day"
+      </button>
+      <button on.click={game.start(record.day)}>"Ride this day again"</button>
       <button on.click={Window.print()}><Icon name={icons.printer}/>"Print"</button>
     </div>
   </header>
 }
 
-view Laws() {
-  live passed = game.entries.filter(entry => entry.is_passed)
+view Laws(entries: List<Entry>) {
+  live passed = entries.filter(entry => entry.is_passed)
 
   <section class="laws">
     <h2>"Now the law of the land"</h2>
@@ -59,7 +63,7 @@ table Arrangement | label: Str {
   by_member       | "By member"
 }
 
-view Votes() {
+view Votes(entries: List<Entry>) {
   var arrangement = Arrangement.by_bill
 
   <section>
@@ -76,9 +80,9 @@ view Votes() {
     </tabs.Tabs>
     <tabs.Panel id="votes">
       if @arrangement == :by_member {
-        <RollCall entries={game.entries}/>
+        <RollCall entries={entries}/>
       } else {
-        for index, entry in game.entries key index {
+        for index, entry in entries key index {
           <DivisionReport number={index + 1} entry={entry}/>
         }
       }

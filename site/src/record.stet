@@ -17,6 +17,21 @@ pub data Entry {
   is_order_met: Bool,
 }
 
+// All that a Gazette prints. It stands alone, with no need of the ride or of the day's agenda.
+pub data Record { day: Int, entries: List<Entry> }
+
+// There's no record until the ride is over.
+pub fn record_of(ride: Ride) -> Record? {
+  claim (result is none) == (ride.decided < 7)
+  claim if result is some(record) {
+    record.day == ride.day and record.entries.size == 7 and every index, entry in record.entries {
+      matches(entry, ride.divisions[index]) and reports(entry, ride.motions[index])
+    }
+  }
+
+  if ride.is_over() { Record { day: ride.day, entries: entries_of(ride) } } else { none }
+}
+
 // The record has an entry for each bill that's been decided, and each matches the count at its
 // rock.
 pub fn entries_of(ride: Ride) -> List<Entry> {

@@ -15,6 +15,16 @@ test "a bill is printed only once it's decided, and a tie is printed as a failur
   expect entry.turned.is_empty() and not entry.is_order_met
 }
 
+test "a ride has a record only once its seventh bill is decided" {
+  var ride = Ride(5)
+  while ride.decided < 7 {
+    expect record_of(ride) is none
+    ride.advance(0.05, Reins {})
+  }
+
+  expect record_of(ride) == Record { day: 5, entries: entries_of(ride) }
+}
+
 fn verdict_with(ayes: Int) -> Text {
   Entry {
     bill: bills[0],
