@@ -1,7 +1,9 @@
 // Everything that the House might be asked to decide.
+import json { Json }
 
 // `law` is what holds if the bill passes, and `otherwise` is how things stand if it fails.
 pub data Bill { title: Text, law: Text, otherwise: Text }
+pub Bill is Json
 
 fn bill(title: Str, law: Str, otherwise: Str) -> Bill { Bill { title, law, otherwise } }
 

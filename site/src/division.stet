@@ -1,4 +1,5 @@
 // A division is the vote at one rock. This file is the only place where a vote can be cast.
+import json { Json }
 import ./house { house_size }
 import ./vector { Vector }
 
@@ -6,6 +7,8 @@ pub table Side | label: Str | direction: F64 {
   aye          | "Aye"      | -1.0
   no           | "No"       | 1.0
 }
+
+pub Side is Json
 
 pub fn Side.opposite(self) -> Side {
   claim result != self

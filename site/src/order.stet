@@ -1,4 +1,5 @@
 // What the player is told to bring about at a rock.
+import json { Json }
 import ./division { Division, Side }
 import ./house { Seat, name_of }
 
@@ -6,6 +7,7 @@ import ./house { Seat, name_of }
 const landslide_ayes = 16
 
 pub type Order = carry | defeat | landslide | dead_heat | persuade(seat: Seat, side: Side)
+pub Order is Json
 
 pub fn Order.wording(self) -> Text {
   match self {

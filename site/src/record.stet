@@ -1,10 +1,12 @@
 // The printed record of a day's ride.
+import json { Json }
 import ./agenda { Motion }
 import ./bills { Bill }
 import ./division { Division, Side }
-import ./house { Seat, seats }
+import ./house { Seat, house_size, seats }
 import ./order { Order }
 import ./ride { Ride }
+import ./trail { rock_count }
 
 // `turned` has those who voted against their own opinion.
 pub data Entry {
@@ -17,8 +19,34 @@ pub data Entry {
   is_order_met: Bool,
 }
 
+pub Entry is Json
+
 // All that a Gazette prints. It stands alone, with no need of the ride or of the day's agenda.
-pub data Record { day: Int, entries: List<Entry> }
+// Saved text that breaks one of these rules can't be read as a Record.
+pub type Record { pub readonly day: Int, pub readonly entries: List<Entry> }
+  where day >= 1 and has_distinct_bills(entries)
+  claim @entries.size == rock_count
+  claim every entry in @entries { is_consistent(entry) }
+
+pub Record is Json
+
+fn has_distinct_bills(entries: [Entry]) -> Bool {
+  Set.of(entries.map(entry => entry.bill.title)).size == entries.size
+}
+
+// Each member is listed once, and the verdicts on the bill and on the order follow from the lists.
+fn is_consistent(entry: Entry) -> Bool {
+  entry.ayes.size + entry.noes.size == house_size
+    and seats.all(seat => entry.ayes.has(seat) != entry.noes.has(seat))
+    and entry.turned == seats.filter(seat => entry.turned.has(seat))
+    and entry.is_passed == (entry.ayes.size > entry.noes.size)
+    and entry.is_order_met == shows_order_met(entry)
+}
+
+// A Gazette that's kept is the same when it's read again.
+pub proof fn reads_back(record: Record) {
+  claim json.try_decode<Record>(json.encode(record)) == some(record)
+}
 
 // There's no record until the ride is over.
 pub fn record_of(ride: Ride) -> Record? {
@@ -69,11 +97,11 @@ spec fn reports(entry: Entry, motion: Motion) -> Bool {
       == seats.filter(seat => lists(entry, seat, motion.stances[seat].opinion.side.opposite()))
 }
 
-spec fn lists(entry: Entry, seat: Seat, side: Side) -> Bool {
+fn lists(entry: Entry, seat: Seat, side: Side) -> Bool {
   if side == :aye { entry.ayes.has(seat) } else { entry.noes.has(seat) }
 }
 
-spec fn shows_order_met(entry: Entry) -> Bool {
+fn shows_order_met(entry: Entry) -> Bool {
   match entry.order {
     :carry => entry.ayes.size >= 13
     :defeat => entry.noes.size >= 12

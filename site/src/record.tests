@@ -49,3 +49,79 @@ expect rank_for(0) == "Passenger" and rank_for(7) == "Master of the Horse"
 expect rank_for(each(1, 2)) == "Stable Hand"
 expect rank_for(each(3, 4)) == "Junior Whip"
 expect rank_for(each(5, 6)) == "Chief Whip"
+
+// The Whip swerves in among the Ayes and stays there, which turns some votes.
+fn record_of_day(day: Int) -> Record {
+  var ride = Ride(day)
+  while not ride.is_over() {
+    ride.advance(0.05, Reins { heading: if ride.house_y < 10.0 { -0.55 } else { 0.0 } })
+  }
+
+  record_of(ride) else panic("the ride is over")
+}
+
+test "a record is the same after it's been saved and read again" {
+  record = record_of_day(each(1, 2, 3, Int.max_value()))
+  expect record.entries.any(entry => not entry.turned.is_empty())
+  expect json.try_decode<Record>(json.encode(record)) == some(record)
+}
+
+// This is saved as a Record is, but can hold anything.
+data Forgery { day: Int, entries: List<Entry> }
+Forgery is Json
+
+type Damage =
+  | on_both_sides
+  | on_both_in_place_of_another
+  | on_neither_side
+  | listed_twice
+  | turned_twice
+  | wrong_verdict
+  | wrong_outcome
+  | bill_repeated
+  | rock_missing
+  | rock_added
+  | no_such_day
+
+fn Forgery.suffer(edit self, damage: Damage, rock: Int) {
+  entry = @entries[rock]
+  match damage {
+    :on_both_sides => @entries[rock].noes.push(entry.ayes[0])
+    :on_both_in_place_of_another => @entries[rock].noes[0] = entry.ayes[0]
+    :on_neither_side => @entries[rock].noes = entry.noes[1..]
+    :listed_twice => @entries[rock].noes.push(entry.noes[0])
+    :turned_twice => @entries[rock].turned = [5, 5]
+    :wrong_verdict => @entries[rock].is_passed = not entry.is_passed
+    :wrong_outcome => @entries[rock].is_order_met = not entry.is_order_met
+    :bill_repeated => @entries[rock].bill = @entries[(rock + 1) % 7].bill
+    :rock_missing => _ = @entries.remove(rock)
+    :rock_added => @entries.push(Entry { ..entry, bill: Bill { ..entry.bill, title: "Eighth" } })
+    :no_such_day => @day = -rock
+  }
+}
+
+test "a record that's damaged at any rock can't be read" {
+  whole = Forgery { day: 1, entries: record_of_day(1).entries }
+  expect json.try_decode<Record>(json.encode(whole)) is not none
+  for damage in Damage.all {
+    for rock in 0..7 {
+      var forgery = copy whole
+      forgery.suffer(damage, rock)
+      expect json.try_decode<Record>(json.encode(forgery)) is none
+    }
+  }
+}
+
+test "nor can one that's cut short, lacks a part, or names a seat that isn't in the House" {
+  text = json.encode(record_of_day(1))
+  for size in 0..text.size {
+    expect json.try_decode<Record>(text.first_bytes(size)) is none
+  }
+
+  for field in ["day", "bill", "law", "order", "ayes", "turned", "is_passed", "is_order_met"] {
+    expect json.try_decode<Record>(text.replace("\"{field}\"", "\"other\"")) is none
+  }
+
+  expect json.try_decode<Record>(text.replace("23]", "24]")) is none
+  expect json.try_decode<Record>(text.replace(`"persuade":[3,`, `"persuade":[24,`)) is none
+}
