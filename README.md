@@ -45,8 +45,9 @@ Stet's pages are experimental. This one has been tried only in Chromium.
   day.
 - Its bills, orders and votes are saved with it, so it stays as printed even if a later version
   deals that day differently.
-- If the device won't save, the ride still ends with its Gazette. If what's saved can't be read, or
-  isn't a whole and consistent record, it isn't offered.
+- If the device won't save, the ride still ends with its Gazette, which says so. Any earlier one
+  stays kept. If what's saved can't be read, or isn't a whole and consistent record, it isn't
+  offered.
 
 ## The rules that it keeps
 

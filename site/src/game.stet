@@ -1,5 +1,6 @@
 // The state of the game, and the clock that moves it.
 import router
+import storage
 import ./cues { cues_since, noises_of }
 import ./horse { Reins }
 import ./input
@@ -17,6 +18,13 @@ pub type Phase = title | riding | paused | reading(Record)
 
 pub var phase = Phase.title
 pub var ride = Ride(day_in_address())
+
+// Stet's notice of a failed save would stay over the gaits for the whole of the next ride.
+live archive = storage.slot<Record?>("gazette", none, shows_notice: false)
+pub live has_failed_to_keep = @archive.has_failed
+
+// The record of the last ride that was finished on this device.
+pub live kept_record = @archive.value
 
 pub live entries = entries_of(@ride)
 pub live orders_met = @entries.count(entry => entry.is_order_met)
@@ -80,10 +88,13 @@ fn parade(seconds: F64) {
 }
 
 fn play(seconds: F64) {
-  before = noises_of(@ride)
+  (before, was_over) = (noises_of(@ride), @ride.is_over())
   ride_for(seconds, input.reins(@ride))
   for cue in cues_since(before, @ride) { sound.play(cue) }
   record = record_of(@ride) else return
+
+  // It's kept at once, since the page may be left while the last result is still showing.
+  if not was_over { @archive.set(copy record) }
   if @announcement is none { read(record) }
 }
 

@@ -10,6 +10,7 @@
 
 .masthead { display: grid; gap: 14px; text-align: center }
 .masthead .row { justify-content: center }
+.unkept { font-style: italic }
 h1 { font-size: clamp(2.2rem, 6.5vw, 4.2rem); font-weight: bold; line-height: 1.05; outline: none }
 h2 { font-size: 1.7rem; font-weight: bold; text-align: center }
 h3 { font-size: 1.25rem; font-weight: bold }
@@ -51,7 +52,7 @@ li { margin: 0 }
 
 @media print {
   .gazette { display: block; border: none; box-shadow: none }
-  .masthead .row, .gazette :global([role="tablist"]) { display: none }
+  .masthead .row, .unkept, .gazette :global([role="tablist"]) { display: none }
   .laws { margin-block: 20px }
 
   /* Paper can't scroll, so the table's ten columns have to fit across it. */

@@ -39,6 +39,9 @@ view Masthead(record: Record) {
       <button on.click={game.start(record.day)}>"Ride this day again"</button>
       <button on.click={Window.print()}><Icon name={icons.printer}/>"Print"</button>
     </div>
+    if game.has_failed_to_keep {
+      <p class="unkept">"This device wouldn't save the Gazette, so print it if you want a copy."</p>
+    }
   </header>
 }
 

@@ -1,5 +1,8 @@
-// What the page tests share.
+// What the tests share.
 import test_tabs { BrowserTab, TestColor, css, open_blank_tab }
+import ./horse { Reins }
+import ./record { Record, record_of }
+import ./ride { Ride }
 
 // Few frames and a small window keep a long ride cheap.
 pub fn open_game(address: Str = "/", width: Int = 960, height: Int = 640) -> BrowserTab {
@@ -14,6 +17,16 @@ pub fn mount_up(address: Str = "/") -> BrowserTab {
   tab = open_game(address)
   tab.click("Mount up")
   tab
+}
+
+// The Whip swerves in among the Ayes and stays there, which turns some votes.
+pub fn record_of_day(day: Int) -> Record {
+  var ride = Ride(day)
+  while not ride.is_over() {
+    ride.advance(0.05, Reins { heading: if ride.house_y < 10.0 { -0.55 } else { 0.0 } })
+  }
+
+  record_of(ride) else panic("the ride is over")
 }
 
 pub fn is_whip_yellow(color: TestColor) -> Bool { color.r > 200 and color.g > 140 and color.b < 30 }

@@ -14,7 +14,7 @@
 h1 { font-size: 2.9rem; font-weight: bold; line-height: 0.95; text-align: center }
 h1 small { display: block; font-size: 1.2rem; font-style: italic; font-weight: normal; letter-spacing: 0 }
 .title-card .caption { text-align: center }
-.title-card button { min-height: 48px; font-size: 1.25rem; font-weight: bold }
+.title-card .primary { min-height: 48px; font-size: 1.25rem; font-weight: bold }
 .premise, .advice, .keys { line-height: 1.3 }
 
 .advice {

@@ -13,6 +13,9 @@ pub view TitleCard() {
     </p>
     <Advice/>
     <button class="primary" autofocus on.click={game.start(game.ride.day)}>"Mount up"</button>
+    if game.kept_record is some(record) {
+      <button on.click={game.read(record)}>"Read the last Gazette (day {record.day})"</button>
+    }
     <p class="caption">"Day {game.ride.day} · {rock_count} bills · about three minutes"</p>
   </section>
 }

@@ -1,4 +1,5 @@
 import ./bills { bills }
+import ./helpers { record_of_day }
 import ./horse { Reins }
 
 test "a bill is printed only once it's decided, and a tie is printed as a failure" {
@@ -49,16 +50,6 @@ expect rank_for(0) == "Passenger" and rank_for(7) == "Master of the Horse"
 expect rank_for(each(1, 2)) == "Stable Hand"
 expect rank_for(each(3, 4)) == "Junior Whip"
 expect rank_for(each(5, 6)) == "Chief Whip"
-
-// The Whip swerves in among the Ayes and stays there, which turns some votes.
-fn record_of_day(day: Int) -> Record {
-  var ride = Ride(day)
-  while not ride.is_over() {
-    ride.advance(0.05, Reins { heading: if ride.house_y < 10.0 { -0.55 } else { 0.0 } })
-  }
-
-  record_of(ride) else panic("the ride is over")
-}
 
 test "a record is the same after it's been saved and read again" {
   record = record_of_day(each(1, 2, 3, Int.max_value()))
