@@ -58,3 +58,56 @@ test "on a phone that's held upright, the title card has the advice on friends a
   expect page.tab.is_visible("Friends follow friends,")
   expect page.tab.is_visible("Arrows show opinions.")
 }
+
+const advice: List<Text> = List.filled_by(4, index => ".advice li:nth-child({index + 1})")
+
+// Turns the wheel over a menu, and returns the parts that never come wholly into sight.
+fn Visit.out_of_reach(self, menu: Str, parts: List<Text>) -> List<Text> {
+  var unseen = parts
+  for _ in 0..50 {
+    unseen = unseen.filter(part => not @has_in_sight(menu, part))
+    if unseen.is_empty() { break }
+    @tab.scroll_by(css(menu), 0, 15)
+  }
+
+  unseen
+}
+
+fn Visit.expect_whole_menus(self) {
+  expect @has_in_sight(title_card, "h1") and @has_in_sight(title_card, "button.primary")
+  others: List<Text> = ["button:not(.primary)", ".keys"]
+  expect @out_of_reach(title_card, advice + others + [".premise", ".caption"]) == []
+  @pause()
+  expect @has_in_sight(pause, "h2") and @has_in_sight(pause, "button.primary")
+  expect @out_of_reach(pause, advice + others) == []
+}
+
+test "on phones, and either side of each change in the layout, both menus open well and are whole" {
+  set_time_limit(3m)
+  (width, height) = each(
+    (667, 320),
+    (320, 568),
+    (390, 800),
+    (320, 320),
+    (320, 321),
+    (520, 520),
+    (521, 521),
+    (320, 521),
+    (2560, 320),
+    (320, 2560),
+    (1280, 800),
+  )
+  visit(width, height, is_touch: width == 667 or width == 390).expect_whole_menus()
+}
+
+test "so they are in the smallest window, on the day with the longest number" {
+  visit(320, 320, day: Int.max_value()).expect_whole_menus()
+}
+
+// A window that's any larger has room to spare.
+type Pixels = Int where 320 <= it <= 900
+
+test "so they are in any window" (width: Pixels, height: Pixels) {
+  set_time_limit(3m)
+  visit(width, height).expect_whole_menus()
+}
