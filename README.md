@@ -118,6 +118,8 @@ phones the boards can cover the name of a member who's to be persuaded, who stil
 - A member who digs in ignores the Whip and their friends for six seconds, and heads for the side
   that they believe in. Other members can crowd them into it too, except in the scramble just after
   a bill is read.
+- In a small window the title card and the pause keep their heading and buttons in sight, and the
+  text between them scrolls.
 - If several fingers are down, the newest leads the horse.
 - Leaving the window pauses the ride, and a reload starts the day again. Only muting and the last
   Gazette are saved.

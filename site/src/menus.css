@@ -1,9 +1,25 @@
+.title-card, .recess { display: flex; flex-direction: column }
+.title-card > *, .recess > * { flex: none }
+
+/* A shadow shows at an edge that has more beyond it. Paper that scrolls with the text covers it. */
+.title-card > .briefing, .recess > .briefing {
+  flex: 0 1 auto;
+  display: grid;
+  gap: inherit;
+  min-height: 3rem;
+  overflow-y: auto;
+  background:
+    linear-gradient(var(--paper) 50%, transparent) top / 100% 24px no-repeat local,
+    linear-gradient(transparent, var(--paper) 50%) bottom / 100% 24px no-repeat local,
+    linear-gradient(rgb(43 33 24 / 0.3), transparent) 0 1px / 100% 10px no-repeat,
+    linear-gradient(transparent, rgb(43 33 24 / 0.3)) 0 calc(100% - 1px) / 100% 10px no-repeat;
+}
+
 .title-card {
   position: absolute;
   top: 50%;
   left: 2.5vw;
   translate: 0 -50%;
-  display: grid;
   gap: 12px;
   width: min(25rem, 95vw);
   max-height: 96%;
@@ -14,6 +30,7 @@
 h1 { font-size: 2.9rem; font-weight: bold; line-height: 0.95; text-align: center }
 h1 small { display: block; font-size: 1.2rem; font-style: italic; font-weight: normal; letter-spacing: 0 }
 .title-card .caption { text-align: center }
+.title-card button { white-space: normal }
 .title-card .primary { min-height: 48px; font-size: 1.25rem; font-weight: bold }
 .premise, .advice, .keys { line-height: 1.3 }
 
@@ -31,25 +48,30 @@ h1 small { display: block; font-size: 1.2rem; font-style: italic; font-weight: n
 .keys { font-size: 0.95rem }
 kbd { margin-right: 2px; border-color: var(--faded-ink); background: white; color: var(--ink) }
 .with-keyboard { display: block; margin-bottom: 4px }
-.recess { display: grid; gap: 14px }
+.recess { gap: 14px }
 .recess > * { margin: 0 }
 
 @media (hover: none) and (pointer: coarse) {
   .with-keyboard { display: none }
 }
 
-/* The card is cut down to leave the House in sight below it. The pause has all the advice. */
+/* The card is kept small and high, to leave what it can of the House in sight below it. */
 @media (orientation: portrait) {
   .title-card { top: 8px; left: 50%; translate: -50%; gap: 7px; padding: 12px 14px 8px }
-  .title-card li:is(:nth-child(2), :nth-child(3)) { display: none }
   h1 { font-size: 2rem }
   h1 small { display: inline }
   .premise, .advice, .keys { font-size: 0.92rem }
 }
 
 @media (max-height: 520px) {
-  .title-card { left: 50%; translate: -50% -50%; width: min(46rem, 95vw); gap: 6px; padding-block: 10px }
+  .title-card { top: 50%; left: 50%; translate: -50% -50%; width: min(46rem, 95vw); gap: 6px; padding: 10px 14px }
+  .recess { gap: 8px; padding: 12px 14px }
   h1 { font-size: 1.8rem }
   h1 small { display: inline }
   .advice { gap: 0; padding: 4px 0 }
+}
+
+/* The last line would wrap, and take room from the advice. */
+@media (max-width: 359px) {
+  .title-card .caption { letter-spacing: 0 }
 }

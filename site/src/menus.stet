@@ -6,12 +6,14 @@ import ./trail { rock_count }
 pub view TitleCard() {
   <section class="title-card paper">
     <h1>"Division " <small>"at a"</small> " Gallop"</h1>
-    <p class="premise">
-      "This parliament meets on horseback. Whoever passes left of a rock votes "
-      <b class="aye">"Aye"</b> ", and whoever passes right votes " <b class="no">"No"</b> ". "
-      "A tie fails. You are the Whip, on the white horse, and you have orders."
-    </p>
-    <Advice/>
+    <Briefing>
+      <p class="premise">
+        "This parliament meets on horseback. Whoever passes left of a rock votes "
+        <b class="aye">"Aye"</b> ", and whoever passes right votes " <b class="no">"No"</b> ". "
+        "A tie fails. You are the Whip, on the white horse, and you have orders."
+      </p>
+      <Advice/>
+    </Briefing>
     <button class="primary" autofocus on.click={game.start(game.ride.day)}>"Mount up"</button>
     if game.kept_record is some(record) {
       <button on.click={game.read(record)}>"Read the last Gazette (day {record.day})"</button>
@@ -29,12 +31,17 @@ pub view PauseDialog() {
     on.keydown.escape={if event.repeat { event.prevent_default() }}
   >
     <h2>"The House is grazing"</h2>
-    <Advice/>
+    <Briefing><Advice/></Briefing>
     <div class="row">
       <button class="primary" autofocus on.click={game.resume()}>"Ride on"</button>
       <button on.click={game.start(game.ride.day)}>"Start the day again"</button>
     </div>
   </dialog.Dialog>
+}
+
+// In a small window only this part of a menu scrolls, so its heading and buttons stay in sight.
+view Briefing(children: view()) {
+  <section class="briefing" aria-label="How to play" tabindex="0">children()</section>
 }
 
 view Advice() {

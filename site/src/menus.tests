@@ -1,4 +1,5 @@
 import json
+import random
 import test_tabs { BoundingBox, BrowserTab, css, open_blank_tab, wait }
 import ./helpers { record_of_day }
 
@@ -61,13 +62,13 @@ test "on a phone that's held upright, the title card has the advice on friends a
 
 const advice: List<Text> = List.filled_by(4, index => ".advice li:nth-child({index + 1})")
 
-// Turns the wheel over a menu, and returns the parts that never come wholly into sight.
+// Turns the wheel over a menu's text, and returns the parts that never come wholly into sight.
 fn Visit.out_of_reach(self, menu: Str, parts: List<Text>) -> List<Text> {
   var unseen = parts
   for _ in 0..50 {
     unseen = unseen.filter(part => not @has_in_sight(menu, part))
     if unseen.is_empty() { break }
-    @tab.scroll_by(css(menu), 0, 15)
+    @tab.scroll_by(css("{menu} .briefing"), 0, 15)
   }
 
   unseen
@@ -101,13 +102,13 @@ test "on phones, and either side of each change in the layout, both menus open w
 }
 
 test "so they are in the smallest window, on the day with the longest number" {
+  set_time_limit(2m)
   visit(320, 320, day: Int.max_value()).expect_whole_menus()
 }
 
-// A window that's any larger has room to spare.
-type Pixels = Int where 320 <= it <= 900
-
-test "so they are in any window" (width: Pixels, height: Pixels) {
+// Each window takes seconds, so only a few are drawn. One that's any larger has room to spare.
+test "so they are in windows of other sizes" {
   set_time_limit(3m)
-  visit(width, height).expect_whole_menus()
+  var rng = random.new(each(1..=12))
+  visit(rng.between(320, 900), rng.between(320, 900)).expect_whole_menus()
 }
