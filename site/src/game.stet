@@ -82,6 +82,8 @@ task keep_time {
 
 // The House rides by itself behind the title.
 fn parade(seconds: F64) {
+  claim never uses Storage
+
   if Window.matches_media("(prefers-reduced-motion: reduce)") { return }
   if @ride.is_over() { @ride = Ride(@ride.day) }
   ride_for(seconds, Reins {})

@@ -55,6 +55,22 @@ pub fn Horse.advance(edit self, seconds: Step, reins: Reins, house_y: F64) {
       <= max(0.0, (old @heading - reins.heading).abs() - widest_turn(@gait, seconds)) + 1e-9
   }
 
+  // Past its tether, it never changes to a gait that would take it further from the House.
+  spec lead = old @place.y - house_y
+  claim if lead > 15.001 and @gait == :charge { old @gait == :charge }
+  claim if lead < -15.001 and Int(@gait) < Int(old @gait) { @gait == :gallop }
+
+  // Once it's galloping straight at the limit, it stays so until it's steered or ridden back.
+  claim if is_settled(old self) and lead.abs() > 13.501 and reins.heading == 0.0 {
+    is_settled(self) or leads_back(reins.gait, lead)
+  }
+
+  // Among the House, or on its way back there, it takes up what's asked as soon as it can change
+  // gait.
+  claim if old @seconds_in_gait >= 0.22 and (lead.abs() < 10.999 or leads_back(reins.gait, lead)) {
+    (Int(@gait) - Int(reins.gait)).abs() == max(0, (Int(old @gait) - Int(reins.gait)).abs() - 1)
+  }
+
   obeyed = @keep_to_tether(reins, @place.y - house_y)
   @shift_toward(obeyed.gait, seconds)
 
@@ -75,6 +91,14 @@ pub spec fn is_fair_step(before: Horse, after: Horse, seconds: F64) -> Bool {
     and every index in 0..rock_count {
       keeps_to_branch(before.place.x, after.place.x, after.place.y, index)
     }
+}
+
+spec fn is_settled(horse: Horse) -> Bool {
+  horse.is_at_limit and horse.gait == :gallop and horse.heading == 0.0
+}
+
+spec fn leads_back(gait: Gait, lead: F64) -> Bool {
+  (lead > 1.0 and gait.speed < trail.house_pace) or (lead < -1.0 and gait.speed > trail.house_pace)
 }
 
 fn turned(heading: F64, wanted: F64, sharpest: F64) -> F64 {

@@ -38,7 +38,7 @@ fn has_distinct_bills(entries: [Entry]) -> Bool {
 fn is_consistent(entry: Entry) -> Bool {
   entry.ayes.size + entry.noes.size == house_size
     and seats.all(seat => entry.ayes.has(seat) != entry.noes.has(seat))
-    and entry.turned == seats.filter(seat => entry.turned.has(seat))
+    and seats.all(seat => entry.turned.count(other => other == seat) <= 1)
     and entry.is_passed == (entry.ayes.size > entry.noes.size)
     and entry.is_order_met == shows_order_met(entry)
 }

@@ -10,7 +10,7 @@ import ../horse { Horse }
 import ../house { Seat, name_of, party_of }
 import ../ride { Ride }
 import ../rider { Rider, rival_reach, sight, whip_reach }
-import ../trail { island_half_length, move_across }
+import ../trail { half_width, island_half_length, keeps_to_branch, move_across, rock_count }
 import ../vector { Vector }
 import ./costume { coat_of }
 import ./pen { Pen, Point, color_of, disc, drawn_at, gold, ink, line, paper, polygon, write }
@@ -61,6 +61,13 @@ fn paint_tightest_turn(pen: Pen, camera: Camera, horse: Horse, direction: F64) {
 // This is the path that the horse would take if it turned as hard as its gait allows. It ends where
 // no control would turn it further, or where a fence or an island would push it aside.
 fn tightest_turn(horse: Horse, direction: F64) -> List<Vector> {
+  // After the horse's own place, no point is beyond a fence, or across an island from the last.
+  claim every at in 1..result.size {
+    result[at].x.abs() < half_width and every index in 0..rock_count {
+      keeps_to_branch(result[at - 1].x, result[at].x, result[at].y, index)
+    }
+  }
+
   radius = direction * horse.gait.radius
   center = horse.place + rightward_of(horse.heading) * radius
   turn = direction * sharpest_heading - horse.heading
