@@ -19,6 +19,7 @@ always has the same bills, orders and opinions.
     stet run --watch    # serves the page, and prints its address
     stet test           # runs the tests, some of them in Chromium
     stet prove          # proves the claims
+    stet accept         # records a change to what's saved, in saved/
     stet release        # writes the site to site/dist
 
 Stet's pages are experimental. This one has been tried only in Chromium.
@@ -34,7 +35,8 @@ Stet's pages are experimental. This one has been tried only in Chromium.
 - The dotted guide shows the turning circle, as far as the horse could follow it. Each arm ends at
   the sharpest heading that any control gives, about 40°, or where the horse would first brush a
   fence or an island.
-- Fences and islands push the horse aside at no cost, and can do so more sharply than its gait turns.
+- Fences and islands push the horse aside at no cost, and can do that more sharply than its gait
+  could turn it.
 
 ## The last Gazette
 
@@ -44,7 +46,7 @@ Stet's pages are experimental. This one has been tried only in Chromium.
 - The title card then offers it, whichever day is in the address. Its buttons to ride go by its own
   day.
 - Its bills, orders and votes are saved with it, so it stays as printed even if a later version
-  deals that day differently.
+  deals that day differently. Members are saved by seat, so renaming one would rename them there.
 - If the device won't save, the ride still ends with its Gazette, which says so. Any earlier one
   stays kept. If what's saved can't be read, or isn't a whole and consistent record, it isn't
   offered.
@@ -67,9 +69,17 @@ Stet's pages are experimental. This one has been tried only in Chromium.
   seat once, on the side that it voted for, and its totals are those that were counted at the rock.
   It marks just those who voted against their opinion, and calls an order met just when its lists
   show that.
+- A Gazette can be made from a ride just when all seven bills are decided, and has that ride's day
+  and those entries. Written as text and read again, it's the same. The House behind the title card
+  never touches what's saved.
 - Each faster gait has a wider turning circle. The horse's heading never turns faster than the
   circle of the gait that it's in allows, and it never skips a gait. It stays between the fences,
   and keeps to one side of each island as the members do.
+- More than 15 meters ahead of the House, the horse never breaks into a charge, and that far behind
+  it never drops below a gallop. Once it's galloping straight at the limit, it does so until it's
+  steered or ridden back, so long as it's more than 13.5 meters out. Ridden back, or within 11
+  meters of the House's middle, it changes toward the gait that's asked as soon as it can change.
+- No point of the dotted guide is beyond a fence, or on the other side of an island from the last.
 - Each member holds their own opinion of the bill that's before the House. Friendship and rivalry
   are mutual.
 - A Whip within 0.8 meters brings a member to digging in at a rate that takes about half a second,
@@ -78,7 +88,7 @@ Stet's pages are experimental. This one has been tried only in Chromium.
   meters away, across the trail or along it.
 
 The proofs stop at places, headings and the record's entries. None covers what the page draws or
-prints, or the clock that moves the ride.
+prints, the clock that moves the ride, or the browser's storage.
 
 **Checked as it runs,** since the proofs rely on them. The ride would stop if one failed:
 
@@ -87,11 +97,22 @@ prints, or the clock that moves the ride.
   can't follow the sines that move the horse.
 - Each bill comes with an opinion for every member, and a place to ride within 12 meters of the
   House's middle.
+- A Gazette's day is at least 1, and its seven bills have different titles.
+
+What's saved is checked for that last rule whenever it's read. It must also list each member once at
+each rock, with verdicts that follow from the lists. That catches damage, but not a careful forgery.
 
 **Only tested:**
 
 - The horse's hoofprints follow its heading round those circles, even while it changes gait, and so
-  does the dotted guide. A fence or an island can push it aside more sharply.
+  does the dotted guide. The guide keeps off the islands, and ends where the horse stops following
+  it.
+- The horse reaches its steady gallop at the limit, whatever came before, and goes no further out
+  than about 17 meters. How often it changes gait there is tried for every set of keys.
+- The Gazette is kept at the right moment, outlasts a reload, and then reads as it did. A device that
+  won't save and a damaged record are tried too.
+- The title card and the pause open with their heading and first button in sight, and the rest can
+  be scrolled to, in two dozen windows from 320 pixels each way.
 - Members steer by their own opinions and by riders within eight meters, and neither a seat nor a
   side is favored. Friends follow friends and rivals keep apart, which is tried for every pair of
   seats.
