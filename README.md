@@ -79,7 +79,8 @@ Stet's pages are experimental. This one has been tried only in Chromium.
   it never drops below a gallop. Once it's galloping straight at the limit, it does so until it's
   steered or ridden back, so long as it's more than 13.5 meters out. Ridden back, or within 11
   meters of the House's middle, it changes toward the gait that's asked as soon as it can change.
-- No point of the dotted guide is beyond a fence, or on the other side of an island from the last.
+- The dotted guide's path stays between the fences, and never changes sides within 13 meters of a
+  rock.
 - Each member holds their own opinion of the bill that's before the House. Friendship and rivalry
   are mutual.
 - A Whip within 0.8 meters brings a member to digging in at a rate that takes about half a second,
