@@ -14,7 +14,7 @@ anyone so hard that they dig in. At dusk, the Gazette prints the new laws and wh
 | Pause | Escape, or the button |
 
 A day takes about three minutes. Its number is in the address, as in `?day=12`, and the same day
-always has the same bills, orders and opinions.
+always has the same bills, small print, orders and opinions.
 
     stet run --watch    # serves the page, and prints its address
     stet test           # runs the tests, some of them in Chromium
@@ -23,6 +23,31 @@ always has the same bills, orders and opinions.
     stet release        # writes the site to site/dist
 
 Stet's pages are experimental. This one has been tried only in Chromium.
+
+## Small print
+
+Each of the first six bills carries one piece of small print, and the seventh carries none.
+
+| Piece | While it's in force |
+|-|-|
+| Long Whip | Members edge away from the Whip within 8 meters, in place of 6. Crowding is unchanged |
+| Fog | A member's arrows show only within the Whip's reach |
+| Mud | Every gait's turning circle is half as wide again |
+| Boundary | Later rocks stand 3 meters right of the middle. Members, votes and the forecast go by that line |
+| Free Vote | On each later bill, one Aye and one No change their minds, with one arrow each. Neither is the member to be persuaded |
+| Sulks | Digging in lasts ten seconds, in place of six. Anyone who's already dug in keeps their time |
+| Repeal | It ends all small print, and doesn't stay in force itself |
+
+- A piece comes into force at the moment that its bill is decided and passes, whatever the orders
+  were. Pieces work together, and last until a Repeal or the end of the ride. Every ride starts with
+  none. A rock that any member has reached never moves.
+- Day 1 has Long Whip, Fog, Mud, Boundary, Free Vote and Repeal, in that sequence. Any other day's
+  number settles its six pieces, with none twice and no Repeal on the first two bills. It also
+  shuffles the second to sixth orders, each with its own head count.
+- The bill's board gives its small print, and the result says what came into force or was repealed.
+  What's in force is named on screen throughout, and the pause explains it.
+- The Gazette gives each bill's small print, and what was in force at each rock. One that was kept
+  before there was small print says nothing of it.
 
 ## The horse and its guide
 
@@ -45,8 +70,8 @@ Stet's pages are experimental. This one has been tried only in Chromium.
   behind the title card.
 - The title card then offers it, whichever day is in the address. Its buttons to ride go by its own
   day.
-- Its bills, orders and votes are saved with it, so it stays as printed even if a later version
-  deals that day differently. Members are saved by seat, so renaming one would rename them there.
+- Its bills, small print, orders and votes are saved with it, so it stays as printed even if a later
+  version deals that day differently. Members are saved by seat, so renaming one would rename them there.
 - If the device won't save, the ride still ends with its Gazette, which says so. Any earlier one
   stays kept. If what's saved can't be read, or isn't a whole and consistent record, it isn't
   offered.
