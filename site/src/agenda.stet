@@ -1,9 +1,10 @@
-// A day's business. The same day always has the same bills, orders and opinions.
+// A day's business. The same day always has the same bills, small print, orders and opinions.
 import random { Rng }
 import ./bills { Bill, bills }
 import ./division { Side }
 import ./house { Party, Seat, house_size, party_of, seats }
 import ./order { Order }
+import ./small_print { Piece }
 import ./trail { rock_count }
 
 pub type Conviction = Int where 1 <= it <= 3
@@ -12,14 +13,16 @@ pub data Opinion { side: Side, conviction: Conviction }
 // What a member thinks of a bill, and how many meters ahead of the House's middle they ride for it.
 pub data Stance { opinion: Opinion, station: F64 } where -12.0 <= station <= 12.0
 
-pub data Motion { bill: Bill, order: Order, stances: List<Stance> } where stances.size == house_size
+pub data Motion { bill: Bill, small_print: Piece?, order: Order, stances: List<Stance> }
+  where stances.size == house_size
 
 type Task = carry | defeat | landslide | dead_heat | persuade
 
 // `leanings` has a conviction for each party, which is negative if they're against the player.
 data Plan { task: Task, leanings: List<Int> }
 
-// The day gets harder as it goes, and the House never starts out wanting what the player does.
+// The first day has these in sequence, and gets harder as it goes. The House never starts out
+// wanting what the player does.
 const plans: List<Plan> = [
   Plan { task: :carry, leanings: [3, 2, 2, -1, -1, -1] },
   Plan { task: :defeat, leanings: [3, 2, -1, -1, -2, -3] },
@@ -34,18 +37,34 @@ const plans: List<Plan> = [
 // this list are far apart.
 const stations: List<F64> = [2.0, -6.0, 10.0, -10.0, -2.0, 6.0]
 
+const first_small_print: List<Piece> = [:long_whip, :fog, :mud, :boundary, :free_vote, :repeal]
+
 pub fn motions_for(day: Int) -> List<Motion> {
   claim result.size == rock_count
 
+  // Drawing these from `rng` would change each day's bills, and the first day's opinions.
+  var dealer = random.stream(day, 1), day_plans = copy plans
+  pieces = if day == 1 { first_small_print } else { deal_small_print(edit dealer) }
+  if day != 1 { dealer.shuffle(edit day_plans[1..rock_count - 1]) }
+
   var rng = random.new(day), motions = List<Motion>()
   for index, bill in rng.sample(bills, rock_count) {
-    motions.push(draft(edit rng, bill, plans[index]))
+    motions.push(draft(edit rng, bill, pieces.get(index), day_plans[index]))
   }
 
   motions
 }
 
-fn draft(edit rng: Rng, bill: Bill, plan: Plan) -> Motion {
+// There's a piece for each bill but the last. Any sooner than the third, a Repeal would have little
+// to end.
+fn deal_small_print(edit rng: Rng) -> List<Piece> {
+  loop {
+    pieces = rng.sample(Piece.all, rock_count - 1)
+    if not pieces[..2].has(:repeal) { return pieces }
+  }
+}
+
+fn draft(edit rng: Rng, bill: Bill, small_print: Piece?, plan: Plan) -> Motion {
   wanted: Side = match plan.task {
     :carry | :landslide => :aye
     :defeat => :no
@@ -61,7 +80,7 @@ fn draft(edit rng: Rng, bill: Bill, plan: Plan) -> Motion {
     :persuade => :persuade(pick_opponent(edit rng, stances, wanted), wanted)
   }
 
-  Motion { bill, order, stances }
+  Motion { bill, small_print, order, stances }
 }
 
 fn deal_stances(edit rng: Rng, leanings: [Int], wanted: Side) -> List<Stance> {

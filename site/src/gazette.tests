@@ -53,10 +53,10 @@ test "when the Whip hangs back, the record has everyone voting as they think" {
 
   expect tab.texts(css(".laws li > *")) == laws
   expect printed(tab, 1, ".verdict") == ["Failed on a tie, 12–12"]
-  expect printed(tab, 2, ".verdict") == ["Passed 16–8"]
+  expect printed(tab, 4, ".verdict") == ["Passed 16–8"]
   expect printed(tab, 7, ".verdict") == ["Failed 8–16"]
   expect printed(tab, 1, "i") == [motions_for(3)[0].bill.otherwise]
-  expect printed(tab, 2, "i") == [motions_for(3)[1].bill.law]
+  expect printed(tab, 4, "i") == [motions_for(3)[3].bill.law]
   expect not tab.overflows_horizontally(css("html"))
 
   tab.click("Ride the next day")

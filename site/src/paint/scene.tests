@@ -261,13 +261,15 @@ test "while a member is being persuaded, only a nearer badge ever hides a badge 
   tab = open_game("/?day={day}", width: 390)
   tab.click("Mount up")
   var twin = Ride(day), checked = Set<Seat>()
-  ride_to(edit twin, 740.0)
+  index = twin.motions.find_where(it => it.order is :persuade(_, _)) else panic("every day has one")
+  rock = twin.divisions[index].rock
+  ride_to(edit twin, rock - 40.0)
   tab.resize(width, height)
-  while twin.house_y < 785.0 {
+  while twin.house_y < rock + 5.0 {
     ride_to(edit twin, twin.house_y + 4.0)
     for seat in seats {
       if is_behind_a_badge(twin, seat) { continue }
-      expect shows_badge_or_call(tab, twin, seat, 2)
+      expect shows_badge_or_call(tab, twin, seat, index)
       checked.add(seat)
     }
   }
