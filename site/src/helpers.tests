@@ -1,8 +1,10 @@
 // What the tests share.
 import test_tabs { BrowserTab, TestColor, css, open_blank_tab }
+import ./agenda { Motion, motions_for }
 import ./horse { Reins }
 import ./record { Record, record_of }
 import ./ride { Ride }
+import ./small_print { Piece }
 
 // Few frames and a small window keep a long ride cheap.
 pub fn open_game(address: Str = "/", width: Int = 960, height: Int = 640) -> BrowserTab {
@@ -27,6 +29,27 @@ pub fn record_of_day(day: Int) -> Record {
   }
 
   record_of(ride) else panic("the ride is over")
+}
+
+// A bill that the whole House is for, or else against.
+pub data Foregone { small_print: Piece?, passes: Bool = true }
+
+// A ride that opens with these bills. The day's own come after them, without their small print.
+pub fn ride_opening_with(opening: [Foregone], day: Int = 1) -> Ride {
+  var motions = motions_for(day).map(motion => Motion { ..motion, small_print: none })
+  for index, bill in opening {
+    motions[index].small_print = bill.small_print
+    for edit stance in motions[index].stances {
+      stance.opinion.side = if bill.passes { :aye } else { :no }
+    }
+  }
+
+  Ride.with_motions(day, motions)
+}
+
+// The Whip hangs back, out of everyone's way, until this many bills have been decided.
+pub fn hang_back(edit ride: Ride, decided: Int) {
+  while ride.decided < decided { ride.advance(0.05, Reins { gait: :trot }) }
 }
 
 pub fn is_whip_yellow(color: TestColor) -> Bool { color.r > 200 and color.g > 140 and color.b < 30 }

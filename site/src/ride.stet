@@ -4,6 +4,7 @@ import ./division { Division, Side, Tally, is_counted, side_of }
 import ./horse { Horse, Reins, is_fair_step }
 import ./house { house_size }
 import ./rider { Rider, Surroundings, advance_all, has_room, is_stride, minds_crowding }
+import ./small_print { Piece, follows, in_force_after }
 import ./temper { is_no_crosser }
 import ./trail {
   Step, house_pace, is_near_rock, is_on_trail, island_half_width, rock_at, rock_count,
@@ -13,7 +14,8 @@ import ./vector { Vector }
 // How long the members hurry to their sides after a bill is read.
 const seconds_of_hurry = 7.0
 
-// There's a motion and a division for each rock. The first `decided` of them are over.
+// There's a motion and a division for each rock. The first `decided` of them are over. `terms` has
+// the small print that was in force at each of those, and then what's in force now.
 pub type Ride {
   pub readonly day: Int,
   pub readonly motions: List<Motion>,
@@ -21,6 +23,7 @@ pub type Ride {
   pub readonly riders: List<Rider>,
   pub readonly horse: Horse,
   pub readonly decided: Int = 0,
+  pub readonly terms: List<List<Piece>> = [[]],
   pub readonly house_y: F64 = 0.0,
   pub readonly seconds_on_bill: F64 = 0.0,
 }
@@ -29,6 +32,16 @@ pub type Ride {
   // No bill is decided until every member has voted on it.
   claim every index in 0..@decided {
     every vote in @divisions[index].votes { vote is not none }
+  }
+  // A ride starts with no small print, and only the decision of a bill changes that.
+  claim @terms.size == @decided + 1 and @terms[0].is_empty()
+  claim every index in 0..@decided {
+    follows(
+      @terms[index],
+      @terms[index + 1],
+      @motions[index].small_print,
+      @divisions[index].tally.passes(),
+    )
   }
   // Each vote is taken where the trail forks.
   claim every index, division in @divisions { identical(division.rock, rock_at(index)) }
@@ -92,7 +105,12 @@ pub fn Ride.new(day: Int) -> Ride {
     every vote in division.votes { vote is none }
   }
 
-  motions = motions_for(day)
+  Ride.with_motions(day, motions_for(day))
+}
+
+pub fn Ride.with_motions(day: Int, take motions: List<Motion>) -> Ride {
+  require motions.size == rock_count
+
   riders = List.filled_by(house_size, seat => {
     stance = motions[0].stances[seat]
     lane = if seat % 4 < 2 { 4.0 } else { 6.8 }
@@ -159,6 +177,7 @@ pub fn Ride.advance(edit self, seconds: Step, reins: Reins) {
     (@decided > old @decided) == every vote in old @divisions[@decided].votes { vote is not none }
   }
 
+  is_due = @decided < rock_count and @divisions[@decided].is_complete()
   @house_y += house_pace * seconds
   @seconds_on_bill += seconds
   @horse.advance(seconds, reins, @house_y)
@@ -166,12 +185,6 @@ pub fn Ride.advance(edit self, seconds: Step, reins: Reins) {
   urgency = (2.0 - 2.0 * @seconds_on_bill / seconds_of_hurry).clamp(0.0, 1.0)
   around = Surroundings { whip: @horse.place, house_y: @house_y, urgency }
   @riders = advance_all(@riders, around, seconds)
-
-  if @decided < rock_count and @divisions[@decided].is_complete() {
-    @decided += 1
-    @seconds_on_bill = 0.0
-    if @motions.get(@decided) is some(next) { @riders = having_heard(@riders, next) }
-  }
 
   places = @riders.map(rider => rider.place)
   prove every index in 0..rock_count {
@@ -189,6 +202,18 @@ pub fn Ride.advance(edit self, seconds: Step, reins: Reins) {
   }
 
   for edit division in @divisions { division.count(places) }
+  if is_due { @decide() }
+}
+
+// Decides the bill that's before the House, and reads the next.
+fn Ride.decide(edit self) {
+  require @decided < rock_count and @divisions[@decided].is_complete()
+
+  is_passed = @divisions[@decided].tally.passes()
+  @terms.push(in_force_after(@in_force(), @motions[@decided].small_print, is_passed))
+  @decided += 1
+  @seconds_on_bill = 0.0
+  if @motions.get(@decided) is some(next) { @riders = having_heard(@riders, next) }
 }
 
 fn having_heard(riders: [Rider], motion: Motion) -> List<Rider> {
@@ -206,6 +231,8 @@ pub fn Ride.is_over(self) -> Bool {
 
   @decided == rock_count
 }
+
+pub fn Ride.in_force(self) -> [Piece] { @terms[@decided] }
 
 // The index of the bill that's before the House, or of the last one once the ride is over.
 pub fn Ride.current(self) -> Int { min(@decided, rock_count - 1) }
