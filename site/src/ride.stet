@@ -159,7 +159,7 @@ pub fn Ride.advance(edit self, seconds: Step, reins: Reins) {
   }
 
   claim every seat in 0..house_size {
-    minds_crowding(old @riders[seat], @riders[seat].temper, @horse.place, seconds)
+    minds_crowding(old @riders[seat], @riders[seat].temper, @horse.place, seconds, old @in_force())
   }
 
   // Nobody digs in without being crowded.
@@ -178,12 +178,13 @@ pub fn Ride.advance(edit self, seconds: Step, reins: Reins) {
   }
 
   is_due = @decided < rock_count and @divisions[@decided].is_complete()
+  in_force = @terms[@decided]
   @house_y += house_pace * seconds
   @seconds_on_bill += seconds
   @horse.advance(seconds, reins, @house_y)
 
   urgency = (2.0 - 2.0 * @seconds_on_bill / seconds_of_hurry).clamp(0.0, 1.0)
-  around = Surroundings { whip: @horse.place, house_y: @house_y, urgency }
+  around = Surroundings { whip: @horse.place, house_y: @house_y, urgency, in_force }
   @riders = advance_all(@riders, around, seconds)
 
   places = @riders.map(rider => rider.place)

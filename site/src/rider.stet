@@ -1,17 +1,21 @@
 // How a member steers: by their own opinion, and by the riders nearby.
 import ./agenda { Stance }
 import ./house { Seat, party_of, rival_of }
+import ./small_print { Piece }
 import ./temper { Temper, is_no_crosser, is_provoked, sits_out }
 import ./trail { Step, is_on_trail, keeps_to_branch, rock_count }
 import ./vector { Vector }
 
 // How near, in meters, someone has to be to have each effect.
 pub const sight = 8.0
-pub const whip_reach = 6.0
 pub const rival_reach = 5.0
 pub const whip_elbow_room = 2.6
 const elbow_room = 2.3
 const friendly_distance = 3.8
+
+pub fn whip_reach(in_force: [Piece]) -> F64 {
+  if in_force.has(:long_whip) { 8.0 } else { 6.0 }
+}
 
 // The most that a member gains or loses on the House, in meters a second. It's under the House's
 // pace, so nobody ever stops or turns back.
@@ -31,7 +35,7 @@ pub data Rider {
 
 // What a member knows besides where the others are. `whip` is where the player is. `urgency` is 1
 // when a bill has just been read and everyone is hurrying to their side, and then fades to 0.
-pub data Surroundings { whip: Vector, house_y: F64, urgency: F64 }
+pub data Surroundings { whip: Vector, house_y: F64, urgency: F64, in_force: [Piece] }
   where is_within(whip, 1e20) and 0.0 <= house_y <= 1e20 and 0.0 <= urgency <= 1.0
 
 // Everyone steers by where the others were, so the order of the seats favors nobody.
@@ -43,7 +47,7 @@ pub fn advance_all(riders: [Rider], around: Surroundings, seconds: Step) -> List
 
   claim every index, rider in result { is_stride(riders[index].place, rider.place, seconds) }
   claim every index, rider in result {
-    minds_crowding(riders[index], rider.temper, around.whip, seconds)
+    minds_crowding(riders[index], rider.temper, around.whip, seconds, around.in_force)
   }
 
   claim every index, rider in result {
@@ -66,8 +70,14 @@ pub spec fn is_stride(from: Vector, to: Vector, seconds: F64) -> Bool {
 
 // About half a second of the Whip at their elbow makes anyone dig in, in the scramble or out of it,
 // and nothing cuts that short.
-pub spec fn minds_crowding(before: Rider, after: Temper, whip: Vector, seconds: F64) -> Bool {
-  sits_out(before.temper, after, seconds)
+pub spec fn minds_crowding(
+  before: Rider,
+  after: Temper,
+  whip: Vector,
+  seconds: F64,
+  in_force: [Piece],
+) -> Bool {
+  sits_out(before.temper, after, seconds, in_force)
     and (if is_within(before.place - whip, 0.8) {
       is_provoked(before.temper, after, 2.0 * seconds)
     })
@@ -86,10 +96,10 @@ fn Rider.advanced(self, riders: [Rider], around: Surroundings, seconds: Step) ->
   claim never panics
   claim result.seat == @seat and result.stance.opinion == @stance.opinion
   claim is_stride(@place, result.place, seconds)
-  claim minds_crowding(self, result.temper, around.whip, seconds)
+  claim minds_crowding(self, result.temper, around.whip, seconds, around.in_force)
   claim if has_room(self, riders, around.whip) { is_no_crosser(@temper, result.temper) }
 
-  var wish = @own_wish(around) + @push_from_whip(around.whip)
+  var wish = @own_wish(around) + @push_from_whip(around.whip, around.in_force)
   var crowding = 4.0 * closeness(flank_gap(@place - around.whip), whip_elbow_room)
   for other in riders {
     // This only has to rule out NaN. A float that large no longer grows by small amounts.
@@ -107,7 +117,7 @@ fn Rider.advanced(self, riders: [Rider], around: Surroundings, seconds: Step) ->
 
   drift = Vector { x: eased(@drift.x, wish.x, seconds), y: eased(@drift.y, wish.y, seconds) }
   place = after_stride(@place, drift, seconds)
-  Rider { ..self, place, drift, temper: @temper.after(seconds, crowding) }
+  Rider { ..self, place, drift, temper: @temper.after(seconds, crowding, around.in_force) }
 }
 
 fn after_stride(place: Vector, drift: Vector, seconds: Step) -> Vector {
@@ -134,13 +144,13 @@ fn Rider.own_wish(self, around: Surroundings) -> Vector {
 }
 
 // Members mostly give way sideways, since none of them wants to be last to the rock.
-fn Rider.push_from_whip(self, whip: Vector) -> Vector {
+fn Rider.push_from_whip(self, whip: Vector, in_force: [Piece]) -> Vector {
   require is_within(whip, 1e20)
   claim is_within(result, 10.0)
 
   if @temper is :dug_in(_) { return Vector {} }
   away = @place - whip
-  push = direction_of(away) * (5.0 * closeness(away.length(), whip_reach))
+  push = direction_of(away) * (5.0 * closeness(away.length(), whip_reach(in_force)))
   Vector { x: push.x, y: push.y * 0.25 }
 }
 

@@ -23,7 +23,7 @@ fn first_after(seconds: Int, start: [Rider], whip_gap: F64 = far_away) -> Rider 
   for step in 0..seconds * 50 {
     whip = riders[0].place - Vector { x: whip_gap }
     house_y = F64(step) * 0.02 * trail.house_pace
-    riders = advance_all(riders, Surroundings { whip, house_y, urgency: 0.0 }, 0.02)
+    riders = advance_all(riders, Surroundings { whip, house_y, urgency: 0.0, in_force: [] }, 0.02)
   }
 
   riders[0]
@@ -33,8 +33,9 @@ fn one_step(
   riders: [Rider],
   whip: Vector = Vector { x: far_away },
   urgency: F64 = 0.0,
+  in_force: List<Piece> = [],
 ) -> List<Rider> {
-  advance_all(riders, Surroundings { whip, house_y: 0.0, urgency }, 0.02)
+  advance_all(riders, Surroundings { whip, house_y: 0.0, urgency, in_force }, 0.02)
 }
 
 test "a member who's left alone crosses to the side of their opinion" {
@@ -110,10 +111,10 @@ test "a Whip who rides too close makes a member dig in" {
 
 // How many steps of a fiftieth of a second the first of these riders puts up with, if everyone is
 // held in place. It's none if they never dig in.
-fn patience(start: [Rider], whip: Vector, urgency: F64) -> Int? {
+fn patience(start: [Rider], whip: Vector, urgency: F64, in_force: List<Piece> = []) -> Int? {
   var riders: List<Rider> = start
   for step in 1..=500 {
-    riders[0].temper = one_step(riders, whip: whip, urgency: urgency)[0].temper
+    riders[0].temper = one_step(riders, whip: whip, urgency: urgency, in_force: in_force)[0].temper
     if riders[0].temper is :dug_in(_) { return step }
   }
 
@@ -126,6 +127,22 @@ test "the Whip's crowding counts the same from either side, in the scramble or o
   expect patience([rider], Vector { x: direction }, urgency) == 25
   expect patience([rider], Vector { x: 2.0 * direction }, urgency) == 96
   expect patience([rider], Vector { x: 2.4 * direction }, urgency) is none
+}
+
+fn edges_away_from(meters: F64, in_force: List<Piece>) -> Bool {
+  one_step([member(0, home)], whip: Vector { x: home - meters }, in_force: in_force)[0].drift.x
+    > 0.0
+}
+
+test "a member edges away within six meters, or within eight under Long Whip" {
+  expect edges_away_from(5.9, []) and not edges_away_from(each(6.1, 7.0), [:fog])
+  expect edges_away_from(each(5.9, 7.0, 7.9), [:long_whip, :fog])
+  expect not edges_away_from(each(8.1, 9.0), [:long_whip, :fog])
+}
+
+test "Long Whip leaves crowding as it was" {
+  (rider, whip) = (member(0, 0.0), Vector { x: each(1.0, 2.0, 2.4) })
+  expect patience([rider], whip, 0.0, in_force: [:long_whip]) == patience([rider], whip, 0.0)
 }
 
 test "other members' crowding is forgiven in the scramble, and counts for more as that fades" {

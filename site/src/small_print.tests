@@ -1,7 +1,9 @@
 // The small print, as it works on whole rides.
 import random
-import ./helpers { Foregone, ride_opening_with }
+import ./controls { reins_toward }
+import ./helpers { Foregone, hang_back, ride_opening_with }
 import ./horse { Reins }
+import ./house { seats }
 import ./ride { Ride }
 
 // Looks back from a rock for the bills that passed, as far as the last Repeal.
@@ -37,4 +39,40 @@ test "with no hands on day 1, Fog and Boundary pass against the orders, and are 
   while not ride.is_over() { ride.advance(0.02, Reins {}) }
   expect ride.divisions[..4].map(division => division.tally.ayes) == [12, 16, 12, 16]
   expect ride.terms == [[], [], [:fog], [:fog], [:fog, :boundary], [:fog, :boundary], [], []]
+}
+
+// The Whip rides at one member after another, near the end of the last of these bills. For each
+// member who digs in during its last two seconds, this gives how many seconds they stay so.
+fn sulks_across_decision(opening: [Foregone]) -> List<F64> {
+  var ride = ride_opening_with(opening), tempers = List<List<Bool>>(), decided_at = 0
+  hang_back(edit ride, opening.size - 1)
+  rock = ride.divisions[opening.size - 1].rock
+  while ride.house_y < rock + 150.0 {
+    willing = ride.riders.filter(rider => rider.temper is :willing(_))
+    nearest = willing.min_by(it => (it.place - ride.horse.place).length()) else panic("one is calm")
+    is_chasing = rock - 30.0 < ride.house_y < rock + 15.0
+    ride.advance(0.05, if is_chasing { reins_toward(ride.horse, nearest.place) } else { Reins {} })
+    tempers.push(ride.riders.map(rider => rider.temper is :dug_in(_)))
+    if ride.decided < opening.size { decided_at = tempers.size }
+  }
+
+  var lengths = List<F64>()
+  for seat in seats {
+    start = List
+        .filled_by(40, back => decided_at - 1 - back)
+        .first_where(step => tempers[step][seat] and not tempers[step - 1][seat])
+      else continue
+    steps = tempers[start..].find_where(row => not row[seat]) else panic("everyone calms down")
+    lengths.push(0.05 * F64(steps))
+  }
+
+  lengths
+}
+
+test "a member who digs in just before Sulks passes, or is repealed, keeps their time" {
+  (sulks, repeal) = (Foregone { small_print: :sulks }, Foregone { small_print: :repeal })
+  (before_sulks, before_repeal) =
+    (sulks_across_decision([sulks]), sulks_across_decision([sulks, repeal]))
+  expect not before_sulks.is_empty() and before_sulks.all(seconds => seconds.is_near(6.0, 0.06))
+  expect not before_repeal.is_empty() and before_repeal.all(seconds => seconds.is_near(10.0, 0.06))
 }

@@ -1,6 +1,5 @@
 // How a member takes being crowded.
-
-pub const seconds_dug_in = 6.0
+import ./small_print { Piece }
 
 // A member puts up with this much crowding for ever. Any more makes them bristle.
 const tolerated_crowding = 0.4
@@ -9,7 +8,11 @@ const tolerated_crowding = 0.4
 pub type Bristle = F64 where 0.0 <= it < 1.0
 pub type Temper = willing(bristle: Bristle) | dug_in(seconds_left: F64)
 
-pub fn Temper.after(self, seconds: F64, crowding: F64) -> Temper {
+fn seconds_dug_in(in_force: [Piece]) -> F64 {
+  if in_force.has(:sulks) { 10.0 } else { 6.0 }
+}
+
+pub fn Temper.after(self, seconds: F64, crowding: F64, in_force: [Piece]) -> Temper {
   claim if 0.0 <= seconds <= 1.0 and 2.4 <= crowding <= 1e20 {
     is_provoked(self, result, 2.0 * seconds)
   }
@@ -17,19 +20,20 @@ pub fn Temper.after(self, seconds: F64, crowding: F64) -> Temper {
   claim if 0.0 <= seconds <= 1.0 and crowding == 0.0 { is_no_crosser(self, result) }
 
   // Digging in always lasts its full time, and then ends.
-  claim sits_out(self, result, seconds)
+  claim sits_out(self, result, seconds, in_force)
 
   match self {
     :dug_in(left) => if left > seconds { :dug_in(left - seconds) } else { :willing(0.0) }
     :willing(bristle) => {
       raised = bristle + (crowding - tolerated_crowding) * seconds
-      if raised >= 1.0 { :dug_in(seconds_dug_in) } else { :willing(max(0.0, raised)) }
+      if raised >= 1.0 { :dug_in(seconds_dug_in(in_force)) } else { :willing(max(0.0, raised)) }
     }
   }
 }
 
-// A member who digs in stays so for six seconds, and is then calm.
-pub spec fn sits_out(before: Temper, after: Temper, seconds: F64) -> Bool {
+// A member who digs in stays so for six seconds, or ten under Sulks, and is then calm. Only what's
+// in force when they start counts.
+pub spec fn sits_out(before: Temper, after: Temper, seconds: F64, in_force: [Piece]) -> Bool {
   if before is :dug_in(left) {
     if left > seconds {
       after is :dug_in(rest) and identical(rest, left - seconds)
@@ -37,7 +41,9 @@ pub spec fn sits_out(before: Temper, after: Temper, seconds: F64) -> Bool {
       after == :willing(0.0)
     }
   } else {
-    if after is :dug_in(left) { left == 6.0 }
+    if after is :dug_in(left) {
+      left == if in_force.has(:sulks) { 10.0 } else { 6.0 }
+    }
   }
 }
 
@@ -51,8 +57,11 @@ pub spec fn is_no_crosser(before: Temper, after: Temper) -> Bool {
   if before is :willing(was) { after is :willing(now) and now <= was }
 }
 
-expect Temper.willing(0.5).after(100.0, 0.4) == :willing(0.5)
-expect Temper.willing(0.5).after(2.0, 0.0) == :willing(0.0)
-expect Temper.willing(0.5).after(1.0, 1.0) == :dug_in(6.0)
-expect Temper.dug_in(6.0).after(5.0, 0.0) == :dug_in(1.0)
-expect Temper.dug_in(1.0).after(1.0, 0.0) == :willing(0.0)
+expect Temper.willing(0.5).after(100.0, 0.4, []) == :willing(0.5)
+expect Temper.willing(0.5).after(2.0, 0.0, []) == :willing(0.0)
+expect Temper.willing(0.5).after(1.0, 1.0, []) == :dug_in(6.0)
+expect Temper.willing(0.5).after(1.0, 1.0, [:sulks]) == :dug_in(10.0)
+expect Temper.dug_in(6.0).after(5.0, 0.0, []) == :dug_in(1.0)
+expect Temper.dug_in(5.0).after(5.0, 0.0, [:sulks]) == :willing(0.0)
+expect Temper.dug_in(9.0).after(8.0, 0.0, []) == :dug_in(1.0)
+expect Temper.dug_in(1.0).after(1.0, 0.0, []) == :willing(0.0)

@@ -24,7 +24,8 @@ const guide_pieces = 120
 const grumbles = ["Harrumph!", "Shan't!", "I say!", "Never!", "Cad!"]
 
 pub fn paint_ground_marks(pen: Pen, camera: Camera, ride: Ride, lure: Vector?) {
-  polygon(pen, "rgb(255 250 215 / 0.3)", circle(camera, ride.horse.place, whip_reach))
+  reach = circle(camera, ride.horse.place, whip_reach(ride.in_force()))
+  polygon(pen, "rgb(255 250 215 / 0.3)", reach)
   pen.global_alpha = 0.7
   for rider in ride.riders {
     for other in ride.riders[..rider.seat] { paint_relation(pen, camera, rider, other) }
