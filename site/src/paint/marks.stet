@@ -112,8 +112,14 @@ fn paint_badge(pen: Pen, ride: Ride, rider: Rider) {
   match rider.temper {
     :dug_in(_) => paint_tag(pen, grumbles[rider.seat % grumbles.size], ink, paper)
     :willing(bristle) if bristle > 0.1 => paint_bristle(pen, bristle)
-    :willing(_) => paint_opinion(pen, rider.stance.opinion)
+    :willing(_) => if shows_arrows(ride, rider) { paint_opinion(pen, rider.stance.opinion) }
   }
+}
+
+// A badge's color and length would give the opinion away too, so Fog hides the whole of it.
+fn shows_arrows(ride: Ride, rider: Rider) -> Bool {
+  not ride.in_force().has(:fog)
+    or (rider.place - ride.horse.place).length() < whip_reach(ride.in_force())
 }
 
 // A member calls out their vote until the two branches of the trail have joined again.

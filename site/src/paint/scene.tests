@@ -217,14 +217,14 @@ test "between rocks, the badges show who thinks what, who's cross and who's to b
 
 test "the name of the member who's to be persuaded leaves the pair ahead their badges" {
   set_time_limit(3m)
-  tab = open_game(width: 390)
+  tab = open_game("/?day=24", width: 390)
   tab.click("Mount up")
-  var twin = Ride(1)
+  var twin = Ride(24)
   ride_to(edit twin, 660.0)
   tab.resize(width, height)
   ride_to(edit twin, 665.0)
-  expect twin.motions[2].order == :persuade(3, :no)
-  for seat in [0, 2] {
+  expect twin.motions[2].order == :persuade(15, :no)
+  for seat in [12, 14] {
     expect shows_badge(tab, spot_of(twin, seat, 2.9), twin.riders[seat])
   }
 }
@@ -257,7 +257,9 @@ fn shows_badge_or_call(tab: BrowserTab, twin: Ride, seat: Seat, rock: Int) -> Bo
 
 test "while a member is being persuaded, only a nearer badge ever hides a badge or a call" {
   set_time_limit(3m)
-  day = each(1..=3)
+
+  // These days have no Fog by then.
+  day = each(3, 4, 8)
   tab = open_game("/?day={day}", width: 390)
   tab.click("Mount up")
   var twin = Ride(day), checked = Set<Seat>()
@@ -275,4 +277,63 @@ test "while a member is being persuaded, only a nearer badge ever hides a badge 
   }
 
   expect checked.size >= 20
+}
+
+fn is_clear_of_other_badges(twin: Ride, seat: Seat) -> Bool {
+  spot = spot_of(twin, seat, 2.9)
+  seats.all(other => {
+    near = spot_of(twin, other, 2.9)
+    other == seat
+      or (near.x - spot.x).abs() > 1.2 * near.scale
+      or (near.y - spot.y).abs() > 0.6 * near.scale
+  })
+}
+
+// For each calm member whose badge has room, this gives their distance from the Whip and whether
+// their arrows are drawn.
+fn arrows_by_distance(tab: BrowserTab, twin: Ride) -> List<(F64, Bool)> {
+  calm = twin.riders.filter(rider => rider.temper == :willing(0.0))
+  calm
+    .filter(rider => is_clear_of_other_badges(twin, rider.seat))
+    .map(
+      rider => (
+        (rider.place - twin.horse.place).length(),
+        shows_badge(tab, spot_of(twin, rider.seat, 2.9), rider),
+      )
+    )
+}
+
+// Watches the next 60 meters, in which arrows show within `reach` of the Whip and no further.
+fn expect_arrows_within(tab: BrowserTab, edit twin: Ride, reach: F64) {
+  var seen = List<(F64, Bool)>()
+  tab.resize(width, height)
+  for _ in 0..12 {
+    ride_to(edit twin, twin.house_y + 4.0)
+    seen += arrows_by_distance(tab, twin)
+  }
+
+  tab.resize(390, 640)
+  expect seen.all(((meters, is_drawn)) => is_drawn == (meters < reach))
+  for about in [min(reach, 10.0) - 1.0, min(reach, 10.0) + 1.0] {
+    expect seen.any(((meters, _)) => meters.is_near(about, 0.9))
+  }
+}
+
+test "in Fog, arrows show only within six meters, but the halo and the calls show, until a Repeal" {
+  set_time_limit(4m)
+  tab = open_game(width: 390)
+  tab.click("Mount up")
+  var twin = Ride(1)
+  ride_to(edit twin, 550.0)
+  expect_arrows_within(tab, edit twin, 6.0)
+
+  tab.resize(width, height)
+  ride_to(edit twin, 665.0)
+  expect (twin.riders[3].place - twin.horse.place).length() > 6.0
+  expect has_color(tab, spot_of(twin, 3, 2.9), 0.0, 0.0, gold)
+  tab.resize(390, 640)
+  expect watch_rock(tab, edit twin, 780.0).calls.all(sides => sides.size == 1)
+
+  ride_to(edit twin, 1650.0)
+  expect_arrows_within(tab, edit twin, 1000.0)
 }
