@@ -42,7 +42,8 @@ fn is_held(held: Set<Text>, aid: Aid) -> Bool { held.any(code => aid_for(code) =
 pub fn reins_toward(horse: Horse, target: Vector) -> Reins {
   gap = target - horse.place
   Reins {
-    heading: gap.x.atan2(horse.gait.radius / 2.0 + 1.0).clamp(-sharpest_heading, sharpest_heading),
+    heading: gap.x.atan2(horse.turning_radius() / 2.0 + 1.0)
+      .clamp(-sharpest_heading, sharpest_heading),
     gait: gait_to_gain(gap.y),
   }
 }

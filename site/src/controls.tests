@@ -24,7 +24,7 @@ test "C asks for a canter, unless just one of the other paces is asked for" {
 
 test "a horse that's led to a place gets there, and settles into a gallop" {
   var target = Vector { x: each(-11.0, 0.0, 4.0), y: each(-9.0, 0.0, 9.0) }
-  var horse = Horse { place: Vector {} }
+  var horse = Horse { place: Vector {}, is_in_mud: each(false, true) }
   for step in 0..150 {
     horse.advance(tick, reins_toward(horse, target), F64(step) * tick * trail.house_pace)
     target.y += tick * trail.house_pace
@@ -64,8 +64,10 @@ fn Outing.hold(edit self, codes: List<Text>, seconds: F64) -> Stretch {
 const every_key: List<Text> = ["ArrowLeft", "ArrowRight", "ArrowUp", "ArrowDown", "KeyC"]
 
 // The rider has already pressed keys at random, some for a moment and some for several seconds.
+// Half of these outings are in Mud.
 fn any_outing(seed: Int) -> Outing {
   var rng = random.new(seed), outing = Outing { rng: random.new(seed) }
+  outing.horse.is_in_mud = rng.chance(0.5)
   for _ in 0..rng.below(12) {
     codes = every_key.filter(_ => rng.chance(0.35))
     _ = outing.hold(codes, rng.float() * (if rng.chance(0.5) { 0.5 } else { 8.0 }))

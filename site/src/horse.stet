@@ -2,7 +2,8 @@
 import ./trail { Step, half_width, keeps_to_branch, rock_count }
 import ./vector { Vector }
 
-// Speeds are in meters a second. `radius` is that of the tightest circle that the horse can ride.
+// Speeds are in meters a second. `radius` is that of the tightest circle that the horse can ride on
+// firm ground.
 pub table Gait | label: Str | speed: F64 | radius: F64 {
   trot         | "Trot"     | 5.0        | 2.0
   canter       | "Canter"   | 7.5        | 4.5
@@ -10,10 +11,18 @@ pub table Gait | label: Str | speed: F64 | radius: F64 {
   charge       | "Charge"   | 14.5       | 16.0
 }
 
-// Every faster gait turns wider.
+fn Gait.turning_radius(self, is_in_mud: Bool) -> F64 {
+  if is_in_mud { 1.5 * @radius } else { @radius }
+}
+
+// Every faster gait turns wider, in Mud or out of it.
 claim every slow: Gait {
   every fast: Gait {
-    if fast.speed > slow.speed { fast.radius > slow.radius }
+    every is_in_mud: Bool {
+      if fast.speed > slow.speed {
+        fast.turning_radius(is_in_mud) > slow.turning_radius(is_in_mud)
+      }
+    }
   }
 }
 
@@ -44,7 +53,10 @@ pub data Horse {
   gait: Gait = :gallop,
   seconds_in_gait: F64 = 0.0,
   is_at_limit: Bool = false,
+  is_in_mud: Bool = false,
 } where -1.0 <= heading <= 1.0
+
+pub fn Horse.turning_radius(self) -> F64 { @gait.turning_radius(@is_in_mud) }
 
 pub fn Horse.advance(edit self, seconds: Step, reins: Reins, house_y: F64) {
   claim is_fair_step(old self, self, seconds)
@@ -52,7 +64,8 @@ pub fn Horse.advance(edit self, seconds: Step, reins: Reins, house_y: F64) {
   // Among the House, it turns that tightly whenever it's asked to.
   claim if old @place.y - house_y >= -tether and reins.heading.abs() <= widest_heading {
     (@heading - reins.heading).abs()
-      <= max(0.0, (old @heading - reins.heading).abs() - widest_turn(@gait, seconds)) + 1e-9
+      <= max(0.0, (old @heading - reins.heading).abs() - widest_turn(@gait, @is_in_mud, seconds))
+        + 1e-9
   }
 
   // Past its tether, it never changes to a gait that would take it further from the House.
@@ -75,7 +88,7 @@ pub fn Horse.advance(edit self, seconds: Step, reins: Reins, house_y: F64) {
   @shift_toward(obeyed.gait, seconds)
 
   distance = @gait.speed * seconds
-  sharpest = distance / @gait.radius
+  sharpest = distance / @turning_radius()
   @heading = turned(@heading, obeyed.heading.clamp(-widest_heading, widest_heading), sharpest)
 
   @place.y += distance * @heading.cos()
@@ -85,7 +98,8 @@ pub fn Horse.advance(edit self, seconds: Step, reins: Reins, house_y: F64) {
 // Whatever the rider asks for, the horse turns no tighter than the gait that it's in allows, and
 // can't drop from a charge to a trot for one sharp turn. Nor can it jump a fence or an island.
 pub spec fn is_fair_step(before: Horse, after: Horse, seconds: F64) -> Bool {
-  (after.heading - before.heading).abs() <= widest_turn(after.gait, seconds) + 1e-9
+  (after.heading - before.heading).abs()
+      <= widest_turn(after.gait, before.is_in_mud, seconds) + 1e-9
     and (Int(after.gait) - Int(before.gait)).abs() <= 1
     and after.place.x.abs() < half_width
     and every index in 0..rock_count {
@@ -109,8 +123,10 @@ fn turned(heading: F64, wanted: F64, sharpest: F64) -> F64 {
   heading + (wanted - heading).clamp(-sharpest, sharpest)
 }
 
-// The angle that a step takes up, on the gait's tightest circle.
-spec fn widest_turn(gait: Gait, seconds: F64) -> F64 { gait.speed * seconds / gait.radius }
+// The angle that a step takes up, on the gait's tightest circle. Mud makes that half as wide again.
+spec fn widest_turn(gait: Gait, is_in_mud: Bool, seconds: F64) -> F64 {
+  gait.speed * seconds / (if is_in_mud { 1.5 * gait.radius } else { gait.radius })
+}
 
 // Returns the reins that the horse obeys. At the limit it won't ride any further from the House,
 // and gallops to keep pace. `lead` is how many meters it's ahead of the House's middle.

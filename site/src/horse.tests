@@ -1,8 +1,8 @@
 const tick = 0.01
 
 // The radius of the circle through three hoofprints of a horse that's turning as hard as it can.
-fn measured_radius(gait: Gait) -> F64 {
-  var horse = Horse { place: Vector {}, gait }, prints = List<Vector>()
+fn measured_radius(gait: Gait, is_in_mud: Bool = false) -> F64 {
+  var horse = Horse { place: Vector {}, gait, is_in_mud }, prints = List<Vector>()
   for _ in 0..=20 {
     horse.advance(tick, Reins { heading: 9.0, gait }, horse.place.y)
     prints.push(horse.place)
@@ -14,6 +14,11 @@ fn measured_radius(gait: Gait) -> F64 {
 
 test "the hoofprints of each faster gait make a wider circle" {
   expect Gait.all.map(gait => measured_radius(gait).round_to(1)) == [2.0, 4.5, 8.0, 16.0]
+}
+
+test "in Mud, each of those circles is half as wide again" {
+  radii = Gait.all.map(gait => measured_radius(gait, is_in_mud: true).round_to(2))
+  expect radii == [3.0, 6.75, 12.0, 24.0]
 }
 
 // What a tracker would read from three hoofprints in a row: the speed over the last stretch, and
@@ -65,7 +70,7 @@ test "a charging horse takes nearly half a second to come down to a trot" {
 
 test "whatever the rider asks, the horse stays with the House and between the fences" {
   reins = Reins { heading: each(-9.0, 0.0, 0.4), gait: each(Gait.all) }
-  var horse = Horse { place: Vector {} }, house_y = 0.0
+  var horse = Horse { place: Vector {}, is_in_mud: each(false, true) }, house_y = 0.0
   for _ in 0..3000 {
     house_y += trail.house_pace * tick
     horse.advance(tick, reins, house_y)

@@ -43,6 +43,7 @@ pub type Ride {
       @divisions[index].tally.passes(),
     )
   }
+  claim @horse.is_in_mud == @terms[@decided].has(:mud)
   // Each vote is taken where the trail forks.
   claim every index, division in @divisions { identical(division.rock, rock_at(index)) }
   // Each member rides in their own name, and holds their own opinion of the bill that's been read.
@@ -214,6 +215,7 @@ fn Ride.decide(edit self) {
   @terms.push(in_force_after(@in_force(), @motions[@decided].small_print, is_passed))
   @decided += 1
   @seconds_on_bill = 0.0
+  @horse.is_in_mud = @terms[@decided].has(:mud)
   if @motions.get(@decided) is some(next) { @riders = having_heard(@riders, next) }
 }
 

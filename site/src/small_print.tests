@@ -76,3 +76,16 @@ test "a member who digs in just before Sulks passes, or is repealed, keeps their
   expect not before_sulks.is_empty() and before_sulks.all(seconds => seconds.is_near(6.0, 0.06))
   expect not before_repeal.is_empty() and before_repeal.all(seconds => seconds.is_near(10.0, 0.06))
 }
+
+test "the horse is in Mud from the step in which it passes to the one in which it's repealed" {
+  bills = [
+    Foregone { small_print: :mud, passes: each(true, false) },
+    Foregone { small_print: :repeal },
+  ]
+  var ride = ride_opening_with(bills)
+  while ride.house_y < 600.0 {
+    ride.advance(0.05, Reins {})
+    expect ride.horse.turning_radius()
+      == (if bills[0].passes and ride.decided == 1 { 12.0 } else { 8.0 })
+  }
+}

@@ -19,7 +19,7 @@ import ./pen { Pen, Point, color_of, disc, drawn_at, gold, ink, line, paper, pol
 const badge_height = 2.9
 
 // Even on the guide's longest arm, this many pieces are each under 20 centimeters.
-const guide_pieces = 120
+const guide_pieces = 180
 
 const grumbles = ["Harrumph!", "Shan't!", "I say!", "Never!", "Cad!"]
 
@@ -69,7 +69,7 @@ fn tightest_turn(horse: Horse, direction: F64) -> List<Vector> {
     }
   }
 
-  radius = direction * horse.gait.radius
+  radius = direction * horse.turning_radius()
   center = horse.place + rightward_of(horse.heading) * radius
   turn = direction * sharpest_heading - horse.heading
   var path: List<Vector> = [horse.place]

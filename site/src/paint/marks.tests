@@ -30,10 +30,16 @@ test "at every rock, a member calls out the side that they're riding on, and no 
 
 test "the dotted guide is the path that the horse really takes, at each gait" {
   (gait, direction) = (each(Gait.all), each(-1.0, 1.0))
-  var horse = Horse { place: Vector {}, heading: each(0.0, 0.3), gait }
+  var horse = Horse {
+    place: Vector {},
+    heading: each(0.0, 0.3),
+    gait,
+    is_in_mud: each(false, true),
+  }
+
   guide = tightest_turn(horse, direction)
   var prints: List<Vector> = [horse.place]
-  for _ in 0..700 {
+  for _ in 0..1000 {
     horse.advance(0.002, Reins { heading: 9.0 * direction, gait }, horse.place.y)
     prints.push(horse.place)
   }
@@ -47,6 +53,12 @@ test "at a gallop in the open, each arm ends 5.2 meters ahead and 1.9 to the sid
   direction = each(-1.0, 1.0)
   tip = tip_of(tightest_turn(Horse { place: Vector { y: 100.0 } }, direction))
   expect (tip.x.round_to(1), tip.y.round_to(1)) == (1.9 * direction, 105.2)
+}
+
+test "in Mud, they end 7.7 meters ahead and 2.8 to the side" {
+  direction = each(-1.0, 1.0)
+  tip = tip_of(tightest_turn(Horse { place: Vector { y: 100.0 }, is_in_mud: true }, direction))
+  expect (tip.x.round_to(1), tip.y.round_to(1)) == (2.8 * direction, 107.7)
 }
 
 test "along the left fence, only the arm that leads away from it is left" {
@@ -87,7 +99,8 @@ test "anywhere round a rock, the guide goes just as far as the horse can follow 
   var rng = random.new(seed)
   (x, y) = (26.0 * rng.float() - 13.0, 225.0 + 55.0 * rng.float())
   place = Vector { x: move_across(x, x, y), y }
-  horse = Horse { place, heading: 1.4 * rng.float() - 0.7, gait: each(Gait.all) }
+  (gait, is_in_mud) = (each(Gait.all), each(false, true))
+  horse = Horse { place, heading: 1.4 * rng.float() - 0.7, gait, is_in_mud }
   direction = each(-1.0, 1.0)
   guide = tightest_turn(horse, direction)
   expect guide.all(dot => dot.x.abs() < 13.0 and dot.x.abs() >= 2.6 * trail.island_share(dot.y))
