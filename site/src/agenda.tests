@@ -8,7 +8,7 @@ test "a day has a different bill for each rock" (day: Int) {
 test "no order is met if everyone votes as they think" (day: Int) {
   for motion in motions_for(day) {
     var division = Division(0.0)
-    division.count(motion.stances.map(stance => Vector { x: stance.opinion.side.direction }))
+    division.count(motion.stances.map(stance => Vector { x: stance.opinion.side.direction }), 0.0)
     expect not motion.order.is_met(division)
   }
 }

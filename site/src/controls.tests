@@ -3,7 +3,7 @@ import ./division { Side }
 import ./house { Party, party_of }
 import ./record { entries_of }
 import ./ride { Ride }
-import ./trail
+import ./trail { Course }
 
 const tick = 0.04
 
@@ -26,7 +26,7 @@ test "a horse that's led to a place gets there, and settles into a gallop" {
   var target = Vector { x: each(-11.0, 0.0, 4.0), y: each(-9.0, 0.0, 9.0) }
   var horse = Horse { place: Vector {}, is_in_mud: each(false, true) }
   for step in 0..150 {
-    horse.advance(tick, reins_toward(horse, target), F64(step) * tick * trail.house_pace)
+    horse.advance(tick, reins_toward(horse, target), F64(step) * tick * trail.house_pace, Course {})
     target.y += tick * trail.house_pace
   }
 
@@ -48,7 +48,7 @@ fn Outing.ride(edit self, seconds: F64, reins_for: fn(Horse, F64) -> Reins) -> S
     (step, gait) = (0.004 + 0.016 * @rng.float(), @horse.gait)
     reins = reins_for(@horse, @house_y)
     @house_y += step * trail.house_pace
-    @horse.advance(step, reins, @house_y)
+    @horse.advance(step, reins, @house_y, Course {})
     if @horse.gait != gait { stretch.gait_changes += 1 }
     stretch.furthest = max(stretch.furthest, @lead().abs())
   }

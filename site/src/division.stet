@@ -16,11 +16,11 @@ pub fn Side.opposite(self) -> Side {
   if self == :aye { :no } else { :aye }
 }
 
-// Every rock stands in the middle of the trail, with the Ayes to its left.
-pub fn side_of(place: Vector) -> Side {
-  claim (result == :aye) == (place.x < 0.0)
+// The Ayes are to the left of the line that the rock stands on.
+pub fn side_of(place: Vector, line: F64) -> Side {
+  claim (result == :aye) == (place.x < line)
 
-  if place.x < 0.0 { :aye } else { :no }
+  if place.x < line { :aye } else { :no }
 }
 
 pub data Tally { ayes: Int = 0, noes: Int = 0 }
@@ -60,28 +60,29 @@ pub fn Division.new(rock: F64) -> Division {
 
 // A vote that's been cast stands. Otherwise a member votes on reaching the rock, and no sooner, for
 // the side that they're on.
-pub spec fn is_counted(before: Side?, after: Side?, place: Vector, rock: F64) -> Bool {
+pub spec fn is_counted(before: Side?, after: Side?, place: Vector, rock: F64, line: F64) -> Bool {
   if before is not none {
     after == before
   } else if place.y >= rock {
-    after == some(if place.x < 0.0 { Side.aye } else { Side.no })
+    after == some(if place.x < line { Side.aye } else { Side.no })
   } else {
     after is none
   }
 }
 
-// Takes the vote of everyone who has just reached the rock. `places` says where each member is.
-pub fn Division.count(edit self, places: [Vector]) {
+// Takes the vote of everyone who has just reached the rock. `places` says where each member is, and
+// `line` how far right of the trail's middle the rock stands.
+pub fn Division.count(edit self, places: [Vector], line: F64) {
   require places.size == house_size
   claim identical(@rock, old @rock)
   claim every seat in 0..house_size {
-    is_counted(old @votes[seat], @votes[seat], places[seat], @rock)
+    is_counted(old @votes[seat], @votes[seat], places[seat], @rock, line)
   }
 
   for seat, place in places {
     if @votes[seat] is none and place.y >= @rock {
-      @votes[seat] = side_of(place)
-      @tally.add(side_of(place))
+      @votes[seat] = side_of(place, line)
+      @tally.add(side_of(place, line))
     }
   }
 }

@@ -55,7 +55,11 @@ test "the Gazette outlasts a reload, an unfinished ride and the parade, until th
   reload(tab)
   expect title_buttons(tab) == ["Mount up", "Read the last Gazette (day 1)"]
   tab.click(offer_of(1))
-  expect tab.texts(css(".masthead dd")) == ["0 of 7", "Passenger", "0"]
+
+  // The islands of the Boundary leave the horse among the Noes, where it turns one at the last
+  // rock.
+  expect tab.texts(css(".masthead dd")) == ["0 of 7", "Passenger", "1"]
+  expect tab.count(css("[data-rock='7'] .aye mark")) == 1
   expect tab.texts(css(".laws .caption"))
     == ["Beard Sanctuary Act", "Snail Speed Limit Act", "Second Breakfast Act"]
   expect tab.texts(css("[data-rock='1'] .verdict")) == ["Failed on a tie, 12–12"]

@@ -1,5 +1,5 @@
 // The player's horse.
-import ./trail { Step, half_width, keeps_to_branch, rock_count }
+import ./trail { Course, Step, half_width, rock_count }
 import ./vector { Vector }
 
 // Speeds are in meters a second. `radius` is that of the tightest circle that the horse can ride on
@@ -58,8 +58,8 @@ pub data Horse {
 
 pub fn Horse.turning_radius(self) -> F64 { @gait.turning_radius(@is_in_mud) }
 
-pub fn Horse.advance(edit self, seconds: Step, reins: Reins, house_y: F64) {
-  claim is_fair_step(old self, self, seconds)
+pub fn Horse.advance(edit self, seconds: Step, reins: Reins, house_y: F64, course: Course) {
+  claim is_fair_step(old self, self, seconds, course)
 
   // Among the House, it turns that tightly whenever it's asked to.
   claim if old @place.y - house_y >= -tether and reins.heading.abs() <= widest_heading {
@@ -92,18 +92,18 @@ pub fn Horse.advance(edit self, seconds: Step, reins: Reins, house_y: F64) {
   @heading = turned(@heading, obeyed.heading.clamp(-widest_heading, widest_heading), sharpest)
 
   @place.y += distance * @heading.cos()
-  @place.x = trail.move_across(@place.x, @place.x + distance * @heading.sin(), @place.y)
+  @place.x = course.move_across(@place.x, @place.x + distance * @heading.sin(), @place.y)
 }
 
 // Whatever the rider asks for, the horse turns no tighter than the gait that it's in allows, and
 // can't drop from a charge to a trot for one sharp turn. Nor can it jump a fence or an island.
-pub spec fn is_fair_step(before: Horse, after: Horse, seconds: F64) -> Bool {
+pub spec fn is_fair_step(before: Horse, after: Horse, seconds: F64, course: Course) -> Bool {
   (after.heading - before.heading).abs()
       <= widest_turn(after.gait, before.is_in_mud, seconds) + 1e-9
     and (Int(after.gait) - Int(before.gait)).abs() <= 1
     and after.place.x.abs() < half_width
     and every index in 0..rock_count {
-      keeps_to_branch(before.place.x, after.place.x, after.place.y, index)
+      course.keeps_to_branch(before.place.x, after.place.x, after.place.y, index)
     }
 }
 

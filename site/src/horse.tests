@@ -4,7 +4,7 @@ const tick = 0.01
 fn measured_radius(gait: Gait, is_in_mud: Bool = false) -> F64 {
   var horse = Horse { place: Vector {}, gait, is_in_mud }, prints = List<Vector>()
   for _ in 0..=20 {
-    horse.advance(tick, Reins { heading: 9.0, gait }, horse.place.y)
+    horse.advance(tick, Reins { heading: 9.0, gait }, horse.place.y, Course {})
     prints.push(horse.place)
   }
 
@@ -36,7 +36,12 @@ test "while the horse changes gait, its hoofprints bend as widely as its real sp
   lead = each(0.0, -20.0, 20.0)
   var horse = Horse { place: Vector {}, heading: -0.9 * direction, gait }, prints = List<Vector>()
   for _ in 0..55 {
-    horse.advance(tick, Reins { heading: 9.0 * direction, gait: asked }, horse.place.y - lead)
+    horse.advance(
+      tick,
+      Reins { heading: 9.0 * direction, gait: asked },
+      horse.place.y - lead,
+      Course {},
+    )
     prints.push(horse.place)
   }
 
@@ -51,7 +56,7 @@ test "while the horse changes gait, its hoofprints bend as widely as its real sp
 test "the horse goes through every gait between a trot and a charge" {
   var horse = Horse { place: Vector {}, gait: :trot }, gaits: List<Gait> = [:trot]
   for _ in 0..100 {
-    horse.advance(tick, Reins { gait: :charge }, horse.place.y)
+    horse.advance(tick, Reins { gait: :charge }, horse.place.y, Course {})
     if gaits.last() != horse.gait { gaits.push(horse.gait) }
   }
 
@@ -61,7 +66,7 @@ test "the horse goes through every gait between a trot and a charge" {
 test "a charging horse takes nearly half a second to come down to a trot" {
   var horse = Horse { place: Vector {}, gait: :charge, seconds_in_gait: 9.0 }, gaits = List<Gait>()
   for _ in 0..50 {
-    horse.advance(tick, Reins { gait: :trot }, horse.place.y)
+    horse.advance(tick, Reins { gait: :trot }, horse.place.y, Course {})
     gaits.push(horse.gait)
   }
 
@@ -73,7 +78,7 @@ test "whatever the rider asks, the horse stays with the House and between the fe
   var horse = Horse { place: Vector {}, is_in_mud: each(false, true) }, house_y = 0.0
   for _ in 0..3000 {
     house_y += trail.house_pace * tick
-    horse.advance(tick, reins, house_y)
+    horse.advance(tick, reins, house_y, Course {})
     expect (horse.place.y - house_y).abs() < tether + 4.0
     expect horse.place.x.abs() < trail.half_width
   }

@@ -5,7 +5,7 @@ import ./vector { Vector }
 fn winning_counts(order: Order) -> List<Int> {
   List.filled_by(house_size + 1, ayes => ayes).filter(ayes => {
     var division = Division(0.0)
-    division.count(List.filled_by(house_size, seat => Vector { x: F64(seat - ayes) + 0.5 }))
+    division.count(List.filled_by(house_size, seat => Vector { x: F64(seat - ayes) + 0.5 }), 0.0)
     order.is_met(division)
   })
 }

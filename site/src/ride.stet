@@ -7,7 +7,8 @@ import ./rider { Rider, Surroundings, advance_all, has_room, is_stride, minds_cr
 import ./small_print { Piece, follows, in_force_after }
 import ./temper { is_no_crosser }
 import ./trail {
-  Step, house_pace, is_near_rock, is_on_trail, island_half_width, rock_at, rock_count,
+  Course, Step, house_pace, is_near_rock, is_off_island, is_on_trail, island_half_length,
+  island_half_width, line_under, rock_at, rock_count,
 }
 import ./vector { Vector }
 
@@ -24,6 +25,7 @@ pub type Ride {
   pub readonly horse: Horse,
   pub readonly decided: Int = 0,
   pub readonly terms: List<List<Piece>> = [[]],
+  pub readonly course: Course = Course {},
   pub readonly house_y: F64 = 0.0,
   pub readonly seconds_on_bill: F64 = 0.0,
 }
@@ -43,6 +45,10 @@ pub type Ride {
       @divisions[index].tally.passes(),
     )
   }
+  // A rock that's been decided stands as its own terms put it, and the rest as those in force do.
+  claim every index in 0..rock_count {
+    @course.lines[index] == (if @terms[min(index, @decided)].has(:boundary) { 3.0 } else { 0.0 })
+  }
   claim @horse.is_in_mud == @terms[@decided].has(:mud)
   // Each vote is taken where the trail forks.
   claim every index, division in @divisions { identical(division.rock, rock_at(index)) }
@@ -53,7 +59,7 @@ pub type Ride {
   }
   claim every index in 0..rock_count {
     every seat in 0..house_size {
-      fits_place(@divisions[index].votes[seat], @riders[seat].place, index)
+      fits_place(@divisions[index].votes[seat], @riders[seat].place, index, @course.lines[index])
     }
   }
   // A vote that's been cast stands, whatever is done to the ride.
@@ -66,38 +72,56 @@ pub type Ride {
       }
     }
   }
+  // A rock that any member has reached never moves.
+  claim every method {
+    every index in 0..rock_count {
+      every seat in 0..house_size {
+        if @riders[seat].place.y >= rock_at(index) {
+          @course.lines[index] == old @course.lines[index]
+        }
+      }
+    }
+  }
   // The day's business is settled before the ride starts.
   claim every method { identical(@motions, old @motions) and @day == old @day }
 
 // A member has a vote at just those rocks that they've reached. They're never on the island at a
 // rock, and for 13 meters beyond it they can still be seen on the side that they're counted for.
-spec fn fits_place(vote: Side?, place: Vector, index: Int) -> Bool {
+spec fn fits_place(vote: Side?, place: Vector, index: Int, line: F64) -> Bool {
   (vote is none) == (place.y < rock_at(index))
-    and (if is_near_rock(place.y, index, 1.0) { place.x.abs() > island_half_width })
+    and (if is_near_rock(place.y, index, 1.0) { is_off_island(place.x, line) })
     and (if is_near_rock(place.y, index, 13.0) and vote is some(side) {
-      (side == :aye) == (place.x < 0.0)
+      (side == :aye) == (place.x < line)
     })
 }
 
 // The step from `from` to `to` takes a member past the rock, wholly on this side of its island.
-spec fn passes_on(side: Side, from: Vector, to: Vector, index: Int) -> Bool {
+spec fn passes_on(side: Side, from: Vector, to: Vector, index: Int, line: F64) -> Bool {
   from.y < rock_at(index) <= to.y and match side {
-    :aye => from.x < -island_half_width and to.x < -island_half_width
-    :no => from.x > island_half_width and to.x > island_half_width
+    :aye => from.x < line - island_half_width and to.x < line - island_half_width
+    :no => from.x > line + island_half_width and to.x > line + island_half_width
   }
 }
 
-spec fn crosses_cleanly(from: Vector, to: Vector, index: Int) -> Bool {
+spec fn crosses_cleanly(from: Vector, to: Vector, index: Int, line: F64) -> Bool {
   if from.y < rock_at(index) and to.y >= rock_at(index) {
-    passes_on(if to.x < 0.0 { :aye } else { :no }, from, to, index)
+    passes_on(if to.x < line { :aye } else { :no }, from, to, index, line)
   }
 }
 
 // A stride is under a meter, so both ends of one that passes a rock are beside the island.
-proof fn stride_crosses_cleanly(vote: Side?, from: Vector, to: Vector, seconds: F64, index: Int) {
+proof fn stride_crosses_cleanly(
+  vote: Side?,
+  from: Vector,
+  to: Vector,
+  seconds: F64,
+  index: Int,
+  course: Course,
+) {
   require 0 <= index < rock_count and is_on_trail(from) and is_on_trail(to)
-  require fits_place(vote, from, index) and is_stride(from, to, seconds)
-  claim crosses_cleanly(from, to, index)
+  require fits_place(vote, from, index, course.lines[index])
+    and is_stride(from, to, seconds, course)
+  claim crosses_cleanly(from, to, index, course.lines[index])
 }
 
 pub fn Ride.new(day: Int) -> Ride {
@@ -135,6 +159,7 @@ pub fn Ride.advance(edit self, seconds: Step, reins: Reins) {
         @divisions[index].votes[seat],
         @riders[seat].place,
         @divisions[index].rock,
+        @course.lines[index],
       )
     }
   }
@@ -147,16 +172,16 @@ pub fn Ride.advance(edit self, seconds: Step, reins: Reins) {
   claim every index in 0..rock_count {
     every seat in 0..house_size {
       if old @divisions[index].votes[seat] is none and @divisions[index].votes[seat] is some(side) {
-        passes_on(side, old @riders[seat].place, @riders[seat].place, index)
+        passes_on(side, old @riders[seat].place, @riders[seat].place, index, @course.lines[index])
       }
     }
   }
 
-  claim is_fair_step(old @horse, @horse, seconds)
+  claim is_fair_step(old @horse, @horse, seconds, old @course)
 
   // Nobody can hang back to hold up a vote.
   claim every seat in 0..house_size {
-    is_stride(old @riders[seat].place, @riders[seat].place, seconds)
+    is_stride(old @riders[seat].place, @riders[seat].place, seconds, old @course)
   }
 
   claim every seat in 0..house_size {
@@ -182,16 +207,23 @@ pub fn Ride.advance(edit self, seconds: Step, reins: Reins) {
   in_force = @terms[@decided]
   @house_y += house_pace * seconds
   @seconds_on_bill += seconds
-  @horse.advance(seconds, reins, @house_y)
+  @horse.advance(seconds, reins, @house_y, @course)
 
   urgency = (2.0 - 2.0 * @seconds_on_bill / seconds_of_hurry).clamp(0.0, 1.0)
-  around = Surroundings { whip: @horse.place, house_y: @house_y, urgency, in_force }
+  around = Surroundings {
+    whip: @horse.place,
+    house_y: @house_y,
+    urgency,
+    in_force,
+    course: @course,
+  }
+
   @riders = advance_all(@riders, around, seconds)
 
   places = @riders.map(rider => rider.place)
   prove every index in 0..rock_count {
     every seat in 0..house_size {
-      crosses_cleanly(old @riders[seat].place, places[seat], index)
+      crosses_cleanly(old @riders[seat].place, places[seat], index, @course.lines[index])
     }
   } by {
     stride_crosses_cleanly(
@@ -200,10 +232,11 @@ pub fn Ride.advance(edit self, seconds: Step, reins: Reins) {
       places[seat],
       seconds,
       index,
+      @course,
     )
   }
 
-  for edit division in @divisions { division.count(places) }
+  for index, edit division in @divisions { division.count(places, @course.lines[index]) }
   if is_due { @decide() }
 }
 
@@ -211,11 +244,16 @@ pub fn Ride.advance(edit self, seconds: Step, reins: Reins) {
 fn Ride.decide(edit self) {
   require @decided < rock_count and @divisions[@decided].is_complete()
 
+  // The later rocks may move. The House is never strung out over a whole leg, so nobody is near
+  // one.
+  require @riders.all(rider => rider.place.y < rock_at(@decided + 1) - island_half_length)
+
   is_passed = @divisions[@decided].tally.passes()
   @terms.push(in_force_after(@in_force(), @motions[@decided].small_print, is_passed))
   @decided += 1
   @seconds_on_bill = 0.0
   @horse.is_in_mud = @terms[@decided].has(:mud)
+  for index in @decided..rock_count { @course.lines[index] = line_under(@terms[@decided]) }
   if @motions.get(@decided) is some(next) { @riders = having_heard(@riders, next) }
 }
 
@@ -250,7 +288,7 @@ pub fn Ride.forecast(self) -> Tally {
     invariant tally.ayes + tally.noes == seat
     invariant tally.ayes == range_list(0, seat).count(other => @is_heading_for_aye(other))
 
-    tally.add(vote else side_of(@riders[seat].place))
+    tally.add(vote else side_of(@riders[seat].place, @course.lines[@current()]))
   }
 
   tally
@@ -258,8 +296,9 @@ pub fn Ride.forecast(self) -> Tally {
 
 spec fn Ride.is_heading_for_aye(self, seat: Int) -> Bool {
   if not 0 <= seat < house_size { return false }
-  vote = @divisions[min(@decided, rock_count - 1)].votes[seat]
-  vote == some(Side.aye) or (vote is none and @riders[seat].place.x < 0.0)
+  index = min(@decided, rock_count - 1)
+  vote = @divisions[index].votes[seat]
+  vote == some(Side.aye) or (vote is none and @riders[seat].place.x < @course.lines[index])
 }
 
 // How long the middle of the House will take to reach the current rock, rounded up.

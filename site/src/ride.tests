@@ -1,22 +1,24 @@
 import random
 import ./controls { reins_toward }
+import ./helpers { Foregone, hang_back, ride_opening_with }
 import ./horse { Gait }
 import ./trail
 
 const tick = 0.05
 
 // The side on which a straight line from one hoofprint to the next passes a rock, if it does.
-fn side_passed(from: Vector, to: Vector, rock: F64) -> Side? {
-  if not from.y < rock <= to.y { return none }
-  x = from.x + (to.x - from.x) * (rock - from.y) / (to.y - from.y)
-  expect x.abs() > trail.island_half_width
-  if x < 0.0 { :aye } else { :no }
+fn side_passed(from: Vector, to: Vector, rock: Vector) -> Side? {
+  if not from.y < rock.y <= to.y { return none }
+  x = from.x + (to.x - from.x) * (rock.y - from.y) / (to.y - from.y)
+  expect (x - rock.x).abs() > trail.island_half_width
+  if x < rock.x { :aye } else { :no }
 }
 
 test "however wildly the Whip rides, the votes are those that a watcher at each rock would see" {
   day = each(1..=8)
   var ride = Ride(day), rng = random.new(day), reins = Reins {}
   var seen = List.filled(rock_count, List<Side?>.filled(house_size, none))
+  var stood = Map<Int, Vector>()
   while not ride.is_over() {
     if rng.chance(0.05) {
       reins = Reins { heading: rng.normal(), gait: Gait.all[rng.below(4)] }
@@ -25,16 +27,21 @@ test "however wildly the Whip rides, the votes are those that a watcher at each 
     before = ride.riders.map(rider => rider.place)
     ride.advance(tick, reins)
     expect ride.house_y < rock_at(rock_count - 1) + 30.0
+
+    // A rock can only move while nobody is near it, and this leaves 200 meters to spare.
+    expect ride.riders.all(rider => (rider.place.y - ride.house_y).abs() < 23.0)
     for seat, rider in ride.riders {
       expect rider.place.y > before[seat].y and rider.place.x.abs() < trail.half_width
       for index in 0..rock_count {
-        side = side_passed(before[seat], rider.place, rock_at(index)) else continue
+        side = side_passed(before[seat], rider.place, ride.course.rock(index)) else continue
+        expect stood.get_or_insert(index, ride.course.rock(index)) == ride.course.rock(index)
         seen[index][seat] = side
       }
     }
   }
 
   expect ride.divisions.map(division => division.votes) == seen
+  expect stood.all((index, rock) => ride.course.rock(index) == rock)
 }
 
 test "a House that's left alone votes as it thinks" {
@@ -74,4 +81,24 @@ test "a Whip who rides at a member makes them dig in, even in the first scramble
     ride.advance(tick, reins_toward(ride.horse, ride.riders[nearest].place))
     expect ride.seconds_on_bill < 3.5
   }
+}
+
+test "under Boundary, a member 1 meter right of the middle is an Aye, and one 4 meters right a No" {
+  (x, side, tally) = each((1.0, Side.aye, Tally { ayes: 24 }), (4.0, Side.no, Tally { noes: 24 }))
+  var ride = ride_opening_with([Foregone { small_print: :boundary }])
+  hang_back(edit ride, 1)
+  while ride.house_y < 400.0 { ride.advance(tick, Reins { gait: :trot }) }
+  for edit rider in ride.riders { rider.place.x = x }
+  expect ride.forecast() == tally
+
+  // Whatever they think, they're all held there until the island comes between the two sides.
+  while ride.decided == 1 {
+    for edit rider in ride.riders {
+      if rider.place.y < 507.0 { rider.place.x = x }
+    }
+
+    ride.advance(tick, Reins { gait: :trot })
+  }
+
+  expect ride.divisions[1].votes.all(vote => vote == some(side))
 }

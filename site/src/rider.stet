@@ -3,7 +3,7 @@ import ./agenda { Stance }
 import ./house { Seat, party_of, rival_of }
 import ./small_print { Piece }
 import ./temper { Temper, is_no_crosser, is_provoked, sits_out }
-import ./trail { Step, is_on_trail, keeps_to_branch, rock_count }
+import ./trail { Course, Step, is_on_trail, line_under, rock_count }
 import ./vector { Vector }
 
 // How near, in meters, someone has to be to have each effect.
@@ -35,8 +35,13 @@ pub data Rider {
 
 // What a member knows besides where the others are. `whip` is where the player is. `urgency` is 1
 // when a bill has just been read and everyone is hurrying to their side, and then fades to 0.
-pub data Surroundings { whip: Vector, house_y: F64, urgency: F64, in_force: [Piece] }
-  where is_within(whip, 1e20) and 0.0 <= house_y <= 1e20 and 0.0 <= urgency <= 1.0
+pub data Surroundings {
+  whip: Vector,
+  house_y: F64,
+  urgency: F64,
+  in_force: [Piece],
+  course: Course,
+} where is_within(whip, 1e20) and 0.0 <= house_y <= 1e20 and 0.0 <= urgency <= 1.0
 
 // Everyone steers by where the others were, so the order of the seats favors nobody.
 pub fn advance_all(riders: [Rider], around: Surroundings, seconds: Step) -> List<Rider> {
@@ -45,7 +50,10 @@ pub fn advance_all(riders: [Rider], around: Surroundings, seconds: Step) -> List
     rider.seat == riders[index].seat and rider.stance.opinion == riders[index].stance.opinion
   }
 
-  claim every index, rider in result { is_stride(riders[index].place, rider.place, seconds) }
+  claim every index, rider in result {
+    is_stride(riders[index].place, rider.place, seconds, around.course)
+  }
+
   claim every index, rider in result {
     minds_crowding(riders[index], rider.temper, around.whip, seconds, around.in_force)
   }
@@ -62,10 +70,10 @@ pub fn advance_all(riders: [Rider], around: Surroundings, seconds: Step) -> List
 // In one step a member never goes back, and keeps to their branch of a fork. Until long after the
 // last rock, they also gain ground at nearly half the House's pace or more, but never a whole
 // meter.
-pub spec fn is_stride(from: Vector, to: Vector, seconds: F64) -> Bool {
+pub spec fn is_stride(from: Vector, to: Vector, seconds: F64, course: Course) -> Bool {
   from.y <= to.y
     and (if from.y < 1e4 { from.y + 4.9 * seconds - 1e-9 <= to.y <= from.y + 0.8 })
-    and every index in 0..rock_count { keeps_to_branch(from.x, to.x, to.y, index) }
+    and every index in 0..rock_count { course.keeps_to_branch(from.x, to.x, to.y, index) }
 }
 
 // About half a second of the Whip at their elbow makes anyone dig in, in the scramble or out of it,
@@ -95,7 +103,7 @@ spec fn is_well_clear(offset: Vector) -> Bool { offset.x.abs() > 5.0 or offset.y
 fn Rider.advanced(self, riders: [Rider], around: Surroundings, seconds: Step) -> Rider {
   claim never panics
   claim result.seat == @seat and result.stance.opinion == @stance.opinion
-  claim is_stride(@place, result.place, seconds)
+  claim is_stride(@place, result.place, seconds, around.course)
   claim minds_crowding(self, result.temper, around.whip, seconds, around.in_force)
   claim if has_room(self, riders, around.whip) { is_no_crosser(@temper, result.temper) }
 
@@ -116,16 +124,16 @@ fn Rider.advanced(self, riders: [Rider], around: Surroundings, seconds: Step) ->
   }
 
   drift = Vector { x: eased(@drift.x, wish.x, seconds), y: eased(@drift.y, wish.y, seconds) }
-  place = after_stride(@place, drift, seconds)
+  place = after_stride(@place, drift, seconds, around.course)
   Rider { ..self, place, drift, temper: @temper.after(seconds, crowding, around.in_force) }
 }
 
-fn after_stride(place: Vector, drift: Vector, seconds: Step) -> Vector {
+fn after_stride(place: Vector, drift: Vector, seconds: Step, course: Course) -> Vector {
   require is_on_trail(place) and is_within(drift, fastest_drift)
-  claim is_on_trail(result) and is_stride(place, result, seconds)
+  claim is_on_trail(result) and is_stride(place, result, seconds, course)
 
   y = place.y + (trail.house_pace + drift.y) * seconds
-  Vector { x: trail.move_across(place.x, place.x + drift.x * seconds, y), y }
+  Vector { x: course.move_across(place.x, place.x + drift.x * seconds, y), y }
 }
 
 // The firmer the opinion, the further out a member likes to ride, and the faster they go back
@@ -134,7 +142,8 @@ fn Rider.own_wish(self, around: Surroundings) -> Vector {
   claim is_within(result, 10.0)
 
   opinion = @stance.opinion
-  lane = opinion.side.direction * (2.4 + 2.2 * F64(opinion.conviction))
+  lane =
+    line_under(around.in_force) + opinion.side.direction * (2.4 + 2.2 * F64(opinion.conviction))
   resolve = if @temper is :dug_in(_) { 2.0 } else { 0.04 + 0.13 * F64(opinion.conviction) }
   hurry = 4.5 * around.urgency
   Vector {

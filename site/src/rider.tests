@@ -18,12 +18,21 @@ fn member(seat: Seat, x: F64, side: Side = :aye, conviction: Conviction = 1) -> 
 }
 
 // How the first of these riders ends up, with the Whip keeping `whip_gap` meters to their left.
-fn first_after(seconds: Int, start: [Rider], whip_gap: F64 = far_away) -> Rider {
+fn first_after(
+  seconds: Int,
+  start: [Rider],
+  whip_gap: F64 = far_away,
+  in_force: List<Piece> = [],
+) -> Rider {
   var riders: List<Rider> = start
   for step in 0..seconds * 50 {
     whip = riders[0].place - Vector { x: whip_gap }
     house_y = F64(step) * 0.02 * trail.house_pace
-    riders = advance_all(riders, Surroundings { whip, house_y, urgency: 0.0, in_force: [] }, 0.02)
+    riders = advance_all(
+      riders,
+      Surroundings { whip, house_y, urgency: 0.0, in_force, course: Course {} },
+      0.02,
+    )
   }
 
   riders[0]
@@ -35,12 +44,25 @@ fn one_step(
   urgency: F64 = 0.0,
   in_force: List<Piece> = [],
 ) -> List<Rider> {
-  advance_all(riders, Surroundings { whip, house_y: 0.0, urgency, in_force }, 0.02)
+  advance_all(
+    riders,
+    Surroundings { whip, house_y: 0.0, urgency, in_force, course: Course {} },
+    0.02,
+  )
 }
 
 test "a member who's left alone crosses to the side of their opinion" {
   expect first_after(15, [member(0, 1.0, side: :aye)]).place.x < 0.0
   expect first_after(15, [member(0, -1.0, side: :no)]).place.x > 0.0
+}
+
+test "under Boundary, a member makes for their own side of a line three meters to the right" {
+  (side, conviction) = (each(Side.all), each(1, 2, 3))
+  rider = member(0, 3.0 - side.direction, side: side, conviction: conviction)
+  expect first_after(20, [rider], in_force: [:boundary]).place.x.is_near(
+    first_after(20, [Rider { ..rider, place: Vector { x: -side.direction } }]).place.x + 3.0,
+    1e-6,
+  )
 }
 
 test "a firmer opinion pulls harder" {

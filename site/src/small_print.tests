@@ -29,6 +29,9 @@ test "at every step, what's in force is what has passed since the last Repeal" {
   while not ride.is_over() {
     ride.advance(0.05, Reins { gait: :trot })
     expect ride.in_force() == model_in_force(bills, ride.decided)
+    for rock, line in ride.course.lines {
+      expect (line == 3.0) == model_in_force(bills, min(rock, ride.decided)).has(:boundary)
+    }
   }
 
   expect ride.terms == List.filled_by(8, rock => model_in_force(bills, rock))
@@ -39,6 +42,8 @@ test "with no hands on day 1, Fog and Boundary pass against the orders, and are 
   while not ride.is_over() { ride.advance(0.02, Reins {}) }
   expect ride.divisions[..4].map(division => division.tally.ayes) == [12, 16, 12, 16]
   expect ride.terms == [[], [], [:fog], [:fog], [:fog, :boundary], [:fog, :boundary], [], []]
+  expect ride.course.lines == [0.0, 0.0, 0.0, 0.0, 3.0, 3.0, 0.0]
+  expect ride.divisions[4..6].map(division => division.tally.passes()) == [false, true]
 }
 
 // The Whip rides at one member after another, near the end of the last of these bills. For each

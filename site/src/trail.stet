@@ -1,4 +1,5 @@
 // The lie of the land. Distances are in meters.
+import ./small_print { Piece }
 import ./vector { Vector }
 
 pub const half_width = 13.0  // From the middle of the trail to either fence.
@@ -23,6 +24,31 @@ pub fn is_on_trail(place: Vector) -> Bool {
 
 // How far along the trail a rock stands. The first has index 0.
 pub fn rock_at(index: Int) -> F64 { (F64(index) + 1.0) * leg_length }
+
+// How far right of the trail's middle a rock stands, with the dashed line that leads up to it.
+pub type Line = F64 where it == 0.0 or it == 3.0
+
+pub fn line_under(in_force: [Piece]) -> Line {
+  if in_force.has(:boundary) { 3.0 } else { 0.0 }
+}
+
+// The line of each rock.
+pub data Course { lines: [Line; rock_count] = [0.0; rock_count] }
+
+pub fn Course.rock(self, index: Int) -> Vector { Vector { x: @lines[index], y: rock_at(index) } }
+
+// A rock's line runs as far as the end of its island, where the next rock's begins.
+pub fn Course.line_at(self, y: F64) -> Line {
+  claim every index in 0..rock_count {
+    if is_near_rock(y, index, 13.0) { result == @lines[index] }
+  }
+
+  for index in 0..rock_count - 1 {
+    if y < rock_at(index) + island_half_length { return @lines[index] }
+  }
+
+  @lines[rock_count - 1]
+}
 
 pub spec fn is_near_rock(y: F64, index: Int, meters: F64) -> Bool {
   rock_at(index) - meters <= y <= rock_at(index) + meters
@@ -59,31 +85,54 @@ pub fn island_share(y: F64) -> F64 {
 
 // Where a horse ends up if it tries to move across the trail from `from` to `to`. The fences stop
 // it, and an island keeps it on the side that it came from.
-pub fn move_across(from: F64, to: F64, y: F64) -> F64 {
+pub fn Course.move_across(self, from: F64, to: F64, y: F64) -> F64 {
   require not to.is_nan()
   claim result.abs() < half_width
-  claim every index in 0..rock_count { keeps_to_branch(from, result, y, index) }
+  claim every index in 0..rock_count { @keeps_to_branch(from, result, y, index) }
 
   // Nothing hinders a move that keeps to one side, well clear of the island and the fence.
-  claim if (3.4 <= to <= 12.0 and from >= 0.0) or (-12.0 <= to <= -3.4 and from < 0.0) {
+  spec fork = @line_at(y)
+  claim if (fork + 3.4 <= to <= 12.0 and from >= fork)
+      or (-12.0 <= to <= fork - 3.4 and from < fork) {
     result == to
   }
 
   outer = half_width - clearance
   inner = island_share(y) * (island_half_width + clearance)
   if inner == 0.0 { return to.clamp(-outer, outer) }
-  if from < 0.0 { to.clamp(-outer, -inner) } else { to.clamp(inner, outer) }
+  line = @line_at(y)
+  if from < line { to.clamp(-outer, line - inner) } else { to.clamp(line + inner, outer) }
 }
 
 // Nobody changes sides within 13 meters of a rock, or is on its island within a meter of it.
-pub spec fn keeps_to_branch(from: F64, to: F64, y: F64, index: Int) -> Bool {
-  (if is_near_rock(y, index, 13.0) { (to < 0.0) == (from < 0.0) })
-    and (if is_near_rock(y, index, 1.0) { to.abs() > island_half_width })
+pub spec fn Course.keeps_to_branch(self, from: F64, to: F64, y: F64, index: Int) -> Bool {
+  (if is_near_rock(y, index, 13.0) { (to < @lines[index]) == (from < @lines[index]) })
+    and (if is_near_rock(y, index, 1.0) { is_off_island(to, @lines[index]) })
 }
 
-expect move_across(-1.0, 1.0, 100.0) == 1.0
-expect move_across(-1.0, 1.0, rock_at(each(0..rock_count)) + each(-14.0, 14.0, 130.0)) == 1.0
-expect move_across(-12.0, -20.0, 100.0).is_near(-12.3, 1e-9)
-expect move_across(-4.0, 5.0, rock_at(0)).is_near(-3.3, 1e-9)
-expect move_across(0.0, 0.0, rock_at(6)).is_near(3.3, 1e-9)
+pub spec fn is_off_island(x: F64, line: F64) -> Bool {
+  x < line - island_half_width or x > line + island_half_width
+}
+
+expect Course {}.move_across(-1.0, 1.0, 100.0) == 1.0
+
+expect Course {}.move_across(-1.0, 1.0, rock_at(each(0..rock_count)) + each(-14.0, 14.0, 130.0))
+  == 1.0
+
+expect Course {}.move_across(-12.0, -20.0, 100.0).is_near(-12.3, 1e-9)
+expect Course {}.move_across(-4.0, 5.0, rock_at(0)).is_near(-3.3, 1e-9)
+expect Course {}.move_across(0.0, 0.0, rock_at(6)).is_near(3.3, 1e-9)
 expect island_share(0.0) == 0.0 and island_share(rock_at(rock_count)) == 0.0
+
+test "a rock that stands to the right takes its island along, and leaves the fences" {
+  course = Course { lines: [0.0, 3.0, 0.0, 0.0, 0.0, 0.0, 3.0] }
+  rock = rock_at(each(1, 6))
+
+  // The island runs from 0.4 to 5.6, and a horse's middle keeps 0.7 from it.
+  expect course.move_across(1.0, 4.0, rock).is_near(-0.3, 1e-9)
+  expect course.move_across(4.0, 1.0, rock).is_near(6.3, 1e-9)
+  expect course.move_across(9.0, 20.0, rock).is_near(12.3, 1e-9)
+  expect course.move_across(-9.0, -20.0, rock).is_near(-12.3, 1e-9)
+  expect course.move_across(1.0, 1.0, rock_at(each(0, 2))).is_near(3.3, 1e-9)
+  expect [273.0, 275.0, 533.0, 535.0].map(y => course.line_at(y)) == [0.0, 3.0, 3.0, 0.0]
+}

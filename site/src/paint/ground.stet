@@ -2,7 +2,7 @@
 import browser
 import ../camera { Camera }
 import ../division { Side }
-import ../trail { half_width, island_half_length, island_half_width, island_share }
+import ../trail { Course, half_width, island_half_length, island_half_width, island_share }
 import ../vector { Vector }
 import ./pen { Pen, Point, block, oval, paper, polygon, scatter }
 
@@ -22,7 +22,7 @@ pub fn rows_in_view(camera: Camera, spacing: F64) -> List<Int> {
   List.filled_by(last - first + 1, index => last - index)
 }
 
-pub fn paint_ground(pen: Pen, camera: Camera) {
+pub fn paint_ground(pen: Pen, camera: Camera, course: Course) {
   block(pen, "#8dbb5c", 0.0, camera.horizon(), camera.width, camera.height)
   for row in rows_in_view(camera, 12.0) {
     paint_patch(pen, camera, "#84b355", -400.0, 400.0, F64(row) * 12.0, F64(row) * 12.0 + 6.0)
@@ -33,7 +33,9 @@ pub fn paint_ground(pen: Pen, camera: Camera) {
   paint_patch(pen, camera, "#e6cf9c", -half_width, half_width, near, far)
   for row in rows_in_view(camera, 0.9) { paint_pebble(pen, camera, row) }
   for row in rows_in_view(camera, 5.0) {
-    paint_patch(pen, camera, paper, -0.11, 0.11, F64(row) * 5.0, F64(row) * 5.0 + 3.0)
+    y = F64(row) * 5.0
+    x = course.line_at(y)
+    paint_patch(pen, camera, paper, x - 0.11, x + 0.11, y, y + 3.0)
   }
 }
 
@@ -43,8 +45,8 @@ fn paint_pebble(pen: Pen, camera: Camera, row: Int) {
   oval(pen, "#d8bf8a", spot.x, spot.y, size, size * 0.45)
 }
 
-pub fn paint_fork(pen: Pen, camera: Camera, rock: F64) {
-  if rock - lobby_length > camera.furthest() or rock + island_half_length < camera.nearest() {
+pub fn paint_fork(pen: Pen, camera: Camera, rock: Vector) {
+  if rock.y - lobby_length > camera.furthest() or rock.y + island_half_length < camera.nearest() {
     return
   }
 
@@ -52,22 +54,22 @@ pub fn paint_fork(pen: Pen, camera: Camera, rock: F64) {
   for side in Side.all {
     // The layers overlap, so the color deepens toward the rock.
     for layer in 1..=4 {
-      start = rock - lobby_length * F64(layer) / 4.0
-      paint_patch(pen, camera, chalk_of(side), 0.0, side.direction * half_width, start, rock)
+      start = rock.y - lobby_length * F64(layer) / 4.0
+      paint_patch(pen, camera, chalk_of(side), rock.x, side.direction * half_width, start, rock.y)
     }
   }
 
   pen.global_alpha = 1.0
-  paint_patch(pen, camera, paper, -half_width, half_width, rock - 0.3, rock + 0.3)
+  paint_patch(pen, camera, paper, -half_width, half_width, rock.y - 0.3, rock.y + 0.3)
   paint_island(pen, camera, rock)
 }
 
-fn paint_island(pen: Pen, camera: Camera, rock: F64) {
+fn paint_island(pen: Pen, camera: Camera, rock: Vector) {
   var outline = List<Point>()
   for side in Side.all {
     for step in -12..=12 {
-      y = rock + side.direction * island_half_length * F64(step) / 12.0
-      outline.push(corner(camera, side.direction * island_half_width * island_share(y), y))
+      y = rock.y + side.direction * island_half_length * F64(step) / 12.0
+      outline.push(corner(camera, rock.x + side.direction * island_half_width * island_share(y), y))
     }
   }
 

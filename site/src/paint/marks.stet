@@ -10,7 +10,7 @@ import ../horse { Horse }
 import ../house { Seat, name_of, party_of }
 import ../ride { Ride }
 import ../rider { Rider, rival_reach, sight, whip_reach }
-import ../trail { half_width, island_half_length, keeps_to_branch, move_across, rock_count }
+import ../trail { Course, half_width, island_half_length, rock_count }
 import ../vector { Vector }
 import ./costume { coat_of }
 import ./pen { Pen, Point, color_of, disc, drawn_at, gold, ink, line, paper, polygon, write }
@@ -32,7 +32,7 @@ pub fn paint_ground_marks(pen: Pen, camera: Camera, ride: Ride, lure: Vector?) {
   }
 
   pen.global_alpha = 1.0
-  for side in Side.all { paint_tightest_turn(pen, camera, ride.horse, side.direction) }
+  for side in Side.all { paint_tightest_turn(pen, camera, ride, side.direction) }
   if lure is some(place) { line(pen, ink, 2.0, circle(camera, place, 0.7)) }
 }
 
@@ -52,8 +52,8 @@ fn paint_relation(pen: Pen, camera: Camera, rider: Rider, other: Rider) {
   }
 }
 
-fn paint_tightest_turn(pen: Pen, camera: Camera, horse: Horse, direction: F64) {
-  path = tightest_turn(horse, direction).map(place => pixel(camera, place))
+fn paint_tightest_turn(pen: Pen, camera: Camera, ride: Ride, direction: F64) {
+  path = tightest_turn(ride.horse, direction, ride.course).map(place => pixel(camera, place))
   pen.set_line_dash([1, 8])
   line(pen, "rgb(120 80 0 / 0.6)", 3.5, path)
   pen.set_line_dash(List<Int>())
@@ -61,11 +61,11 @@ fn paint_tightest_turn(pen: Pen, camera: Camera, horse: Horse, direction: F64) {
 
 // This is the path that the horse would take if it turned as hard as its gait allows. It ends where
 // no control would turn it further, or where a fence or an island would push it aside.
-fn tightest_turn(horse: Horse, direction: F64) -> List<Vector> {
+fn tightest_turn(horse: Horse, direction: F64, course: Course) -> List<Vector> {
   // After the horse's own place, no point is beyond a fence, or across an island from the last.
   claim every at in 1..result.size {
     result[at].x.abs() < half_width and every index in 0..rock_count {
-      keeps_to_branch(result[at - 1].x, result[at].x, result[at].y, index)
+      course.keeps_to_branch(result[at - 1].x, result[at].x, result[at].y, index)
     }
   }
 
@@ -75,7 +75,7 @@ fn tightest_turn(horse: Horse, direction: F64) -> List<Vector> {
   var path: List<Vector> = [horse.place]
   for piece in 1..=guide_pieces {
     place = center - rightward_of(horse.heading + turn * F64(piece) / F64(guide_pieces)) * radius
-    if move_across(path[piece - 1].x, place.x, place.y) != place.x { break }
+    if course.move_across(path[piece - 1].x, place.x, place.y) != place.x { break }
     path.push(place)
   }
 

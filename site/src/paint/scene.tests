@@ -82,7 +82,8 @@ fn side_seen(tab: BrowserTab, twin: Ride, seat: Seat) -> Side? {
   is_seen = on_coat.any(((right, up)) => has_color(tab, spot, right, up, coats[seat / 4]))
     and on_rump.any(((right, up)) => has_color(tab, spot, right, up, hides[seat % 5]))
   if not is_seen { return none }
-  if spot.x < F64(width) / 2.0 { :aye } else { :no }
+  y = twin.riders[seat].place.y
+  if spot.x < camera_on(twin).spot(Vector { x: twin.course.line_at(y), y }).x { :aye } else { :no }
 }
 
 // The call over this member's head. Its word can't be read, but its length tells which it is.
@@ -102,23 +103,23 @@ fn side_called(tab: BrowserTab, twin: Ride, seat: Seat) -> Side? {
 data Sightings { horses: List<Set<Side>>, calls: List<Set<Side>> }
 
 // The stone, its island and the line across the trail all stand where the votes are taken.
-fn expect_fork_at(tab: BrowserTab, twin: Ride, rock: F64) {
+fn expect_fork_at(tab: BrowserTab, twin: Ride, rock: F64, x: F64) {
   camera = camera_on(twin)
-  expect has_color(tab, camera.spot(Vector { y: rock }), 1.0, 0.5, stone)
+  expect has_color(tab, camera.spot(Vector { x, y: rock }), 1.0, 0.5, stone)
   for direction in [-1.0, 1.0] {
     expect has_color(tab, camera.spot(Vector { x: 12.0 * direction, y: rock }), 0.0, 0.0, paper)
-    on_island = camera.spot(Vector { x: 1.3 * direction, y: rock - 5.0 })
+    on_island = camera.spot(Vector { x: x + 1.3 * direction, y: rock - 5.0 })
     expect has_color(tab, on_island, 0.0, 0.0, island_green)
   }
 }
 
-fn watch_rock(tab: BrowserTab, edit twin: Ride, rock: F64) -> Sightings {
+fn watch_rock(tab: BrowserTab, edit twin: Ride, rock: F64, x: F64 = 0.0) -> Sightings {
   nothing = List.filled(seats.size, Set<Side>())
   var seen = Sightings { horses: nothing, calls: nothing }
   ride_to(edit twin, rock - 35.0)
   tab.resize(width, height)
   ride_to(edit twin, rock - 27.0)
-  expect_fork_at(tab, twin, rock)
+  expect_fork_at(tab, twin, rock, x)
   while twin.house_y < rock + 25.0 {
     ride_to(edit twin, twin.house_y + 1.0)
     for seat in seats {
@@ -157,6 +158,51 @@ test "each member is seen to pass, and to call out, on the side that the Gazette
       expect names_seen_on(side, seen.horses) == printed
       expect names_seen_on(side, seen.calls) == printed
     }
+  }
+}
+
+// Whether the next few dashes of the line, ahead of the House, are this far right of the middle.
+fn has_dashes_at(tab: BrowserTab, twin: Ride, x: F64) -> Bool {
+  first = 5.0 * (twin.house_y / 5.0).ceil() + 21.5
+  [0.0, 5.0].all(
+    on => has_color(tab, camera_on(twin).spot(Vector { x, y: first + on }), 0.0, 0.0, paper)
+  )
+}
+
+fn is_chalked_for_aye(tab: BrowserTab, twin: Ride, place: Vector) -> Bool {
+  spot = camera_on(twin).spot(place)
+  color = tab.color_at(css("canvas"), spot.x, spot.y)
+  color.b > color.r - 30
+}
+
+test "under Boundary, the next rock and all that goes with it are seen three meters to the right" {
+  set_time_limit(5m)
+  tab = open_game(width: 390)
+  tab.click("Mount up")
+  var twin = Ride(1)
+  _ = watch_rock(tab, edit twin, 1040.0)
+
+  tab.resize(width, height)
+  ride_to(edit twin, 1080.0)
+  expect has_dashes_at(tab, twin, 3.0) and not has_dashes_at(tab, twin, 0.0)
+  tab.resize(390, 640)
+  ride_to(edit twin, 1255.0)
+  tab.resize(width, height)
+  ride_to(edit twin, 1260.0)
+  expect [-12.0, 2.0, 4.0, 12.0].map(x => is_chalked_for_aye(tab, twin, Vector { x, y: 1286.0 }))
+    == [true, true, false, false]
+  signpost = camera_on(twin).spot(Vector { x: 3.0, y: 1300.0 })
+  expect has_color(tab, signpost, -0.3, 6.4, aye_blue)
+    and has_color(tab, signpost, 0.3, 6.4, no_red)
+
+  seen = watch_rock(tab, edit twin, 1300.0, x: 3.0)
+  wait(60s)
+  for side in Side.all {
+    printed = tab.texts(css("[data-rock='5'] .voters.{side.name} li"))
+    expect names_seen_on(side, seen.calls) == printed
+
+    // One horse is behind a friend or the rock the whole way.
+    expect names_seen_on(side, seen.horses) == printed.filter(name => name != "Dr. Pratfall")
   }
 }
 
@@ -290,7 +336,7 @@ fn is_clear_of_other_badges(twin: Ride, seat: Seat) -> Bool {
 }
 
 // For each calm member whose badge has room, this gives their distance from the Whip and whether
-// their arrows are drawn.
+// it's drawn.
 fn arrows_by_distance(tab: BrowserTab, twin: Ride) -> List<(F64, Bool)> {
   calm = twin.riders.filter(rider => rider.temper == :willing(0.0))
   calm
@@ -298,13 +344,13 @@ fn arrows_by_distance(tab: BrowserTab, twin: Ride) -> List<(F64, Bool)> {
     .map(
       rider => (
         (rider.place - twin.horse.place).length(),
-        shows_badge(tab, spot_of(twin, rider.seat, 2.9), rider),
+        has_color(tab, spot_of(twin, rider.seat, 2.9), 0.0, 0.22, badge_color(rider)),
       )
     )
 }
 
-// Watches the next 60 meters, in which arrows show within `reach` of the Whip and no further.
-fn expect_arrows_within(tab: BrowserTab, edit twin: Ride, reach: F64) {
+// Watches the next 60 meters.
+fn watch_arrows(tab: BrowserTab, edit twin: Ride) -> List<(F64, Bool)> {
   var seen = List<(F64, Bool)>()
   tab.resize(width, height)
   for _ in 0..12 {
@@ -313,8 +359,12 @@ fn expect_arrows_within(tab: BrowserTab, edit twin: Ride, reach: F64) {
   }
 
   tab.resize(390, 640)
+  seen
+}
+
+fn expect_arrows_within(seen: [(F64, Bool)], reach: F64) {
   expect seen.all(((meters, is_drawn)) => is_drawn == (meters < reach))
-  for about in [min(reach, 10.0) - 1.0, min(reach, 10.0) + 1.0] {
+  for about in [reach - 1.0, reach + 1.0] {
     expect seen.any(((meters, _)) => meters.is_near(about, 0.9))
   }
 }
@@ -325,7 +375,7 @@ test "in Fog, arrows show only within six meters, but the halo and the calls sho
   tab.click("Mount up")
   var twin = Ride(1)
   ride_to(edit twin, 550.0)
-  expect_arrows_within(tab, edit twin, 6.0)
+  expect_arrows_within(watch_arrows(tab, edit twin), 6.0)
 
   tab.resize(width, height)
   ride_to(edit twin, 665.0)
@@ -335,5 +385,6 @@ test "in Fog, arrows show only within six meters, but the halo and the calls sho
   expect watch_rock(tab, edit twin, 780.0).calls.all(sides => sides.size == 1)
 
   ride_to(edit twin, 1650.0)
-  expect_arrows_within(tab, edit twin, 1000.0)
+  seen = watch_arrows(tab, edit twin)
+  expect seen.all(((_, is_drawn)) => is_drawn) and seen.any(((meters, _)) => meters > 15.0)
 }

@@ -77,10 +77,10 @@ fn paint_flowers(pen: Pen, row: Int) {
   }
 }
 
-pub fn paint_rock(pen: Pen, camera: Camera, rock: F64) {
-  drawn_at(pen, rising_spot(camera, Vector { y: rock }), () => {
+pub fn paint_rock(pen: Pen, camera: Camera, rock: Vector) {
+  drawn_at(pen, rising_spot(camera, rock), () => {
     // A rock that the House has passed fades, so that it doesn't hide anyone.
-    pen.global_alpha = (1.0 - (camera.house_y - rock) / 14.0).clamp(0.3, 1.0)
+    pen.global_alpha = (1.0 - (camera.house_y - rock.y) / 14.0).clamp(0.3, 1.0)
     oval(pen, shadow, 0.3, 0.2, 2.9, 0.9)
     block(pen, wood, -0.16, -7.6, 0.32, 4.0)
     for side in Side.all { paint_signboard(pen, side) }
