@@ -13,8 +13,27 @@ pub data Opinion { side: Side, conviction: Conviction }
 // What a member thinks of a bill, and how many meters ahead of the House's middle they ride for it.
 pub data Stance { opinion: Opinion, station: F64 } where -12.0 <= station <= 12.0
 
-pub data Motion { bill: Bill, small_print: Piece?, order: Order, stances: List<Stance> }
-  where stances.size == house_size
+// `rebels` are the Aye and the No who change their minds if there's a Free Vote.
+pub data Motion {
+  bill: Bill,
+  small_print: Piece?,
+  order: Order,
+  stances: List<Stance>,
+  rebels: (Seat, Seat),
+} where stances.size == house_size
+
+pub fn Motion.stance_of(self, seat: Seat, in_force: [Piece]) -> Stance {
+  claim result.opinion
+    == if in_force.has(:free_vote) and (seat == @rebels.0 or seat == @rebels.1) {
+      Opinion { side: @stances[seat].opinion.side.opposite(), conviction: 1 }
+    } else {
+      @stances[seat].opinion
+    }
+
+  stance = @stances[seat]
+  if not in_force.has(:free_vote) or (seat != @rebels.0 and seat != @rebels.1) { return stance }
+  Stance { ..stance, opinion: Opinion { side: stance.opinion.side.opposite(), conviction: 1 } }
+}
 
 type Task = carry | defeat | landslide | dead_heat | persuade
 
@@ -42,14 +61,15 @@ const first_small_print: List<Piece> = [:long_whip, :fog, :mud, :boundary, :free
 pub fn motions_for(day: Int) -> List<Motion> {
   claim result.size == rock_count
 
-  // Drawing these from `rng` would change each day's bills, and the first day's opinions.
+  // Drawing the small print, the sequence or the rebels from `rng` would change each day's bills,
+  // and the first day's opinions.
   var dealer = random.stream(day, 1), day_plans = copy plans
   pieces = if day == 1 { first_small_print } else { deal_small_print(edit dealer) }
   if day != 1 { dealer.shuffle(edit day_plans[1..rock_count - 1]) }
 
   var rng = random.new(day), motions = List<Motion>()
   for index, bill in rng.sample(bills, rock_count) {
-    motions.push(draft(edit rng, bill, pieces.get(index), day_plans[index]))
+    motions.push(draft(edit rng, edit dealer, bill, pieces.get(index), day_plans[index]))
   }
 
   motions
@@ -64,7 +84,7 @@ fn deal_small_print(edit rng: Rng) -> List<Piece> {
   }
 }
 
-fn draft(edit rng: Rng, bill: Bill, small_print: Piece?, plan: Plan) -> Motion {
+fn draft(edit rng: Rng, edit dealer: Rng, bill: Bill, small_print: Piece?, plan: Plan) -> Motion {
   wanted: Side = match plan.task {
     :carry | :landslide => :aye
     :defeat => :no
@@ -80,7 +100,9 @@ fn draft(edit rng: Rng, bill: Bill, small_print: Piece?, plan: Plan) -> Motion {
     :persuade => :persuade(pick_opponent(edit rng, stances, wanted), wanted)
   }
 
-  Motion { bill, small_print, order, stances }
+  rebels =
+    (pick_rebel(edit dealer, stances, order, :aye), pick_rebel(edit dealer, stances, order, :no))
+  Motion { bill, small_print, order, stances, rebels }
 }
 
 fn deal_stances(edit rng: Rng, leanings: [Int], wanted: Side) -> List<Stance> {
@@ -108,4 +130,9 @@ fn deal_stances(edit rng: Rng, leanings: [Int], wanted: Side) -> List<Stance> {
 fn pick_opponent(edit rng: Rng, stances: [Stance], wanted: Side) -> Seat {
   opponents = seats.filter(seat => stances[seat].opinion.side != wanted)
   rng.choice(opponents) else panic("every plan has a party that's against the player")
+}
+
+fn pick_rebel(edit rng: Rng, stances: [Stance], order: Order, side: Side) -> Seat {
+  free = seats.filter(seat => stances[seat].opinion.side == side and not order.names(seat))
+  rng.choice(free) else panic("every plan has a party on each side")
 }

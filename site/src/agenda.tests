@@ -5,10 +5,15 @@ test "a day has a different bill for each rock" (day: Int) {
   expect Set.of(motions_for(day).map(motion => motion.bill.title)).size == rock_count
 }
 
-test "no order is met if everyone votes as they think" (day: Int) {
+test "under any small print, no order is met if everyone votes as they think" (
+  day: Int,
+  in_force: List<Piece>,
+) {
   for motion in motions_for(day) {
     var division = Division(0.0)
-    division.count(motion.stances.map(stance => Vector { x: stance.opinion.side.direction }), 0.0)
+    line = trail.line_under(in_force)
+    sides = seats.map(seat => motion.stance_of(seat, in_force).opinion.side)
+    division.count(sides.map(side => Vector { x: line + side.direction }), line)
     expect not motion.order.is_met(division)
   }
 }
@@ -82,3 +87,22 @@ test "days 2 to 100 begin and end alike, and have many sequences of orders and a
     expect pieces.size == (if index < 2 { 6 } else { 7 })
   }
 }
+
+test "in a Free Vote, one Aye and one No change their minds, and neither is to be persuaded" (
+  day: Int,
+) {
+  for motion in motions_for(day) {
+    expect seats.map(seat => motion.stance_of(seat, [:fog, :sulks])) == motion.stances
+    freed = seats.map(seat => motion.stance_of(seat, [:free_vote]))
+    changed = seats.filter(seat => freed[seat] != motion.stances[seat])
+    expect Set.of(changed.map(seat => freed[seat].opinion.side)).size == 2 and changed.size == 2
+    for seat in changed {
+      expect freed[seat].opinion.conviction == 1
+      if motion.order is :persuade(target, _) { expect target != seat }
+      friends = seats.filter(other => other / 4 == seat / 4 and other != seat)
+      expect friends.all(friend => freed[friend].opinion.side != freed[seat].opinion.side)
+    }
+  }
+}
+
+expect Set.of(motions_for(each(1..=20)).map(motion => motion.rebels)).size > 3

@@ -19,6 +19,8 @@ pub fn Order.wording(self) -> Text {
   }
 }
 
+pub fn Order.names(self, seat: Seat) -> Bool { self is :persuade(target, _) and target == seat }
+
 pub fn Order.is_met(self, division: Division) -> Bool {
   tally = division.tally
   match self {

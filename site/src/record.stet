@@ -6,6 +6,7 @@ import ./division { Division, Side }
 import ./house { Seat, house_size, seats }
 import ./order { Order }
 import ./ride { Ride }
+import ./small_print { Piece }
 import ./trail { rock_count }
 
 // `turned` has those who voted against their own opinion.
@@ -53,7 +54,8 @@ pub fn record_of(ride: Ride) -> Record? {
   claim (result is none) == (ride.decided < 7)
   claim if result is some(record) {
     record.day == ride.day and record.entries.size == 7 and every index, entry in record.entries {
-      matches(entry, ride.divisions[index]) and reports(entry, ride.motions[index])
+      matches(entry, ride.divisions[index])
+        and reports(entry, ride.motions[index], ride.terms[index])
     }
   }
 
@@ -65,7 +67,7 @@ pub fn record_of(ride: Ride) -> Record? {
 pub fn entries_of(ride: Ride) -> List<Entry> {
   claim result.size == ride.decided
   claim every index, entry in result { matches(entry, ride.divisions[index]) }
-  claim every index, entry in result { reports(entry, ride.motions[index]) }
+  claim every index, entry in result { reports(entry, ride.motions[index], ride.terms[index]) }
 
   // Nobody is listed on both sides, or on neither.
   claim every entry in result {
@@ -89,12 +91,13 @@ spec fn matches(entry: Entry, division: Division) -> Bool {
 
 // An entry has its own rock's bill and order. What it says of the order and of who was turned can
 // be checked against the names that it lists.
-spec fn reports(entry: Entry, motion: Motion) -> Bool {
+spec fn reports(entry: Entry, motion: Motion, in_force: [Piece]) -> Bool {
   entry.bill == motion.bill
     and entry.order == motion.order
     and entry.is_order_met == shows_order_met(entry)
-    and entry.turned
-      == seats.filter(seat => lists(entry, seat, motion.stances[seat].opinion.side.opposite()))
+    and entry.turned == seats.filter(
+      seat => lists(entry, seat, motion.stance_of(seat, in_force).opinion.side.opposite())
+    )
 }
 
 fn lists(entry: Entry, seat: Seat, side: Side) -> Bool {
@@ -112,13 +115,15 @@ fn shows_order_met(entry: Entry) -> Bool {
 }
 
 fn entry_at(ride: Ride, index: Int) -> Entry {
-  (motion, division) = (ride.motions[index], ride.divisions[index])
+  (motion, division, in_force) = (ride.motions[index], ride.divisions[index], ride.terms[index])
   Entry {
     bill: motion.bill,
     order: motion.order,
     ayes: voters(division, :aye),
     noes: voters(division, :no),
-    turned: seats.filter(seat => division.votes[seat] != some(motion.stances[seat].opinion.side)),
+    turned: seats.filter(
+      seat => division.votes[seat] != some(motion.stance_of(seat, in_force).opinion.side)
+    ),
     is_passed: division.tally.passes(),
     is_order_met: motion.order.is_met(division),
   }

@@ -55,7 +55,11 @@ pub type Ride {
   // Each member rides in their own name, and holds their own opinion of the bill that's been read.
   claim every seat, rider in @riders {
     rider.seat == seat
-      and rider.stance.opinion == @motions[min(@decided, rock_count - 1)].stances[seat].opinion
+      and rider.stance.opinion
+        == @motions[min(@decided, rock_count - 1)].stance_of(
+          seat,
+          @terms[min(@decided, rock_count - 1)],
+        ).opinion
   }
   claim every index in 0..rock_count {
     every seat in 0..house_size {
@@ -254,11 +258,13 @@ fn Ride.decide(edit self) {
   @seconds_on_bill = 0.0
   @horse.is_in_mud = @terms[@decided].has(:mud)
   for index in @decided..rock_count { @course.lines[index] = line_under(@terms[@decided]) }
-  if @motions.get(@decided) is some(next) { @riders = having_heard(@riders, next) }
+  if @motions.get(@decided) is some(next) {
+    @riders = having_heard(@riders, next, @terms[@decided])
+  }
 }
 
-fn having_heard(riders: [Rider], motion: Motion) -> List<Rider> {
-  riders.map(rider => Rider { ..rider, stance: motion.stances[rider.seat] })
+fn having_heard(riders: [Rider], motion: Motion, in_force: [Piece]) -> List<Rider> {
+  riders.map(rider => Rider { ..rider, stance: motion.stance_of(rider.seat, in_force) })
 }
 
 pub fn Ride.is_over(self) -> Bool {

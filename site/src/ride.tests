@@ -44,11 +44,15 @@ test "however wildly the Whip rides, the votes are those that a watcher at each 
   expect stood.all((index, rock) => ride.course.rock(index) == rock)
 }
 
-test "a House that's left alone votes as it thinks" {
+test "a House that's left alone votes as it thinks, but for rebels whose friends draw them back" {
   var ride = Ride(each(1..=8))
   while not ride.is_over() { ride.advance(tick, Reins { gait: :trot }) }
   for index, motion in ride.motions {
-    expect ride.divisions[index].votes == motion.stances.map(stance => some(stance.opinion.side))
+    expect not motion.order.is_met(ride.divisions[index])
+    for seat, vote in ride.divisions[index].votes {
+      is_rebel = ride.terms[index].has(:free_vote) and [motion.rebels.0, motion.rebels.1].has(seat)
+      expect is_rebel or vote == some(motion.stances[seat].opinion.side)
+    }
   }
 }
 

@@ -4,6 +4,7 @@ import ./controls { reins_toward }
 import ./helpers { Foregone, hang_back, ride_opening_with }
 import ./horse { Reins }
 import ./house { seats }
+import ./record { entries_of }
 import ./ride { Ride }
 
 // Looks back from a rock for the bills that passed, as far as the last Repeal.
@@ -93,4 +94,34 @@ test "the horse is in Mud from the step in which it passes to the one in which i
     expect ride.horse.turning_radius()
       == (if bills[0].passes and ride.decided == 1 { 12.0 } else { 8.0 })
   }
+}
+
+test "if day 1's fifth bill passes, two members think again about the sixth, and aren't marked" {
+  // The fifth bill is made sure of, and the rest of the day is as it was dealt.
+  var motions = Ride(1).motions
+  for edit stance in motions[4].stances { stance.opinion.side = :aye }
+  var ride = Ride.with_motions(1, motions)
+  hang_back(edit ride, 5)
+
+  noes = ride.riders.filter(rider => rider.stance.opinion.side == :no)
+  (friends, others) = (noes.filter(it => it.seat / 4 == 4), noes.filter(it => it.seat / 4 != 4))
+  expect friends.size == 3 and others.map(rider => rider.stance.opinion.conviction) == [1]
+  defectors = ride.riders[16..20].filter(rider => rider.stance.opinion.side == :aye)
+  expect defectors.map(rider => rider.stance.opinion.conviction) == [1]
+
+  hang_back(edit ride, 6)
+  expect entries_of(ride)[5].noes == noes.map(rider => rider.seat)
+  expect entries_of(ride)[5].turned.is_empty()
+
+  // The sixth bill is a Repeal.
+  expect ride.riders.map(rider => rider.stance) == motions[6].stances
+}
+
+test "a rebel who votes with their friends after all is marked, and so is nobody else" {
+  var ride = ride_opening_with([Foregone { small_print: :free_vote }], day: 9)
+  hang_back(edit ride, 2)
+  (rebels, entry) = (ride.motions[1].rebels, entries_of(ride)[1])
+  [seat] = entry.turned else panic("one member is marked")
+  expect [rebels.0, rebels.1].has(seat)
+  expect entry.vote_of(seat) == ride.motions[1].stances[seat].opinion.side
 }
