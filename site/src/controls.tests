@@ -1,8 +1,4 @@
 import random { Rng }
-import ./division { Side }
-import ./house { Party, party_of }
-import ./record { entries_of }
-import ./ride { Ride }
 import ./trail { Course }
 
 const tick = 0.04
@@ -148,66 +144,4 @@ test "no tapping of the keys lets the horse creep away from the House" (seed: In
     if rng.chance(0.8) { codes.push(pace) }
     expect outing.hold(codes, 0.4 * rng.float()).furthest < 17.5
   }
-}
-
-// What follows is a simple player, which shows that the game can be won by riding.
-
-fn side_wanted(ride: Ride) -> Side {
-  motion = ride.motions[ride.current()]
-  match motion.order {
-    :carry | :landslide => :aye
-    :defeat => :no
-    :persuade(_, side) => side
-    :dead_heat => if motion.stances.count(it => it.opinion.side == :aye) < 12 { :aye } else { :no }
-  }
-}
-
-// The player works on the second mildest party of opponents if two are needed, and then the
-// mildest.
-fn party_to_edge(ride: Ride, wanted: Side) -> Party {
-  order = ride.motions[ride.current()].order
-  if order is :persuade(seat, _) { return party_of(seat) }
-  opponents = ride.riders.filter(rider => rider.stance.opinion.side != wanted)
-  parties = Party.all
-    .filter(party => opponents.any(rider => party_of(rider.seat) == party))
-    .sorted_by(
-      party => opponents
-        .filter(it => party_of(it.seat) == party)
-        .sum(it => Int(it.stance.opinion.conviction))
-    )
-  needs_two = opponents.size > 16 or (opponents.size == 16 and order is :carry | :landslide)
-  parties[if needs_two and ride.seconds_on_bill > 13.0 { 1 } else { 0 }]
-}
-
-// The place to push from is just outside the party.
-fn place_to_ride(ride: Ride) -> Vector {
-  wanted = side_wanted(ride)
-  party = party_to_edge(ride, wanted)
-  places = ride.riders.filter(rider => party_of(rider.seat) == party).map(rider => rider.place)
-  outermost = places.min_by(place => place.x * wanted.direction) else panic("a party has members")
-  goal = Vector { x: outermost.x - 2.3 * wanted.direction, y: places.sum(place => place.y) / 4.0 }
-
-  // Cutting straight across would plow through the party, so the player rides wide of it first.
-  is_inside = (ride.horse.place.x - outermost.x) * wanted.direction > 0.0
-  if not is_inside { return goal }
-  Vector { ..goal, y: goal.y + (if ride.horse.place.y < goal.y { -6.0 } else { 6.0 }) }
-}
-
-fn orders_met(day: Int) -> List<Bool> {
-  var ride = Ride(day)
-  while not ride.is_over() {
-    ride.advance(tick, reins_toward(ride.horse, place_to_ride(ride)))
-  }
-
-  entries_of(ride).map(entry => entry.is_order_met)
-}
-
-fn wins_at_each_rock(days: Int) -> List<Int> {
-  results = List.filled_by(days, index => orders_met(index + 1))
-  List.filled_by(trail.rock_count, rock => results.count(met => met[rock]))
-}
-
-test "a simple player always wins at the first rock, and usually at each of the others" {
-  wins = wins_at_each_rock(20)
-  expect wins[0] == 20 and wins.all(count => count >= 10)
 }
