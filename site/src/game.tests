@@ -63,6 +63,19 @@ test "the Gazette outlasts a reload, an unfinished ride and the parade, until th
   expect tab.texts(css(".laws .caption"))
     == ["Beard Sanctuary Act", "Snail Speed Limit Act", "Second Breakfast Act"]
   expect tab.texts(css("[data-rock='1'] .verdict")) == ["Failed on a tie, 12–12"]
+  expect tab.texts(css(".small-print")) == [
+    "Small print: Long Whip. Members shy from further off.",
+    "Small print: Fog. Only nearby arrows show.",
+    "Small print: Mud. Your horse turns wider.",
+    "Small print: Boundary. Later rocks move to the right.",
+    "Small print: Free Vote. Two members rebel on each bill.",
+    "Small print: Repeal. All small print ends.",
+    "Small print: None",
+  ]
+  expect tab.texts(css(".in-force"))
+    == ["Nothing", "Nothing", "Fog", "Fog", "Fog and Boundary", "Fog and Boundary", "Nothing"].map(
+      pieces => "In force at this rock: {pieces}"
+    )
   expect whole_gazette(tab) == printed and tab.is_visible("Print")
 
   tab.click("Ride the next day")
@@ -109,6 +122,16 @@ test "a kept Gazette stays as printed, though its day now has other bills, order
   reload(tab)
   tab.click(offer_of(9))
   expect whole_gazette(tab) == printed.map(part => part.replace("Day 2", "Day 9"))
+}
+
+// The last version without small print saved this Gazette, and printed it like this.
+const old_record: Str = embed "golden/before_small_print.json"
+const old_printout: Str = embed "golden/before_small_print.txt"
+
+test "a Gazette that was kept before there was small print opens as it was printed" {
+  tab = open_with_saved(old_record)
+  tab.click(offer_of(2))
+  expect tab.texts(css(".masthead dl, .laws, .division")).join("\n") == old_printout.trim()
 }
 
 test "what isn't a sound record isn't offered, and the next ride's Gazette takes its place" {

@@ -36,7 +36,7 @@ li { margin: 0 }
 
 .division + .division { border-top: 1px solid #cdbb92 }
 .verdict { font-size: 1.15rem; font-weight: bold }
-.division .orders { margin-top: 6px; font-size: 0.9rem }
+.division :is(.orders, .small-print, .in-force) { margin-top: 6px; font-size: 0.9rem }
 .orders.met b { color: var(--success-green) }
 .voters h4 { margin: 0 0 6px; border-bottom: 3px solid; color: inherit; font-weight: bold }
 .voters ul { columns: 8rem; column-gap: 8px; color: var(--ink); font-size: 0.92rem }

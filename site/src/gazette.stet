@@ -6,6 +6,7 @@ import ./game
 import ./house { Seat, name_of }
 import ./record { Entry, Record, rank_for }
 import ./roll_call { RollCall }
+import ./small_print { titles_of }
 
 pub view Gazette(record: Record) {
   <article class="gazette paper">
@@ -108,6 +109,16 @@ view DivisionReport(number: Int, entry: Entry) {
         </b>
         {entry.order.wording()}
       </p>
+      if entry.in_force is some(pieces) {
+        <p class="small-print">
+          <b>"Small print: "</b>
+          if entry.small_print is some(piece) { "{piece.title}. {piece.summary}" } else { "None" }
+        </p>
+        <p class="in-force">
+          <b>"In force at this rock: "</b>
+          if pieces.is_empty() { "Nothing" } else { {titles_of(pieces)} }
+        </p>
+      }
     </header>
     <Voters side={:aye} voters={entry.ayes} turned={entry.turned}/>
     <Voters side={:no} voters={entry.noes} turned={entry.turned}/>

@@ -6,10 +6,11 @@ import ./division { Division, Side }
 import ./house { Seat, house_size, seats }
 import ./order { Order }
 import ./ride { Ride }
-import ./small_print { Piece }
+import ./small_print { Piece, in_force_after }
 import ./trail { rock_count }
 
-// `turned` has those who voted against their own opinion.
+// `turned` has those who voted against their own opinion. `in_force` is what governed the rock, and
+// is none in a Gazette that was kept before bills had small print.
 pub data Entry {
   bill: Bill,
   order: Order,
@@ -18,6 +19,8 @@ pub data Entry {
   turned: List<Seat>,
   is_passed: Bool,
   is_order_met: Bool,
+  small_print: Piece? = none,
+  in_force: List<Piece>? = none,
 }
 
 pub Entry is Json
@@ -28,6 +31,7 @@ pub type Record { pub readonly day: Int, pub readonly entries: List<Entry> }
   where day >= 1 and has_distinct_bills(entries)
   claim @entries.size == rock_count
   claim every entry in @entries { is_consistent(entry) }
+  claim has_no_small_print(@entries) or has_unbroken_terms(@entries)
 
 pub Record is Json
 
@@ -42,6 +46,21 @@ fn is_consistent(entry: Entry) -> Bool {
     and seats.all(seat => entry.turned.count(other => other == seat) <= 1)
     and entry.is_passed == (entry.ayes.size > entry.noes.size)
     and entry.is_order_met == shows_order_met(entry)
+}
+
+fn has_no_small_print(entries: [Entry]) -> Bool {
+  entries.all(entry => entry.small_print is none and entry.in_force is none)
+}
+
+// Nothing is in force at the first rock, and what is at each other follows from the bill before it.
+fn has_unbroken_terms(entries: [Entry]) -> Bool {
+  var due = List<Piece>()
+  for entry in entries {
+    if entry.in_force != some(due) { return false }
+    due = in_force_after(due, entry.small_print, entry.is_passed)
+  }
+
+  true
 }
 
 // A Gazette that's kept is the same when it's read again.
@@ -89,10 +108,13 @@ spec fn matches(entry: Entry, division: Division) -> Bool {
     }
 }
 
-// An entry has its own rock's bill and order. What it says of the order and of who was turned can
-// be checked against the names that it lists.
+// An entry has its own rock's bill, small print, terms and order. What it says of the order and of
+// who was turned can be checked against the names that it lists.
 spec fn reports(entry: Entry, motion: Motion, in_force: [Piece]) -> Bool {
   entry.bill == motion.bill
+    and entry.small_print == motion.small_print
+    and entry.in_force is some(listed)
+    and listed == in_force
     and entry.order == motion.order
     and entry.is_order_met == shows_order_met(entry)
     and entry.turned == seats.filter(
@@ -126,6 +148,8 @@ fn entry_at(ride: Ride, index: Int) -> Entry {
     ),
     is_passed: division.tally.passes(),
     is_order_met: motion.order.is_met(division),
+    small_print: motion.small_print,
+    in_force,
   }
 }
 

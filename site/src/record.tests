@@ -69,6 +69,8 @@ type Damage =
   | turned_twice
   | wrong_verdict
   | wrong_outcome
+  | piece_added
+  | terms_missing
   | bill_repeated
   | rock_missing
   | rock_added
@@ -84,6 +86,8 @@ fn Forgery.suffer(edit self, damage: Damage, rock: Int) {
     :turned_twice => @entries[rock].turned = [5, 5]
     :wrong_verdict => @entries[rock].is_passed = not entry.is_passed
     :wrong_outcome => @entries[rock].is_order_met = not entry.is_order_met
+    :piece_added => @entries[rock].in_force = (entry.in_force else []) + [:sulks]
+    :terms_missing => @entries[rock].in_force = none
     :bill_repeated => @entries[rock].bill = @entries[(rock + 1) % 7].bill
     :rock_missing => _ = @entries.remove(rock)
     :rock_added => @entries.push(Entry { ..entry, bill: Bill { ..entry.bill, title: "Eighth" } })
@@ -109,10 +113,14 @@ test "nor can one that's cut short, lacks a part, or names a seat that isn't in 
     expect json.try_decode<Record>(text.first_bytes(size)) is none
   }
 
-  for field in ["day", "bill", "law", "order", "ayes", "turned", "is_passed", "is_order_met"] {
+  for field in [
+    "day", "bill", "law", "order", "ayes", "turned", "is_passed", "is_order_met", "small_print",
+    "in_force",
+  ] {
     expect json.try_decode<Record>(text.replace("\"{field}\"", "\"other\"")) is none
   }
 
+  expect json.try_decode<Record>(text.replace(`"fog"`, `"hail"`)) is none
   expect json.try_decode<Record>(text.replace("23]", "24]")) is none
   expect json.try_decode<Record>(text.replace(`"persuade":[3,`, `"persuade":[24,`)) is none
 }

@@ -1,14 +1,28 @@
 // The small print that a bill can carry, which changes the ride if the bill passes.
+import json { Json }
 
-pub table Piece | title: Str {
-  long_whip     | "Long Whip"
-  fog           | "Fog"
-  mud           | "Mud"
-  boundary      | "Boundary"
-  free_vote     | "Free Vote"
-  sulks         | "Sulks"
-  repeal        | "Repeal"
+// A summary is short enough for one line of a phone's board, after the title.
+pub table Piece | title: Str  | summary: Str {
+  long_whip     | "Long Whip" | "Members shy from further off."
+  fog           | "Fog"       | "Only nearby arrows show."
+  mud           | "Mud"       | "Your horse turns wider."
+  boundary      | "Boundary"  | "Later rocks move to the right."
+  free_vote     | "Free Vote" | "Two members rebel on each bill."
+  sulks         | "Sulks"     | "Digging in lasts longer."
+  repeal        | "Repeal"    | "All small print ends."
 }
+
+pub Piece is Json
+
+// As in "Fog, Mud and Sulks".
+pub fn titles_of(pieces: [Piece]) -> Text {
+  titles = pieces.map(piece => Text(piece.title))
+  if titles.size < 2 { return titles.join("") }
+  "{titles[..titles.size - 1].join(", ")} and {titles[titles.size - 1]}"
+}
+
+expect titles_of([:fog]) == "Fog" and titles_of([:fog, :mud]) == "Fog and Mud"
+expect titles_of([:sulks, :long_whip, :mud]) == "Sulks, Long Whip and Mud"
 
 // What's in force once a bill has been decided, oldest first.
 pub fn in_force_after(before: [Piece], small_print: Piece?, is_passed: Bool) -> List<Piece> {
