@@ -1,4 +1,4 @@
-.boards, .gaits { position: absolute; pointer-events: none; line-height: 1.25 }
+.boards, .gaits, .in-force { position: absolute; pointer-events: none; line-height: 1.25 }
 
 .boards { inset: 14px 14px auto; display: grid; grid-template-columns: 1fr auto 1fr; align-items: start; gap: 6px }
 .boards section { display: grid; gap: 4px; padding: 10px 14px 12px }
@@ -7,6 +7,7 @@ h2 { font-size: 1.4rem; font-weight: bold }
 .law { font-style: italic }
 
 .bill { width: min(23rem, 42vw) }
+.small-print { font-size: 0.9rem }
 .order { margin-top: 4px; padding: 6px 10px; border-radius: 6px; background: var(--gold); font-size: 1.1rem }
 
 .score { display: flex; gap: 3px }
@@ -30,14 +31,28 @@ h2 { font-size: 1.4rem; font-weight: bold }
 .announcer { grid-area: 1 / 2; width: 21rem }
 .announcement { display: grid; gap: 3px; justify-items: center; padding: 10px 14px; text-align: center }
 .announcement h2 { font-size: 1.8rem }
+.change { font-weight: bold }
 .outcome { padding: 2px 12px; border-radius: 1em; color: white; font-weight: bold }
 
 .gaits { left: 14px; bottom: 14px; display: flex; margin: 0; padding: 4px; list-style: none }
 .gaits li { margin: 0; padding: 6px 9px; border-radius: 6px }
 .gaits [aria-current="true"] { background: var(--ink); color: var(--gold) }
 
+/* This sits between the gaits and the buttons, where the camera never puts a rider. */
+.in-force {
+  inset: auto 116px 14px 274px;
+  display: flex;
+  flex-wrap: wrap;
+  justify-content: center;
+  align-items: baseline;
+  gap: 0 0.9em;
+  width: fit-content;
+  margin-inline: auto;
+  padding: 10px 14px;
+}
+
 @media (prefers-reduced-motion: no-preference) {
-  .announcement, .order { animation: arrive 0.45s cubic-bezier(0.3, 1.6, 0.5, 1) }
+  .announcement, .order, .in-force b { animation: arrive 0.45s cubic-bezier(0.3, 1.6, 0.5, 1) }
 }
 
 @keyframes arrive {
@@ -50,12 +65,19 @@ h2 { font-size: 1.4rem; font-weight: bold }
   .count, .announcer { grid-area: 1 / 2; justify-self: end; max-width: 100% }
 }
 
+@media (max-width: 960px) {
+  .in-force { padding: 2px 6px; font-size: 0.8rem; line-height: 1.15 }
+  .in-force .caption { font-size: 0.6rem; letter-spacing: 0 }
+}
+
 @media (max-width: 600px), (max-height: 520px) {
   .boards { inset: 6px 6px auto }
   .boards section { gap: 1px; padding: 5px 10px 7px }
   h2 { font-size: 1.1rem }
   .announcement h2 { font-size: 1.3rem }
   .law, .order, .gaits { font-size: 0.9rem }
+  .small-print, .change { font-size: 0.8rem; line-height: 1.1 }
+  .in-force { left: 246px }
   .order { padding-block: 3px }
   .figures b { font-size: 1.5rem }
   .benches i { height: 9px }
@@ -71,6 +93,16 @@ h2 { font-size: 1.4rem; font-weight: bold }
   .count, .announcer { grid-area: 2 / 1 }
 }
 
+@media (max-width: 559px), (max-width: 620px) and (min-height: 521px) {
+  /* With no room beside the gaits, it's a thin strip above them. */
+  .in-force { inset: auto 2px 61px; column-gap: 0.55em; padding-block: 0; border-width: 1px; box-shadow: none }
+}
+
+@media (max-height: 400px) and (orientation: portrait) {
+  .boards { zoom: 0.8 }
+}
+
 @media (max-width: 359px) {
+  .in-force { font-size: 0.7rem }
   .gaits li { padding-inline: 4px }
 }

@@ -1,4 +1,5 @@
-// What's laid over the trail during a ride: the bill, the count and the horse's gait.
+// What's laid over the trail during a ride: the bill, the count, the horse's gait and the small
+// print that's in force.
 import ./game
 import ./horse { Gait }
 import ./house { seats }
@@ -18,6 +19,14 @@ pub view Hud() {
       <li aria-current={gait == game.ride.horse.gait}>{gait.label}</li>
     }
   </ol>
+  if not game.ride.in_force().is_empty() { <InForce/> }
+}
+
+view InForce() {
+  <section class="in-force paper" aria-label="Small print in force">
+    <span class="caption">"In force"</span>
+    for piece in game.ride.in_force() key piece.name { <b>{piece.title}</b> }
+  </section>
 }
 
 view BillBoard() {
@@ -39,6 +48,9 @@ view BillBoard() {
     </header>
     <h2>"{@motion.bill.title} Bill"</h2>
     <p class="law">{@motion.bill.law}</p>
+    if @motion.small_print is some(piece) {
+      <p class="small-print">"Small print: " <b>"{piece.title}."</b> " {piece.summary}"</p>
+    }
     <p class="order" key={@index}>"Your orders: " <b>{@motion.order.wording()}</b></p>
   </section>
 }
@@ -78,6 +90,7 @@ view Announcement(entry: Entry) {
       {entry.verdict()}
     </h2>
     <p class="law">{entry.consequence()}</p>
+    if entry.change_of_terms() is some(change) { <p class="change">{change}</p> }
     <p class="outcome" class.met={entry.is_order_met}>
       if entry.is_order_met { "✓ Orders carried out" } else { "× Orders missed" }
     </p>

@@ -1,14 +1,20 @@
 import test_tabs { BrowserTab, becomes_true, css, wait }
 import ./agenda { motions_for }
 import ./helpers { mount_up, open_game }
+import ./ride { Ride }
+import ./twin { pass_bills }
 
 with test_tabs
 
 test "the boards show the bill, the orders, the forecast and the time to the rock" {
   tab = mount_up()
   bill = motions_for(1)[0].bill
-  expect tab.texts(css(".bill h2, .bill p"))
-    == ["{bill.title} Bill", bill.law, "Your orders: Pass it"]
+  expect tab.texts(css(".bill h2, .bill p")) == [
+    "{bill.title} Bill",
+    bill.law,
+    "Small print: Long Whip. Members shy from further off.",
+    "Your orders: Pass it",
+  ]
   expect tab.texts(css(".figures span")) == ["Aye 12", "12 No"]
   wait(10.6s)
   expect tab.texts(css(".clock")) == ["Rock in 16 s"]
@@ -33,6 +39,31 @@ test "a tie is announced as a failure, and then the next bill is read" {
   expect tab.count(css(".announcement")) == 0
   expect tab.texts(css(".figures span")) == ["Aye 16", "8 No"]
   expect (tab.count(css(".benches .aye")), tab.count(css(".benches .no"))) == (16, 8)
+}
+
+test "with no hands on day 1, the boards follow the small print from rock to rock" {
+  set_time_limit(3m)
+  tab = open_game(width: 390)
+  tab.click("Mount up")
+  wait(2.5s)
+
+  // After each rock, these are the news, what's in force, and the next bill's small print.
+  var shown = List<Text>()
+  for _ in 0..6 {
+    wait(26s)
+    expect tab.count(css(".announcement")) == 1
+    parts: List<Text> = [".change", ".in-force b", ".small-print b"]
+    shown.push(parts.map(part => tab.texts(css(part)).join(", ")).join(" | "))
+  }
+
+  expect shown == [
+    " |  | Fog.",
+    "Fog is now in force | Fog | Mud.",
+    " | Fog | Boundary.",
+    "Boundary is now in force | Fog, Boundary | Free Vote.",
+    " | Fog, Boundary | Repeal.",
+    "Repealed: Fog and Boundary |  | ",
+  ]
 }
 
 fn gait_shown(tab: BrowserTab) -> Text { tab.texts(css(".gaits [aria-current=true]")).join(" ") }
@@ -128,8 +159,33 @@ test "on a narrow phone, the Mute button leaves the gaits in view" {
 // Narrow phones, either side of each change in the layout, and a monitor.
 const windows = [
   (320, 568), (344, 880), (360, 640), (480, 320), (568, 320), (600, 800), (601, 800), (844, 390),
+  (320, 320), (559, 320), (560, 320), (620, 800), (621, 800), (667, 320), (960, 700), (961, 700),
   (1150, 700), (1151, 700), (1920, 1080),
 ]
+
+fn expect_clear_in_every_window(tab: BrowserTab) {
+  for (width, height) in windows {
+    tab.resize(width, height)
+
+    // In a narrow window the result covers the count on purpose.
+    for board in [".announcement", ".count"] {
+      boxes = tab.bounding_boxes(css(".bill, {board}, .gaits, .in-force, .tools"))
+      expect boxes.size == 5
+      for index, box in boxes {
+        expect box.x >= 0.0 and box.x + box.width <= F64(width)
+        expect not boxes[..index].any(other => other.overlaps(box))
+      }
+    }
+
+    // The camera keeps the riders above this.
+    expect tab.bounding_boxes(css(".gaits, .tools")).all(box => box.y >= F64(height - 60))
+
+    // What's in force is down there too, or else takes just one line above it.
+    strip = tab.bounding_box(css(".in-force"))
+    expect strip.y >= F64(height - (if width > 620 { 60 } else { 80 }))
+    expect not tab.overflows_horizontally(css(".in-force"))
+  }
+}
 
 test "in any window, the orders, the result, the gaits and the buttons keep clear of each other" {
   set_time_limit(3m)
@@ -141,16 +197,19 @@ test "in any window, the orders, the result, the gaits and the buttons keep clea
   tab.click("Pause")
   wait(1s)
   expect tab.is_visible("Your orders: Get Dame Prudence Stiff to vote No")
-  for (width, height) in windows {
-    tab.resize(width, height)
-    boxes = tab.bounding_boxes(css(".bill, .announcement, .gaits, .tools"))
-    expect boxes.size == 4
-    for index, box in boxes {
-      expect box.x >= 0.0 and box.x + box.width <= F64(width)
-      expect not boxes[..index].any(other => other.overlaps(box))
-    }
+  expect_clear_in_every_window(tab)
+}
 
-    // The camera keeps the riders above this.
-    expect boxes[2..].all(box => box.y >= F64(height - 60))
-  }
+test "so they do with six pieces in force, and all six are named" {
+  set_time_limit(5m)
+  tab = open_game("/?day=12", width: 390)
+  tab.click("Mount up")
+  var twin = Ride(12)
+  pass_bills(tab, edit twin, 6)
+  tab.click("Pause")
+  wait(1s)
+  expect tab.texts(css(".change")) == ["Long Whip is now in force"]
+  expect tab.texts(css(".in-force b"))
+    == ["Fog", "Boundary", "Sulks", "Free Vote", "Mud", "Long Whip"]
+  expect_clear_in_every_window(tab)
 }

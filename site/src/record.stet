@@ -6,7 +6,7 @@ import ./division { Division, Side }
 import ./house { Seat, house_size, seats }
 import ./order { Order }
 import ./ride { Ride }
-import ./small_print { Piece, in_force_after }
+import ./small_print { Piece, in_force_after, titles_of }
 import ./trail { rock_count }
 
 // `turned` has those who voted against their own opinion. `in_force` is what governed the rock, and
@@ -174,6 +174,14 @@ pub fn Entry.verdict(self) -> Text {
 
 pub fn Entry.consequence(self) -> Str {
   if @is_passed { @bill.law } else { @bill.otherwise }
+}
+
+// What the bill did to the small print, if it had any and passed.
+pub fn Entry.change_of_terms(self) -> Text? {
+  if not @is_passed { return none }
+  (piece, before) = (try @small_print, try @in_force)
+  if piece != :repeal { return "{piece.title} is now in force" }
+  if before.is_empty() { "There was nothing to repeal" } else { "Repealed: {titles_of(before)}" }
 }
 
 pub fn Entry.vote_of(self, seat: Seat) -> Side {

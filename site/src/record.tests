@@ -1,5 +1,5 @@
 import ./bills { bills }
-import ./helpers { record_of_day }
+import ./helpers { Foregone, hang_back, record_of_day, ride_opening_with }
 import ./horse { Reins }
 
 test "a bill is printed only once it's decided, and a tie is printed as a failure" {
@@ -44,6 +44,14 @@ test verdict_with {
   12 => "Failed on a tie, 12–12"
   13 => "Passed 13–11"
   24 => "Passed 24–0"
+}
+
+test "a Repeal that passes with nothing in force says so, and one that fails says nothing" {
+  passes = each(true, false)
+  var ride = ride_opening_with([Foregone { small_print: :repeal, passes }])
+  hang_back(edit ride, 1)
+  expect (entries_of(ride)[0].change_of_terms() else "")
+    == (if passes { "There was nothing to repeal" } else { "" })
 }
 
 expect rank_for(0) == "Passenger" and rank_for(7) == "Master of the Horse"
