@@ -32,7 +32,7 @@ h1 small { display: block; font-size: 1.2rem; font-style: italic; font-weight: n
 .title-card .caption { text-align: center }
 .title-card button { white-space: normal }
 .title-card .primary { min-height: 48px; font-size: 1.25rem; font-weight: bold }
-.premise, .advice, .keys { line-height: 1.3 }
+.premise, .terms, .advice, .keys { line-height: 1.3 }
 
 .advice {
   display: grid;
@@ -44,6 +44,8 @@ h1 small { display: block; font-size: 1.2rem; font-style: italic; font-weight: n
   list-style: none;
 }
 
+.terms ul { padding: 0; font-size: 0.98rem; list-style: none }
+.terms li { margin: 4px 0 0 }
 .advice li { margin: 0 }
 .keys { font-size: 0.95rem }
 kbd { margin-right: 2px; border-color: var(--faded-ink); background: white; color: var(--ink) }

@@ -1,6 +1,7 @@
 // The title card, and the dialog that shows while the ride is paused.
 import widgets/dialog
 import ./game
+import ./small_print { explanation_of }
 import ./trail { rock_count }
 
 pub view TitleCard() {
@@ -31,7 +32,10 @@ pub view PauseDialog() {
     on.keydown.escape={if event.repeat { event.prevent_default() }}
   >
     <h2>"The House is grazing"</h2>
-    <Briefing><Advice/></Briefing>
+    <Briefing>
+      if not game.ride.in_force().is_empty() { <Terms/> }
+      <Advice/>
+    </Briefing>
     <div class="row">
       <button class="primary" autofocus on.click={game.resume()}>"Ride on"</button>
       <button on.click={game.start(game.ride.day)}>"Start the day again"</button>
@@ -42,6 +46,17 @@ pub view PauseDialog() {
 // In a small window only this part of a menu scrolls, so its heading and buttons stay in sight.
 view Briefing(children: view()) {
   <section class="briefing" aria-label="How to play" tabindex="0">children()</section>
+}
+
+view Terms() {
+  <div class="terms">
+    <h3 class="caption">"Small print in force"</h3>
+    <ul>
+      for piece in game.ride.in_force() key piece.name {
+        <li><b>"{piece.title}."</b> " {explanation_of(piece)}"</li>
+      }
+    </ul>
+  </div>
 }
 
 view Advice() {

@@ -1,7 +1,9 @@
 import json
 import random
 import test_tabs { BoundingBox, BrowserTab, css, open_blank_tab, wait }
-import ./helpers { record_of_day }
+import ./helpers { open_game, record_of_day }
+import ./ride { Ride }
+import ./twin { pass_bills }
 
 with test_tabs
 
@@ -111,4 +113,33 @@ test "so they are in windows of other sizes" {
   set_time_limit(3m)
   var rng = random.new(each(1..=12))
   visit(rng.between(320, 900), rng.between(320, 900)).expect_whole_menus()
+}
+
+test "the pause explains each piece in force, and starting the day again ends them all" {
+  set_time_limit(3m)
+  tab = open_game(width: 390)
+  tab.click("Mount up")
+  var twin = Ride(1)
+  pass_bills(tab, edit twin, 2)
+  tab.click("Pause")
+  wait(1s)
+  expect tab.texts(css(".terms li")) == [
+    "Long Whip. Members edge away from you within 8 meters, in place of 6.",
+    "Fog. A member's arrows show only within your pale circle.",
+  ]
+
+  for (width, height) in [(320, 568), (667, 320), (320, 320)] {
+    tab.resize(width, height)
+    tab.scroll_by(css("{pause} .briefing"), 0, -1000)
+    window = BoundingBox { x: 0.0, y: 0.0, width: F64(width), height: F64(height) }
+    page = Visit { tab, window }
+    expect page.has_in_sight(pause, "h2") and page.has_in_sight(pause, "button.primary")
+    terms: List<Text> = [".terms li:first-child", ".terms li:last-child"]
+    expect page.out_of_reach(pause, terms + advice) == []
+  }
+
+  expect tab.count(css(".in-force")) == 1
+  tab.click("Start the day again")
+  tab.click("Pause")
+  expect tab.count(css(".in-force, .terms")) == 0
 }

@@ -14,6 +14,16 @@ pub table Piece | title: Str  | summary: Str {
 
 pub Piece is Json
 
+pub table explanation_of(piece: Piece) -> Str {
+  :long_whip => "Members edge away from you within 8 meters, in place of 6."
+  :fog => "A member's arrows show only within your pale circle."
+  :mud => "Every gait's turning circle is half as wide again."
+  :boundary => "The rocks and the dashed line stand 3 meters right of the middle."
+  :free_vote => "On each bill, one Aye and one No turn against their friends."
+  :sulks => "Digging in lasts ten seconds, in place of six."
+  :repeal => "All small print in force ends."
+}
+
 // As in "Fog, Mud and Sulks".
 pub fn titles_of(pieces: [Piece]) -> Text {
   titles = pieces.map(piece => Text(piece.title))

@@ -8,6 +8,7 @@ import ../controls { reins_for_keys }
 import ../division { Side }
 import ../helpers { open_game }
 import ../house { name_of, seats }
+import ../twin { pass_bills }
 
 with test_tabs
 
@@ -387,4 +388,33 @@ test "in Fog, arrows show only within six meters, but the halo and the calls sho
   ride_to(edit twin, 1650.0)
   seen = watch_arrows(tab, edit twin)
   expect seen.all(((_, is_drawn)) => is_drawn) and seen.any(((meters, _)) => meters > 15.0)
+}
+
+// The pale circle makes the trail bluer. This looks straight behind the Whip and to either side,
+// since a rider may be in the way.
+fn is_pale_at(tab: BrowserTab, twin: Ride, meters: F64) -> Bool {
+  [(0.0, -1.0), (0.6, -0.8), (-0.6, -0.8)].count(((x, y)) => {
+    spot = camera_on(twin).spot(twin.horse.place + Vector { x, y } * meters)
+    color = tab.color_at(css("canvas"), spot.x, spot.y)
+    color.r > 225 and 168 <= color.b <= 180
+  }) >= 2
+}
+
+test "under Long Whip and Fog, the pale circle and the arrows both reach eight meters" {
+  set_time_limit(4m)
+  tab = open_game(width: 390)
+  tab.click("Mount up")
+  var twin = Ride(1)
+  pass_bills(tab, edit twin, 2)
+
+  // The Whip comes up from the rear, into the middle of the House.
+  tab.key_down("up")
+  wait(frame * 10)
+  for _ in 0..10 { follow_frame(edit twin, keys: ["ArrowUp"]) }
+  tab.key_up("up")
+  expect_arrows_within(watch_arrows(tab, edit twin), 8.0)
+
+  tab.resize(width, height)
+  ride_to(edit twin, twin.house_y + 4.0)
+  expect is_pale_at(tab, twin, 7.7) and not is_pale_at(tab, twin, 8.3)
 }
