@@ -32,7 +32,7 @@ h1 small { display: block; font-size: 1.2rem; font-style: italic; font-weight: n
 .title-card .caption { text-align: center }
 .title-card button { white-space: normal }
 .title-card .primary { min-height: 48px; font-size: 1.25rem; font-weight: bold }
-.premise, .terms, .advice, .keys { line-height: 1.3 }
+.premise, .small-print, .terms, .advice, .keys { line-height: 1.3 }
 
 .advice {
   display: grid;
@@ -57,12 +57,19 @@ kbd { margin-right: 2px; border-color: var(--faded-ink); background: white; colo
   .with-keyboard { display: none }
 }
 
+/* On a laptop, a heading of one line leaves room for all the text. */
+@media (max-height: 840px) {
+  .title-card { gap: 8px; padding: 16px 24px 12px }
+  h1 { font-size: 2.2rem }
+  h1 small { display: inline }
+}
+
 /* The card is kept small and high, to leave what it can of the House in sight below it. */
 @media (orientation: portrait) {
   .title-card { top: 8px; left: 50%; translate: -50%; gap: 7px; padding: 12px 14px 8px }
   h1 { font-size: 2rem }
   h1 small { display: inline }
-  .premise, .advice, .keys { font-size: 0.92rem }
+  .premise, .small-print, .terms ul, .advice, .keys { font-size: 0.92rem }
 }
 
 @media (max-height: 520px) {

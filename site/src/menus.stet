@@ -13,6 +13,9 @@ pub view TitleCard() {
         <b class="aye">"Aye"</b> ", and whoever passes right votes " <b class="no">"No"</b> ". "
         "A tie fails. You are the Whip, on the white horse, and you have orders."
       </p>
+      <p class="small-print">
+        "If a bill passes, its " <b>"small print"</b> " changes the ride until it's repealed."
+      </p>
       <Advice/>
     </Briefing>
     <button class="primary" autofocus on.click={game.start(game.ride.day)}>"Mount up"</button>

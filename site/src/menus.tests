@@ -64,6 +64,19 @@ test "on a phone that's held upright, the title card has the advice on friends a
 
 const advice: List<Text> = List.filled_by(4, index => ".advice li:nth-child({index + 1})")
 
+test "on a laptop, the title card explains small print, and all its text shows without scrolling" {
+  set_time_limit(2m)
+  page = visit(1280, each(720, 800, 841), day: each(1, Int.max_value()))
+  expect page.tab.has_text(
+    css(".small-print"),
+    "If a bill passes, its small print changes the ride",
+  )
+  others: List<Text> = [
+    "h1", ".premise", ".small-print", ".keys", ".primary", "button:not(.primary)", ".caption",
+  ]
+  expect (advice + others).filter(part => not page.has_in_sight(title_card, part)) == []
+}
+
 // Turns the wheel over a menu's text, and returns the parts that never come wholly into sight.
 fn Visit.out_of_reach(self, menu: Str, parts: List<Text>) -> List<Text> {
   var unseen = parts
@@ -79,7 +92,7 @@ fn Visit.out_of_reach(self, menu: Str, parts: List<Text>) -> List<Text> {
 fn Visit.expect_whole_menus(self) {
   expect @has_in_sight(title_card, "h1") and @has_in_sight(title_card, "button.primary")
   others: List<Text> = ["button:not(.primary)", ".keys"]
-  expect @out_of_reach(title_card, advice + others + [".premise", ".caption"]) == []
+  expect @out_of_reach(title_card, advice + others + [".premise", ".small-print", ".caption"]) == []
   @pause()
   expect @has_in_sight(pause, "h2") and @has_in_sight(pause, "button.primary")
   expect @out_of_reach(pause, advice + others) == []
