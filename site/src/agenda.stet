@@ -60,6 +60,7 @@ const first_small_print: List<Piece> = [:long_whip, :fog, :mud, :boundary, :free
 
 pub fn motions_for(day: Int) -> List<Motion> {
   claim result.size == rock_count
+  claim every motion in result { has_fair_rebels(motion) }
 
   // Drawing the small print, the sequence or the rebels from `rng` would change each day's bills,
   // and the first day's opinions.
@@ -75,6 +76,15 @@ pub fn motions_for(day: Int) -> List<Motion> {
   motions
 }
 
+// One rebel is an Aye and the other a No, so a Free Vote leaves the head count as it was. Nor does
+// it win over the member who's to be persuaded.
+spec fn has_fair_rebels(motion: Motion) -> Bool {
+  (aye, no) = motion.rebels
+  motion.stances[aye].opinion.side == :aye
+    and motion.stances[no].opinion.side == :no
+    and if motion.order is :persuade(seat, _) { seat != aye and seat != no }
+}
+
 // There's a piece for each bill but the last. Any sooner than the third, a Repeal would have little
 // to end.
 fn deal_small_print(edit rng: Rng) -> List<Piece> {
@@ -85,6 +95,8 @@ fn deal_small_print(edit rng: Rng) -> List<Piece> {
 }
 
 fn draft(edit rng: Rng, edit dealer: Rng, bill: Bill, small_print: Piece?, plan: Plan) -> Motion {
+  claim has_fair_rebels(result)
+
   wanted: Side = match plan.task {
     :carry | :landslide => :aye
     :defeat => :no

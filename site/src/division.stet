@@ -75,6 +75,7 @@ pub spec fn is_counted(before: Side?, after: Side?, place: Vector, rock: F64, li
 pub fn Division.count(edit self, places: [Vector], line: F64) {
   require places.size == house_size
   claim identical(@rock, old @rock)
+  claim if old @is_complete() { @tally == old @tally }
   claim every seat in 0..house_size {
     is_counted(old @votes[seat], @votes[seat], places[seat], @rock, line)
   }

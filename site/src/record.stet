@@ -6,7 +6,7 @@ import ./division { Division, Side }
 import ./house { Seat, house_size, seats }
 import ./order { Order }
 import ./ride { Ride }
-import ./small_print { Piece, in_force_after, titles_of }
+import ./small_print { Piece, follows, titles_of }
 import ./trail { rock_count }
 
 // `turned` has those who voted against their own opinion. `in_force` is what governed the rock, and
@@ -31,7 +31,9 @@ pub type Record { pub readonly day: Int, pub readonly entries: List<Entry> }
   where day >= 1 and has_distinct_bills(entries)
   claim @entries.size == rock_count
   claim every entry in @entries { is_consistent(entry) }
-  claim has_no_small_print(@entries) or has_unbroken_terms(@entries)
+  // Only an older Gazette does without its terms, and then it has no small print at all.
+  claim (every entry in @entries { entry.small_print is none and entry.in_force is none })
+    or every index, entry in @entries { has_due_terms(entry, @entries[..index]) }
 
 pub Record is Json
 
@@ -48,19 +50,12 @@ fn is_consistent(entry: Entry) -> Bool {
     and entry.is_order_met == shows_order_met(entry)
 }
 
-fn has_no_small_print(entries: [Entry]) -> Bool {
-  entries.all(entry => entry.small_print is none and entry.in_force is none)
-}
-
 // Nothing is in force at the first rock, and what is at each other follows from the bill before it.
-fn has_unbroken_terms(entries: [Entry]) -> Bool {
-  var due = List<Piece>()
-  for entry in entries {
-    if entry.in_force != some(due) { return false }
-    due = in_force_after(due, entry.small_print, entry.is_passed)
-  }
-
-  true
+fn has_due_terms(entry: Entry, earlier: [Entry]) -> Bool {
+  in_force = entry.in_force else return false
+  last = earlier.last() else return in_force.is_empty()
+  before = last.in_force else return false
+  follows(before, in_force, last.small_print, last.is_passed)
 }
 
 // A Gazette that's kept is the same when it's read again.
@@ -88,6 +83,8 @@ pub fn entries_of(ride: Ride) -> List<Entry> {
   claim every index, entry in result { matches(entry, ride.divisions[index]) }
   claim every index, entry in result { reports(entry, ride.motions[index], ride.terms[index]) }
 
+  claim every entry in result { is_consistent(entry) }
+
   // Nobody is listed on both sides, or on neither.
   claim every entry in result {
     every seat: Seat { entry.ayes.has(seat) != entry.noes.has(seat) }
@@ -96,7 +93,10 @@ pub fn entries_of(ride: Ride) -> List<Entry> {
   // Nothing becomes law without the names of more than half the House.
   claim every entry in result { entry.is_passed == (entry.ayes.size >= 13) }
 
-  List.filled_by(ride.decided, index => entry_at(ride, index))
+  List.filled_by(
+    ride.decided,
+    index => entry_for(ride.motions[index], ride.divisions[index], ride.terms[index]),
+  )
 }
 
 spec fn matches(entry: Entry, division: Division) -> Bool {
@@ -136,8 +136,15 @@ fn shows_order_met(entry: Entry) -> Bool {
   }
 }
 
-fn entry_at(ride: Ride, index: Int) -> Entry {
-  (motion, division, in_force) = (ride.motions[index], ride.divisions[index], ride.terms[index])
+fn entry_for(motion: Motion, division: Division, in_force: [Piece]) -> Entry {
+  require division.is_complete()
+  claim matches(result, division) and result.is_passed == division.tally.passes()
+  claim reports(result, motion, in_force)
+  claim every seat: Seat { result.turned.count(other => other == seat) <= 1 }
+  claim is_consistent(result)
+
+  prove every seat: Seat { division.votes[seat] is not none }
+  prove every seat: Seat { seats.count(other => other == seat) == 1 } by { cases seat }
   Entry {
     bill: motion.bill,
     order: motion.order,

@@ -240,8 +240,45 @@ pub fn Ride.advance(edit self, seconds: Step, reins: Reins) {
     )
   }
 
-  for index, edit division in @divisions { division.count(places, @course.lines[index]) }
+  count_at_each_rock(edit @divisions, places, @course)
+  prove every index in 0..@decided { @divisions[index].tally == old @divisions[index].tally }
+  prove every index in 0..rock_count {
+    every seat in 0..house_size {
+      is_counted(
+        old @divisions[index].votes[seat],
+        @divisions[index].votes[seat],
+        places[seat],
+        rock_at(index),
+        @course.lines[index],
+      )
+    }
+  }
+
   if is_due { @decide() }
+}
+
+fn count_at_each_rock(edit divisions: [Division], places: [Vector], course: Course) {
+  require divisions.size == rock_count and places.size == house_size
+  claim every index in 0..rock_count {
+    identical(divisions[index].rock, old divisions[index].rock)
+      and (if old divisions[index].is_complete() {
+        divisions[index].tally == old divisions[index].tally
+      })
+  }
+
+  claim every index in 0..rock_count {
+    every seat in 0..house_size {
+      is_counted(
+        old divisions[index].votes[seat],
+        divisions[index].votes[seat],
+        places[seat],
+        divisions[index].rock,
+        course.lines[index],
+      )
+    }
+  }
+
+  for index, edit division in divisions { division.count(places, course.lines[index]) }
 }
 
 // Decides the bill that's before the House, and reads the next.
@@ -251,13 +288,27 @@ fn Ride.decide(edit self) {
   // The later rocks may move. The House is never strung out over a whole leg, so nobody is near
   // one.
   require @riders.all(rider => rider.place.y < rock_at(@decided + 1) - island_half_length)
+  claim @decided == old @decided + 1 and identical(@divisions, old @divisions)
+  claim identical(@horse, Horse { ..old @horse, is_in_mud: @horse.is_in_mud })
+  claim every index in 0..@decided { identical(@course.lines[index], old @course.lines[index]) }
+  claim every seat in 0..house_size {
+    identical(@riders[seat].place, old @riders[seat].place)
+      and identical(@riders[seat].temper, old @riders[seat].temper)
+  }
+
+  prove every index in @decided + 1..rock_count {
+    every seat in 0..house_size { @riders[seat].place.y < rock_at(index) - 13.5 }
+  } by {
+    cases @decided
+    cases index
+  }
 
   is_passed = @divisions[@decided].tally.passes()
   @terms.push(in_force_after(@in_force(), @motions[@decided].small_print, is_passed))
   @decided += 1
   @seconds_on_bill = 0.0
   @horse.is_in_mud = @terms[@decided].has(:mud)
-  for index in @decided..rock_count { @course.lines[index] = line_under(@terms[@decided]) }
+  @course.move_rocks(@decided, line_under(@terms[@decided]))
   if @motions.get(@decided) is some(next) {
     @riders = having_heard(@riders, next, @terms[@decided])
   }
@@ -280,6 +331,32 @@ pub fn Ride.is_over(self) -> Bool {
 }
 
 pub fn Ride.in_force(self) -> [Piece] { @terms[@decided] }
+
+// A piece governs a rock just when an earlier bill has passed with it, and no Repeal has since. The
+// rock after the last one that's been decided stands for the ride as it is now.
+pub proof fn governs_just_when_passed(ride: Ride, rock: Int, piece: Piece) {
+  require 0 <= rock <= ride.decided
+  claim ride.terms[rock].has(piece)
+    == (piece != :repeal and any bill in 0..rock {
+      ride.has_passed(bill, piece)
+        and every later in bill + 1..rock { not ride.has_passed(later, :repeal) }
+    })
+
+  if rock > 0 {
+    governs_just_when_passed(ride, rock - 1, piece)
+    prove ride.divisions[rock - 1].is_complete()
+    prove ride.divisions[rock - 1].tally.passes() == (ride.divisions[rock - 1].tally.ayes >= 13)
+    prove ride.terms[rock].has(piece)
+      == (not ride.has_passed(rock - 1, :repeal)
+        and (ride.terms[rock - 1].has(piece) or ride.has_passed(rock - 1, piece)))
+  }
+}
+
+spec fn Ride.has_passed(self, bill: Int, piece: Piece) -> Bool {
+  0 <= bill < @decided
+    and @motions[bill].small_print == some(piece)
+    and @divisions[bill].tally.ayes >= 13
+}
 
 // The index of the bill that's before the House, or of the last one once the ride is over.
 pub fn Ride.current(self) -> Int { min(@decided, rock_count - 1) }

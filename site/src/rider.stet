@@ -133,6 +133,7 @@ fn after_stride(place: Vector, drift: Vector, seconds: Step, course: Course) -> 
   claim is_on_trail(result) and is_stride(place, result, seconds, course)
 
   y = place.y + (trail.house_pace + drift.y) * seconds
+  prove place.y <= y and if place.y < 1e4 { place.y + 4.9 * seconds - 1e-9 <= y <= place.y + 0.8 }
   Vector { x: course.move_across(place.x, place.x + drift.x * seconds, y), y }
 }
 

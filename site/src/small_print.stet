@@ -16,12 +16,12 @@ pub Piece is Json
 
 pub table explanation_of(piece: Piece) -> Str {
   :long_whip => "Members edge away from you within 8 meters, in place of 6."
-  :fog => "A member's arrows show only within your pale circle."
-  :mud => "Every gait's turning circle is half as wide again."
-  :boundary => "The rocks and the dashed line stand 3 meters right of the middle."
+  :fog       => "A member's arrows show only within your pale circle."
+  :mud       => "Every gait's turning circle is half as wide again."
+  :boundary  => "The rocks and the dashed line stand 3 meters right of the middle."
   :free_vote => "On each bill, one Aye and one No turn against their friends."
-  :sulks => "Digging in lasts ten seconds, in place of six."
-  :repeal => "All small print in force ends."
+  :sulks     => "Digging in lasts ten seconds, in place of six."
+  :repeal    => "All small print in force ends."
 }
 
 // As in "Fog, Mud and Sulks".
@@ -43,13 +43,11 @@ pub fn in_force_after(before: [Piece], small_print: Piece?, is_passed: Bool) -> 
   if piece == :repeal { [] } else { before + [piece] }
 }
 
-pub spec fn follows(before: [Piece], after: [Piece], small_print: Piece?, is_passed: Bool) -> Bool {
-  every piece: Piece {
-    after.has(piece)
-      == if is_passed and small_print == some(Piece.repeal) {
-        false
-      } else {
-        before.has(piece) or (is_passed and small_print == some(piece))
-      }
-  }
+// The same rule, told a piece at a time. A saved Gazette is checked against it too.
+pub fn follows(before: [Piece], after: [Piece], small_print: Piece?, is_passed: Bool) -> Bool {
+  enacted = if is_passed { small_print } else { none }
+  Piece.all.all(
+    piece => after.has(piece)
+      == (enacted != some(:repeal) and (before.has(piece) or enacted == some(piece)))
+  )
 }

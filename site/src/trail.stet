@@ -37,11 +37,23 @@ pub data Course { lines: [Line; rock_count] = [0.0; rock_count] }
 
 pub fn Course.rock(self, index: Int) -> Vector { Vector { x: @lines[index], y: rock_at(index) } }
 
+// Puts the rock with this index, and each after it, on the line.
+pub fn Course.move_rocks(edit self, first: Int, line: Line) {
+  require 0 <= first <= rock_count
+  claim every index in 0..rock_count {
+    identical(@lines[index], if index < first { old @lines[index] } else { line })
+  }
+
+  for index in first..rock_count { @lines[index] = line }
+}
+
 // A rock's line runs as far as the end of its island, where the next rock's begins.
 pub fn Course.line_at(self, y: F64) -> Line {
   claim every index in 0..rock_count {
-    if is_near_rock(y, index, 13.0) { result == @lines[index] }
+    if is_near_rock(y, index, 13.0) { identical(result, @lines[index]) }
   }
+
+  claim any index in 0..rock_count { result == @lines[index] }
 
   for index in 0..rock_count - 1 {
     if y < rock_at(index) + island_half_length { return @lines[index] }
@@ -89,19 +101,28 @@ pub fn Course.move_across(self, from: F64, to: F64, y: F64) -> F64 {
   require not to.is_nan()
   claim result.abs() < half_width
   claim every index in 0..rock_count { @keeps_to_branch(from, result, y, index) }
+  claim if is_unhindered(from, to, @line_at(y)) { result == to }
 
-  // Nothing hinders a move that keeps to one side, well clear of the island and the fence.
-  spec fork = @line_at(y)
-  claim if (fork + 3.4 <= to <= 12.0 and from >= fork)
-      or (-12.0 <= to <= fork - 3.4 and from < fork) {
-    result == to
-  }
+  kept_off_island(from, to, @line_at(y), island_share(y))
+}
+
+// `share` is how much of its full width the island has here.
+fn kept_off_island(from: F64, to: F64, line: Line, share: F64) -> F64 {
+  require not to.is_nan() and 0.0 <= share <= 1.001
+  claim result.abs() < half_width
+  claim if share > 0.01 { (result < line) == (from < line) }
+  claim if share > 0.9 { is_off_island(result, line) }
+  claim if is_unhindered(from, to, line) { result == to }
 
   outer = half_width - clearance
-  inner = island_share(y) * (island_half_width + clearance)
+  inner = share * (island_half_width + clearance)
   if inner == 0.0 { return to.clamp(-outer, outer) }
-  line = @line_at(y)
   if from < line { to.clamp(-outer, line - inner) } else { to.clamp(line + inner, outer) }
+}
+
+// The move keeps to one side, well clear of the island and the fence.
+spec fn is_unhindered(from: F64, to: F64, line: F64) -> Bool {
+  (line + 3.4 <= to <= 12.0 and from >= line) or (-12.0 <= to <= line - 3.4 and from < line)
 }
 
 // Nobody changes sides within 13 meters of a rock, or is on its island within a meter of it.
