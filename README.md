@@ -80,26 +80,34 @@ Each of the first six bills carries one piece of small print, and the seventh ca
 
 **Proved,** however the player rides:
 
+- A piece is in force just when a bill has passed with it in that ride, and no Repeal has passed
+  since. The horse's circles, the time that a member digs in for, the opinions on a bill and the
+  places of the rocks go by what's in force. That Long Whip and Fog do is only tested.
+- Each rock stands 3 meters right of the middle if Boundary governs it, and otherwise in the middle.
+  One that any member has reached never moves, which relies on a check below.
+- In a Free Vote, one Aye and one No change sides, with one arrow each, and nobody else changes.
+  Neither is the member to be persuaded.
 - A member's vote at a rock is cast in the first step that ends with them level with it or past it.
   It's never cast sooner, and never changes.
-- The vote is for the side that they rode past on. Both ends of that step are clear of the island,
-  on that side, and nobody changes sides within 13 meters of a rock.
+- The vote is for the side that they rode past on, wherever the rock stands. Both ends of that step
+  are clear of the island, on that side, and nobody changes sides within 13 meters of a rock.
 - Every member stays between the fences and never turns back. While the ride runs, each gains at
   least 4.9 meters a second until past the last rock, so nobody can hold up a vote.
 - A bill is decided in the step after all 24 have voted, and no sooner. The count has each of them
   once. The ride isn't over until all seven are decided.
 - A bill passes if and only if 13 or more vote Aye, so a tie fails.
-- The forecast counts each vote that's been cast, and each other member by the side that they're on.
-- The record has an entry for each decided bill, with that rock's own bill and order. It lists each
-  seat once, on the side that it voted for, and its totals are those that were counted at the rock.
-  It marks just those who voted against their opinion, and calls an order met just when its lists
-  show that.
+- The forecast counts each vote that's been cast, and each other member by the side of that rock's
+  line that they're on.
+- The record has an entry for each decided bill, with that rock's own bill, small print and order,
+  and what was in force there. It lists each seat once, on the side that it voted for, and its
+  totals are those that were counted at the rock. It marks just those who voted against their
+  opinion, as any Free Vote left it, and calls an order met just when its lists show that.
 - A Gazette can be made from a ride just when all seven bills are decided, and has that ride's day
   and those entries. Written as text and read again, it's the same. The House behind the title card
   never touches what's saved.
-- Each faster gait has a wider turning circle. The horse's heading never turns faster than the
-  circle of the gait that it's in allows, and it never skips a gait. It stays between the fences,
-  and keeps to one side of each island as the members do.
+- Each faster gait has a wider turning circle, in Mud or out of it. The horse's heading never turns
+  faster than the circle of the gait that it's in allows, and it never skips a gait. It stays
+  between the fences, and keeps to one side of each island as the members do.
 - More than 15 meters ahead of the House, the horse never breaks into a charge, and that far behind
   it never drops below a gallop. Once it's galloping straight at the limit, it does so until it's
   steered or ridden back, so long as it's more than 13.5 meters out. Ridden back, or within 11
@@ -109,7 +117,8 @@ Each of the first six bills carries one piece of small print, and the seventh ca
 - Each member holds their own opinion of the bill that's before the House. Friendship and rivalry
   are mutual.
 - A Whip within 0.8 meters brings a member to digging in at a rate that takes about half a second,
-  even in the scramble. Digging in lasts six seconds, even if a new bill is read.
+  even in the scramble. Digging in lasts six seconds, or ten if it starts under Sulks, even if a new
+  bill is read or the small print changes.
 - A member gets no nearer to digging in while the Whip and each other member are more than five
   meters away, across the trail or along it.
 
@@ -123,22 +132,32 @@ prints, the clock that moves the ride, or the browser's storage.
   can't follow the sines that move the horse.
 - Each bill comes with an opinion for every member, and a place to ride within 12 meters of the
   House's middle.
+- When a bill is decided, no member has reached the next rock's island. In the wildest rides that
+  were tried, they're some 200 meters short of it.
+- Each bill has an Aye and a No who could rebel.
 - A Gazette's day is at least 1, and its seven bills have different titles.
 
 What's saved is checked for that last rule whenever it's read. It must also list each member once at
-each rock, with verdicts that follow from the lists. That catches damage, but not a careful forgery.
+each rock, with verdicts that follow from the lists, and small print in force that follows from the
+verdicts. That catches damage, but not a careful forgery.
 
 **Only tested:**
 
+- Which pieces and orders each day is dealt, and that day 1's bills, orders and opinions are as they
+  were.
+- Long Whip's reach, and that members make for their own side of a moved line. The pale circle, the
+  arrows in Fog, and a moved rock with its island, signpost, colored ground and dashed line are read
+  back from the canvas.
 - The horse's hoofprints follow its heading round those circles, even while it changes gait, and so
   does the dotted guide. The guide keeps off the islands, and ends where the horse stops following
   it.
 - The horse reaches its steady gallop at the limit, whatever came before, and goes no further out
   than about 17 meters. How often it changes gait there is tried for every set of keys.
 - The Gazette is kept at the right moment, outlasts a reload, and then reads as it did. A device that
-  won't save and a damaged record are tried too.
+  won't save, a damaged record and a Gazette from before there was small print are tried too.
 - The title card and the pause open with their heading and first button in sight, and the rest can
-  be scrolled to, in two dozen windows from 320 pixels each way.
+  be scrolled to, in two dozen windows from 320 pixels each way. At 1280×720 the title card
+  needs no scrolling.
 - Members steer by their own opinions and by riders within eight meters, and neither a seat nor a
   side is favored. Friends follow friends and rivals keep apart, which is tried for every pair of
   seats.
@@ -148,16 +167,20 @@ each rock, with verdicts that follow from the lists. That catches damage, but no
   the Gazette. A call is told by its color and its length. The rock, its island, the signpost and
   the badges are read back too.
 - In a window of 320 to 2,560 pixels each way, the Whip and every member stay inside it, and above
-  the gaits and the buttons. Around the third rock, only a nearer badge hides a badge or a call.
+  the gaits and the buttons. Around the rock where a member is to be persuaded, only Fog or a nearer
+  badge hides a badge, and only a nearer badge hides a call.
 - The boards, the announcements and the Gazette show the right names and figures. The orders, the
-  result, the gaits and the buttons keep clear of each other, and the Gazette fits across a monitor
-  and an A4 sheet.
-- No order is met if everyone votes as they think, and a simple scripted player usually meets each.
+  result, the names of what's in force, the gaits and the buttons keep clear of each other, even
+  with six pieces in force. The Gazette fits across a monitor and an A4 sheet.
+- No order is met if everyone votes as they think, under any small print. A simple scripted player
+  usually wins at each rock, and meets most orders under any one piece.
 - The keys, the pointer, touch with several fingers, and pausing.
 
 Nobody has listened to the sounds, and the printout has been seen only as a PDF. The rest of the
 drawing was checked by eye. Riders, badges and the signpost can hide one another. On the smallest
-phones the boards can cover the name of a member who's to be persuaded, who still has a halo.
+phones the boards can cover the name of a member who's to be persuaded, who still has a halo, and a
+result can cover the leading members while it shows. In a window that's both narrow and low, the
+names of what's in force can cover a horse at the very rear.
 
 ## Where the brief was silent
 
@@ -165,6 +188,13 @@ phones the boards can cover the name of a member who's to be persuaded, who stil
 - A member who digs in ignores the Whip and their friends for six seconds, and heads for the side
   that they believe in. Other members can crowd them into it too, except in the scramble just after
   a bill is read.
+- Fog hides a member's whole badge, since its color would give the arrows away.
+- A rebel in a Free Vote still follows their friends, who draw about one in fifteen back across the
+  line with no help from the Whip. The Gazette marks that vote.
+- Under Boundary, members ride as far from the moved line as they did from the middle, so the Noes
+  have less room. The dashed line changes over at the end of the last rock's island.
+- A Repeal that passes with nothing in force says so. A result says nothing of small print that
+  failed.
 - In a small window the title card and the pause keep their heading and buttons in sight, and the
   text between them scrolls.
 - If several fingers are down, the newest leads the horse.
@@ -179,7 +209,7 @@ It's all in site/src.
 |-|-|
 | Votes and the record | division, ride, record |
 | Movement | trail, horse, rider, temper, controls |
-| The day's business | house, bills, order, agenda |
+| The day's business | house, bills, small_print, order, agenda |
 | State | game, input |
 | Views | app, trail_view, hud, menus, gazette, roll_call |
 | Drawing and sound | camera, paint/, cues, sound |
