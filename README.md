@@ -71,7 +71,8 @@ Each of the first six bills carries one piece of small print, and the seventh ca
 - The title card then offers it, whichever day is in the address. Its buttons to ride go by its own
   day.
 - Its bills, small print, orders and votes are saved with it, so it stays as printed even if a later
-  version deals that day differently. Members are saved by seat, so renaming one would rename them there.
+  version deals that day differently. Members are saved by seat, so renaming one would rename them
+  there.
 - If the device won't save, the ride still ends with its Gazette, which says so. Any earlier one
   stays kept. If what's saved can't be read, or isn't a whole and consistent record, it isn't
   offered.
@@ -153,8 +154,8 @@ verdicts. That catches damage, but not a careful forgery.
   it.
 - The horse reaches its steady gallop at the limit, whatever came before, and goes no further out
   than about 17 meters. How often it changes gait there is tried for every set of keys.
-- The Gazette is kept at the right moment, outlasts a reload, and then reads as it did. A device that
-  won't save, a damaged record and a Gazette from before there was small print are tried too.
+- The Gazette is kept at the right moment, outlasts a reload, and then reads as it did. A device
+  that won't save, a damaged record and a Gazette from before there was small print are tried too.
 - The title card and the pause open with their heading and first button in sight, and the rest can
   be scrolled to, in two dozen windows from 320 pixels each way. At 1280×720 the title card
   needs no scrolling.
@@ -192,7 +193,8 @@ names of what's in force can cover a horse at the very rear.
 - A rebel in a Free Vote still follows their friends, who draw about one in fifteen back across the
   line with no help from the Whip. The Gazette marks that vote.
 - Under Boundary, members ride as far from the moved line as they did from the middle, so the Noes
-  have less room. The dashed line changes over at the end of the last rock's island.
+  have less room. The dashed line changes over at the far end of the island that's
+  just been passed.
 - A Repeal that passes with nothing in force says so. A result says nothing of small print that
   failed.
 - In a small window the title card and the pause keep their heading and buttons in sight, and the

@@ -78,7 +78,7 @@ pub fn motions_for(day: Int) -> List<Motion> {
 
 // One rebel is an Aye and the other a No, so a Free Vote leaves the head count as it was. Nor does
 // it win over the member who's to be persuaded.
-spec fn has_fair_rebels(motion: Motion) -> Bool {
+pub spec fn has_fair_rebels(motion: Motion) -> Bool {
   (aye, no) = motion.rebels
   motion.stances[aye].opinion.side == :aye
     and motion.stances[no].opinion.side == :no

@@ -1,5 +1,5 @@
 // One day's ride, from the first bill to the last rock.
-import ./agenda { Motion, motions_for }
+import ./agenda { Motion, has_fair_rebels, motions_for }
 import ./division { Division, Side, Tally, is_counted, side_of }
 import ./horse { Horse, Reins, is_fair_step }
 import ./house { house_size }
@@ -130,6 +130,7 @@ proof fn stride_crosses_cleanly(
 
 pub fn Ride.new(day: Int) -> Ride {
   claim result.day == day and result.decided == 0
+  claim every motion in result.motions { has_fair_rebels(motion) }
   claim every division in result.divisions {
     every vote in division.votes { vote is none }
   }
@@ -309,6 +310,16 @@ fn Ride.decide(edit self) {
   @seconds_on_bill = 0.0
   @horse.is_in_mud = @terms[@decided].has(:mud)
   @course.move_rocks(@decided, line_under(@terms[@decided]))
+
+  // Nobody is near a rock that has just moved, so everyone still fits their place.
+  prove every index in 0..rock_count {
+    every seat in 0..house_size {
+      fits_place(@divisions[index].votes[seat], @riders[seat].place, index, @course.lines[index])
+    }
+  } by {
+    cases index < @decided
+  }
+
   if @motions.get(@decided) is some(next) {
     @riders = having_heard(@riders, next, @terms[@decided])
   }
