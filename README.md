@@ -12,6 +12,7 @@ anyone so hard that they dig in. At dusk, the Gazette prints the new laws and wh
 | Canter | Hold C |
 | Lead the horse | Press and drag on the trail, with a mouse or a finger |
 | Pause | Escape, or the button |
+| Take your second chance | "Ride this bill again", in the pause |
 
 A day takes about three minutes. Its number is in the address, as in `?day=12`, and the same day
 always has the same bills, small print, orders and opinions.
@@ -23,6 +24,25 @@ always has the same bills, small print, orders and opinions.
     stet release        # writes the site to site/dist
 
 Stet's pages are experimental. This one has been tried only in Chromium.
+
+## The second chance
+
+**An open question for the owner:** should a bill be ridden again once its voting has begun? That
+would take back votes, and each member casts exactly one vote at a rock, which never changes. That
+rule is kept. So from a bill's first vote until the next bill is read, about two seconds, the button
+is disabled and the pause says why. The same goes while the seventh result shows. The chance isn't
+spent by that.
+
+- "Ride this bill again" takes the ride back to the moment that the bill on the board was read.
+  Every member is where they were, and as calm or as cross. The horse has the place, heading and
+  gait that it had, and the clock to the rock starts over.
+- The ride goes on at once, with no key or finger counted as held.
+- The bill, its orders, the opinions and the small print in force are as they were the first time,
+  and nothing about an earlier bill changes. The previous result isn't shown or sounded again,
+  though members who are back beside its island still have their calls over them.
+- It can be used once in a ride. Then the button is disabled, and the pause says so. Every new ride
+  has its own, and an unused one isn't carried over.
+- The Gazette says nothing of it, and a kept Gazette isn't touched until a ride finishes.
 
 ## Small print
 
