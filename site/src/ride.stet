@@ -15,8 +15,16 @@ import ./vector { Vector }
 // How long the members hurry to their sides after a bill is read.
 const seconds_of_hurry = 7.0
 
+// Where everyone was when a bill was read. Nothing else but the bill's clock changes between then
+// and its first vote.
+data Reading { riders: List<Rider>, horse: Horse, house_y: F64 = 0.0 }
+
+pub type SecondChance = available | used | votes_cast
+
 // There's a motion and a division for each rock. The first `decided` of them are over. `terms` has
-// the small print that was in force at each of those, and then what's in force now.
+// the small print that was in force at each of those, and then what's in force now. `reading` is
+// that of the bill before the House, and `ridden_again` the index of the bill that the second
+// chance was used on.
 pub type Ride {
   pub readonly day: Int,
   pub readonly motions: List<Motion>,
@@ -28,6 +36,8 @@ pub type Ride {
   pub readonly course: Course = Course {},
   pub readonly house_y: F64 = 0.0,
   pub readonly seconds_on_bill: F64 = 0.0,
+  reading: Reading,
+  pub readonly ridden_again: Int? = none,
 }
   claim @riders.size == house_size and @divisions.size == rock_count
   claim @motions.size == rock_count and 0 <= @decided <= rock_count
@@ -152,7 +162,8 @@ pub fn Ride.with_motions(day: Int, take motions: List<Motion>) -> Ride {
   })
 
   divisions = List.filled_by(rock_count, index => Division(rock_at(index)))
-  Ride { day, motions, divisions, riders, horse: Horse { place: Vector { y: -6.0 } } }
+  horse = Horse { place: Vector { y: -6.0 } }
+  Ride { day, motions, divisions, riders, horse, reading: Reading { riders, horse } }
 }
 
 pub fn Ride.advance(edit self, seconds: Step, reins: Reins) {
@@ -323,10 +334,29 @@ fn Ride.decide(edit self) {
   if @motions.get(@decided) is some(next) {
     @riders = having_heard(@riders, next, @terms[@decided])
   }
+
+  @reading = Reading { riders: @riders, horse: @horse, house_y: @house_y }
 }
 
 fn having_heard(riders: [Rider], motion: Motion, in_force: [Piece]) -> List<Rider> {
   riders.map(rider => Rider { ..rider, stance: motion.stance_of(rider.seat, in_force) })
+}
+
+// A vote can't be taken back, so it's too late to ride a bill again once anyone has voted on it.
+pub fn Ride.second_chance(self) -> SecondChance {
+  if @ridden_again is not none { return :used }
+  cast = @divisions[@current()].tally
+  if cast.ayes + cast.noes > 0 { :votes_cast } else { :available }
+}
+
+// Goes back to the moment that the bill was read, if the second chance is available.
+pub fn Ride.ride_again(edit self) {
+  if @second_chance() != :available { return }
+  @riders = @reading.riders
+  @horse = @reading.horse
+  @house_y = @reading.house_y
+  @seconds_on_bill = 0.0
+  @ridden_again = @decided
 }
 
 pub fn Ride.is_over(self) -> Bool {

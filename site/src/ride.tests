@@ -106,3 +106,68 @@ test "under Boundary, a member 1 meter right of the middle is an Aye, and one 4 
 
   expect ride.divisions[1].votes.all(vote => vote == some(side))
 }
+
+// The Whip weaves through the House at every gait. The reins go by the House's place alone, so the
+// same start always gives the same ride.
+fn weave(edit ride: Ride) {
+  gait = Gait.all[(ride.house_y / 17.0).to_int_clamped() % 4]
+  ride.advance(tick, Reins { heading: (ride.house_y / 13.0).sin(), gait })
+}
+
+test "a bill that's ridden again starts as it did, and the same riding then ends the day the same" {
+  (day, bill) = (each(1, 2, 12), each(0..rock_count))
+  var ride = Ride(day)
+  while ride.decided < bill { weave(edit ride) }
+  var first_time = copy ride
+  while ride.seconds_to_rock() > 3 { ride.advance(tick, Reins { heading: -0.3, gait: :charge }) }
+  ride.ride_again()
+  expect ride == Ride { ..first_time, ridden_again: bill }
+
+  while not ride.is_over() { weave(edit ride) }
+  while not first_time.is_over() { weave(edit first_time) }
+  expect ride == Ride { ..first_time, ridden_again: bill }
+}
+
+test "riding again gives one member back four seconds of digging in, and another their calm" {
+  var ride = Ride(1)
+  while not ride.divisions[0].is_complete() { ride.advance(tick, Reins {}) }
+  ride.riders[0].temper = :dug_in(4.0)
+  ride.advance(0.0, Reins {})
+  expect ride.decided == 1 and ride.riders[1].temper == :willing(0.0)
+
+  while ride.seconds_to_rock() > 15 {
+    ride.advance(tick, reins_toward(ride.horse, ride.riders[1].place))
+  }
+
+  expect ride.riders[0].temper is :willing(_) and ride.riders[1].temper is :dug_in(_)
+  ride.ride_again()
+  expect ride.riders[0].temper == :dug_in(4.0) and ride.riders[1].temper == :willing(0.0)
+}
+
+fn expect_no_riding_again(ride: Ride, reason: SecondChance) {
+  var tried = copy ride
+  tried.ride_again()
+  expect ride.second_chance() == reason and tried == ride
+}
+
+test "the second chance is used just once, on that bill or any later one" {
+  var ride = Ride(1)
+  hang_back(edit ride, 1)
+  ride.ride_again()
+  while not ride.is_over() {
+    ride.advance(tick, Reins {})
+    expect_no_riding_again(ride, :used)
+  }
+}
+
+test "the second chance waits from when the first member reaches a rock until the next bill" {
+  var ride = Ride(each(1, 12))
+  while not ride.is_over() {
+    weave(edit ride)
+    if ride.riders.any(rider => rider.place.y >= rock_at(ride.current())) {
+      expect_no_riding_again(ride, :votes_cast)
+    } else {
+      expect ride.second_chance() == :available
+    }
+  }
+}
