@@ -29,12 +29,10 @@ pub live kept_record = @archive.value
 pub live entries = entries_of(@ride)
 pub live orders_met = @entries.count(entry => entry.is_order_met)
 
-// The result at the last rock, while it's still news.
-pub live announcement: Entry? = if @ride.seconds_on_bill < seconds_of_announcement {
-  @entries.last()
-} else {
-  none
-}
+// The result at the last rock, while it's still news. It isn't when the next bill is ridden again.
+live has_news =
+  @ride.seconds_on_bill < seconds_of_announcement and @ride.ridden_again != some(@ride.decided)
+pub live announcement: Entry? = if @has_news { @entries.last() } else { none }
 
 // The day is kept in the address, so that a reload or a friend gets the same ride.
 fn day_in_address() -> Int { max(1, router.query("day")?.to_int() else 1) }
@@ -47,6 +45,13 @@ pub fn start(day: Int) {
 }
 
 pub fn start_day_after(day: Int) { start(day.checked_add(1) else 1) }
+
+pub fn ride_bill_again() {
+  claim never uses Storage
+
+  @ride.ride_again()
+  resume()
+}
 
 pub fn read(record: Record) { @phase = :reading(record) }
 

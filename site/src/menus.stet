@@ -1,6 +1,7 @@
 // The title card, and the dialog that shows while the ride is paused.
 import widgets/dialog
 import ./game
+import ./ride { SecondChance }
 import ./small_print { explanation_of }
 import ./trail { rock_count }
 
@@ -26,7 +27,15 @@ pub view TitleCard() {
   </section>
 }
 
+table refusal_for(chance: SecondChance) -> Str? {
+  :available  => none
+  :used       => "Your second chance has been used."
+  :votes_cast => "Too late: votes on this bill are cast."
+}
+
 pub view PauseDialog() {
+  live refusal = refusal_for(game.ride.second_chance())
+
   // The Escape that opened the dialog may still be down, and its repeats would close it again.
   <dialog.Dialog
     class="recess paper"
@@ -41,8 +50,16 @@ pub view PauseDialog() {
     </Briefing>
     <div class="row">
       <button class="primary" autofocus on.click={game.resume()}>"Ride on"</button>
+      <button
+        disabled={@refusal is not none}
+        aria-describedby={if @refusal is none { none } else { "refusal" }}
+        on.click={game.ride_bill_again()}
+      >
+        "Ride this bill again"
+      </button>
       <button on.click={game.start(game.ride.day)}>"Start the day again"</button>
     </div>
+    if @refusal is some(refusal) { <p id="refusal" class="refusal">{refusal}</p> }
   </dialog.Dialog>
 }
 

@@ -63,6 +63,7 @@ test "on a phone that's held upright, the title card has the advice on friends a
 }
 
 const advice: List<Text> = List.filled_by(4, index => ".advice li:nth-child({index + 1})")
+const pause_buttons: List<Text> = List.filled_by(3, index => "button:nth-child({index + 1})")
 
 test "on a laptop, the title card explains small print, and all its text shows without scrolling" {
   set_time_limit(2m)
@@ -95,7 +96,7 @@ fn Visit.expect_whole_menus(self) {
   expect @out_of_reach(title_card, advice + others + [".premise", ".small-print", ".caption"]) == []
   @pause()
   expect @has_in_sight(pause, "h2") and @has_in_sight(pause, "button.primary")
-  expect @out_of_reach(pause, advice + others) == []
+  expect @out_of_reach(pause, advice + pause_buttons + [".keys"]) == []
 }
 
 test "on phones, and either side of each change in the layout, both menus open well and are whole" {
