@@ -50,8 +50,12 @@ h1 small { display: block; font-size: 1.2rem; font-style: italic; font-weight: n
 .keys { font-size: 0.95rem }
 kbd { margin-right: 2px; border-color: var(--faded-ink); background: white; color: var(--ink) }
 .with-keyboard { display: block; margin-bottom: 4px }
-.recess { gap: 14px }
+/* This is wide enough for the three buttons to share a line. */
+.recess { gap: 14px; width: 30rem }
 .recess > * { margin: 0 }
+.recess .row { --gap: 6px }
+.recess button { flex: auto }
+.refusal { color: var(--faded-ink); font-size: 0.85rem; line-height: 1.2; text-align: center }
 
 @media (hover: none) and (pointer: coarse) {
   .with-keyboard { display: none }
@@ -80,7 +84,8 @@ kbd { margin-right: 2px; border-color: var(--faded-ink); background: white; colo
   .advice { gap: 0; padding: 4px 0 }
 }
 
-/* The last line would wrap, and take room from the advice. */
+/* The card's last line and the pause's buttons would wrap, and take room from the advice. */
 @media (max-width: 359px) {
   .title-card .caption { letter-spacing: 0 }
+  .recess { padding-inline: 14px }
 }

@@ -157,3 +157,32 @@ test "the pause explains each piece in force, and starting the day again ends th
   tab.click("Pause")
   expect tab.count(css(".in-force, .terms")) == 0
 }
+
+test "with six pieces in force, a phone has the pause's heading and buttons in sight as it scrolls" {
+  set_time_limit(6m)
+  tab = open_game("/?day=12", width: 390)
+  tab.click("Mount up")
+  var twin = Ride(12)
+  pass_bills(tab, edit twin, 6)
+  var fixed: List<Text> = pause_buttons + ["h2"]
+  for is_used in [false, true] {
+    if is_used {
+      tab.click("Ride this bill again")
+      fixed.push(".refusal")
+    }
+
+    tab.click("Pause")
+    wait(1s)
+    expect tab.count(css(".terms li")) == 6
+    for (width, height) in [(320, 568), (667, 320), (320, 320)] {
+      tab.resize(width, height)
+      window = BoundingBox { x: 0.0, y: 0.0, width: F64(width), height: F64(height) }
+      page = Visit { tab, window }
+      for (distance, shown, hidden) in [(-2000, "h3", ".keys"), (2000, ".keys", "h3")] {
+        tab.scroll_by(css("{pause} .briefing"), 0, F64(distance))
+        expect fixed.filter(part => not page.has_in_sight(pause, part)) == []
+        expect page.has_in_sight(pause, shown) and not page.has_in_sight(pause, hidden)
+      }
+    }
+  }
+}
