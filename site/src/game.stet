@@ -32,6 +32,7 @@ pub live orders_met = @entries.count(entry => entry.is_order_met)
 // The result at the last rock, while it's still news. It isn't when the next bill is ridden again.
 live has_news =
   @ride.seconds_on_bill < seconds_of_announcement and @ride.ridden_again != some(@ride.decided)
+
 pub live announcement: Entry? = if @has_news { @entries.last() } else { none }
 
 // The day is kept in the address, so that a reload or a friend gets the same ride.

@@ -76,6 +76,35 @@ pub type Ride {
       fits_place(@divisions[index].votes[seat], @riders[seat].place, index, @course.lines[index])
     }
   }
+  // The reading has the same members with the same opinions, and the horse on the same ground. They
+  // had all passed the rocks that are decided, and nobody had reached another.
+  claim @reading.riders.size == house_size and @reading.horse.is_in_mud == @horse.is_in_mud
+  claim every seat, rider in @reading.riders {
+    rider.seat == seat and rider.stance.opinion == @riders[seat].stance.opinion
+  }
+  claim every index in 0..rock_count {
+    every seat in 0..house_size {
+      fits_place(
+        if index < @decided { @divisions[index].votes[seat] } else { none },
+        @reading.riders[seat].place,
+        index,
+        @course.lines[index],
+      )
+    }
+  }
+  // The reading is taken at the moment that a bill is read, and at no other.
+  claim every method {
+    if @decided == old @decided { identical(@reading, old @reading) } else { is_at_reading(self) }
+  }
+  // The second chance is never given back, and nothing but its one use takes a member back.
+  claim every method {
+    if old @ridden_again is not none { @ridden_again == old @ridden_again }
+  }
+  claim every method {
+    if @ridden_again == old @ridden_again {
+      every seat in 0..house_size { @riders[seat].place.y >= old @riders[seat].place.y }
+    }
+  }
   // A vote that's been cast stands, whatever is done to the ride.
   claim every method {
     every index in 0..rock_count {
@@ -98,6 +127,13 @@ pub type Ride {
   }
   // The day's business is settled before the ride starts.
   claim every method { identical(@motions, old @motions) and @day == old @day }
+
+spec fn is_at_reading(ride: Ride) -> Bool {
+  identical(ride.riders, ride.reading.riders)
+    and identical(ride.horse, ride.reading.horse)
+    and identical(ride.house_y, ride.reading.house_y)
+    and ride.seconds_on_bill == 0.0
+}
 
 // A member has a vote at just those rocks that they've reached. They're never on the island at a
 // rock, and for 13 meters beyond it they can still be seen on the side that they're counted for.
@@ -138,8 +174,17 @@ proof fn stride_crosses_cleanly(
   claim crosses_cleanly(from, to, index, course.lines[index])
 }
 
+proof fn has_yet_to_vote(vote: Side?, place: Vector, index: Int, line: F64) {
+  require 0 <= index < rock_count and place.y < rock_at(index) - 13.5
+  require fits_place(vote, place, index, line)
+  claim vote is none
+
+  cases index
+}
+
 pub fn Ride.new(day: Int) -> Ride {
   claim result.day == day and result.decided == 0
+  claim is_at_reading(result) and result.second_chance() == :available
   claim every motion in result.motions { has_fair_rebels(motion) }
   claim every division in result.divisions {
     every vote in division.votes { vote is none }
@@ -210,6 +255,9 @@ pub fn Ride.advance(edit self, seconds: Step, reins: Reins) {
       is_no_crosser(old @riders[seat].temper, @riders[seat].temper)
     }
   }
+
+  // Riding on never spends the second chance.
+  claim @ridden_again == old @ridden_again
 
   // A bill that's been decided is never reopened, and none is skipped.
   claim old @decided <= @decided <= old @decided + 1
@@ -315,6 +363,14 @@ fn Ride.decide(edit self) {
     cases index
   }
 
+  // So the next bill is read with no vote cast on it, or on any after it.
+  prove every index in @decided + 1..rock_count {
+    every seat in 0..house_size { @divisions[index].votes[seat] is none }
+  } by {
+    prove @riders[seat].place.y < rock_at(index) - 13.5
+    has_yet_to_vote(@divisions[index].votes[seat], @riders[seat].place, index, @course.lines[index])
+  }
+
   is_passed = @divisions[@decided].tally.passes()
   @terms.push(in_force_after(@in_force(), @motions[@decided].small_print, is_passed))
   @decided += 1
@@ -344,6 +400,11 @@ fn having_heard(riders: [Rider], motion: Motion, in_force: [Piece]) -> List<Ride
 
 // A vote can't be taken back, so it's too late to ride a bill again once anyone has voted on it.
 pub fn Ride.second_chance(self) -> SecondChance {
+  claim (result == :used) == (@ridden_again is not none)
+  claim (result == :available)
+    == (@ridden_again is none and every vote in @divisions[@current()].votes { vote is none })
+  claim if @decided == rock_count { result != :available }
+
   if @ridden_again is not none { return :used }
   cast = @divisions[@current()].tally
   if cast.ayes + cast.noes > 0 { :votes_cast } else { :available }
@@ -351,6 +412,16 @@ pub fn Ride.second_chance(self) -> SecondChance {
 
 // Goes back to the moment that the bill was read, if the second chance is available.
 pub fn Ride.ride_again(edit self) {
+  claim if old @second_chance() == :available {
+    is_at_reading(self) and @ridden_again == some(@decided)
+  } else {
+    identical(self, old self)
+  }
+
+  // No bill is reopened, no vote is lost, and no small print comes or goes.
+  claim @decided == old @decided and identical(@divisions, old @divisions)
+  claim identical(@terms, old @terms) and identical(@course, old @course)
+
   if @second_chance() != :available { return }
   @riders = @reading.riders
   @horse = @reading.horse
