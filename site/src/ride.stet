@@ -178,8 +178,6 @@ proof fn has_yet_to_vote(vote: Side?, place: Vector, index: Int, line: F64) {
   require 0 <= index < rock_count and place.y < rock_at(index) - 13.5
   require fits_place(vote, place, index, line)
   claim vote is none
-
-  cases index
 }
 
 pub fn Ride.new(day: Int) -> Ride {
@@ -456,7 +454,6 @@ pub proof fn governs_just_when_passed(ride: Ride, rock: Int, piece: Piece) {
 
   if rock > 0 {
     governs_just_when_passed(ride, rock - 1, piece)
-    prove ride.divisions[rock - 1].is_complete()
     prove ride.divisions[rock - 1].tally.passes() == (ride.divisions[rock - 1].tally.ayes >= 13)
     prove ride.terms[rock].has(piece)
       == (not ride.has_passed(rock - 1, :repeal)
