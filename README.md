@@ -101,6 +101,10 @@ Each of the first six bills carries one piece of small print, and the seventh ca
 
 **Proved,** however the player rides:
 
+- The second chance is available just when it hasn't been used in that ride, and nobody has voted on
+  the bill on the board. Using it puts the members, their tempers, the horse and the clock back as
+  they were when that bill was read. It changes no vote, bill, rock or small print. The rules below
+  on how horses move and tempers change cover every step of the ride, but not that one jump.
 - A piece is in force just when a bill has passed with it in that ride, and no Repeal has passed
   since. The horse's circles, the time that a member digs in for, the opinions on a bill and the
   places of the rocks go by what's in force. That Long Whip and Fog do is only tested.
@@ -112,8 +116,9 @@ Each of the first six bills carries one piece of small print, and the seventh ca
   It's never cast sooner, and never changes.
 - The vote is for the side that they rode past on, wherever the rock stands. Both ends of that step
   are clear of the island, on that side, and nobody changes sides within 13 meters of a rock.
-- Every member stays between the fences and never turns back. While the ride runs, each gains at
-  least 4.9 meters a second until past the last rock, so nobody can hold up a vote.
+- Every member stays between the fences, and only the second chance takes them back. While the ride
+  runs, each gains at least 4.9 meters a second until past the last rock, so nobody can hold up a
+  vote.
 - A bill is decided in the step after all 24 have voted, and no sooner. The count has each of them
   once. The ride isn't over until all seven are decided.
 - A bill passes if and only if 13 or more vote Aye, so a tie fails.
@@ -125,7 +130,7 @@ Each of the first six bills carries one piece of small print, and the seventh ca
   opinion, as any Free Vote left it, and calls an order met just when its lists show that.
 - A Gazette can be made from a ride just when all seven bills are decided, and has that ride's day
   and those entries. Written as text and read again, it's the same. The House behind the title card
-  never touches what's saved.
+  never touches what's saved, and nor does the button for the second chance.
 - Each faster gait has a wider turning circle, in Mud or out of it. The horse's heading never turns
   faster than the circle of the gait that it's in allows, and it never skips a gait. It stays
   between the fences, and keeps to one side of each island as the members do.
@@ -178,7 +183,11 @@ verdicts. That catches damage, but not a careful forgery.
   that won't save, a damaged record and a Gazette from before there was small print are tried too.
 - The title card and the pause open with their heading and first button in sight, and the rest can
   be scrolled to, in two dozen windows from 320 pixels each way. At 1280×720 the title card
-  needs no scrolling.
+  needs no scrolling. With six pieces in force, the pause keeps all three buttons in sight at
+  320×568, 667×320 and 320×320.
+- The button for the second chance: when it's disabled and what the pause then says, that it lets go
+  of the keys and the pointer, and that the previous result isn't shown or sounded again. A bill
+  that's ridden again with the same reins ends the day just as it would have.
 - Members steer by their own opinions and by riders within eight meters, and neither a seat nor a
   side is favored. Friends follow friends and rivals keep apart, which is tried for every pair of
   seats.
