@@ -99,57 +99,82 @@ Each of the first six bills carries one piece of small print, and the seventh ca
 
 ## The rules that it keeps
 
-**Proved,** however the player rides:
+**Proved,** however the player rides. The proofs cover the ride and its record. They don't cover
+what the page draws or prints, its keys, buttons and clock, or the browser's storage.
 
-- The second chance is available just when it hasn't been used in that ride, and nobody has voted on
-  the bill on the board. Using it puts the members, their tempers, the horse and the clock back as
-  they were when that bill was read. It changes no vote, bill, rock or small print. The rules below
-  on how horses move and tempers change cover every step of the ride, but not that one jump.
-- A piece is in force just when a bill has passed with it in that ride, and no Repeal has passed
-  since. The horse's circles, the time that a member digs in for, the opinions on a bill and the
-  places of the rocks go by what's in force. That Long Whip and Fog do is only tested.
-- Each rock stands 3 meters right of the middle if Boundary governs it, and otherwise in the middle.
-  One that any member has reached never moves, which relies on a check below.
-- In a Free Vote, one Aye and one No change sides, with one arrow each, and nobody else changes.
-  Neither is the member to be persuaded.
-- A member's vote at a rock is cast in the first step that ends with them level with it or past it.
-  It's never cast sooner, and never changes.
-- The vote is for the side that they rode past on, wherever the rock stands. Both ends of that step
-  are clear of the island, on that side, and nobody changes sides within 13 meters of a rock.
-- Every member stays between the fences, and only the second chance takes them back. While the ride
-  runs, each gains at least 4.9 meters a second until past the last rock, so nobody can hold up a
-  vote.
-- A bill is decided in the step after all 24 have voted, and no sooner. The count has each of them
-  once. The ride isn't over until all seven are decided.
-- A bill passes if and only if 13 or more vote Aye, so a tie fails.
-- The forecast counts each vote that's been cast, and each other member by the side of that rock's
-  line that they're on.
-- The record has an entry for each decided bill, with that rock's own bill, small print and order,
-  and what was in force there. It lists each seat once, on the side that it voted for, and its
-  totals are those that were counted at the rock. It marks just those who voted against their
-  opinion, as any Free Vote left it, and calls an order met just when its lists show that.
-- A Gazette can be made from a ride just when all seven bills are decided, and has that ride's day
-  and those entries. Written as text and read again, it's the same. The House behind the title card
-  never touches what's saved, and nor does the button for the second chance.
-- Each faster gait has a wider turning circle, in Mud or out of it. The horse's heading never turns
-  faster than the circle of the gait that it's in allows, and it never skips a gait. It stays
-  between the fences, and keeps to one side of each island as the members do.
-- More than 15 meters ahead of the House, the horse never breaks into a charge, and that far behind
-  it never drops below a gallop. Once it's galloping straight at the limit, it does so until it's
-  steered or ridden back, so long as it's more than 13.5 meters out. Ridden back, or within 11
-  meters of the House's middle, it changes toward the gait that's asked as soon as it can change.
-- The dotted guide's path stays between the fences, and never changes sides within 13 meters of a
+*Votes*
+
+- A member votes at the moment that they reach a rock. The vote is never cast sooner, and never
+  changes.
+- The vote is for the side that they rode past on, wherever the rock stands. They pass clear of its
+  island, and nobody changes sides within 13 meters of a rock.
+- Nobody can hold up a vote. Until past the last rock, every member rides on at 4.9 meters a second
+  or more.
+- A bill is decided as soon as all 24 have voted, and no sooner. The count has each of them once.
+  The ride isn't over until all seven bills are decided.
+- A bill passes if 13 or more vote Aye, and otherwise fails, so a tie fails.
+- The forecast counts the votes that are cast, and everyone else by the side that they're on.
+
+*The record that the Gazette is printed from*
+
+- Each decided bill is recorded with its own small print and order, and what was in force at its
   rock.
-- Each member holds their own opinion of the bill that's before the House. Friendship and rivalry
-  are mutual.
-- A Whip within 0.8 meters brings a member to digging in at a rate that takes about half a second,
-  even in the scramble. Digging in lasts six seconds, or ten if it starts under Sulks, even if a new
-  bill is read or the small print changes.
-- A member gets no nearer to digging in while the Whip and each other member are more than five
-  meters away, across the trail or along it.
+- Each member is listed once, on the side that they voted for, and the totals are those that were
+  counted at the rock.
+- A vote is marked just when it went against the member's opinion, as any Free Vote left it. An
+  order is called met just when the listed votes meet it.
+- A ride has a whole record just when all seven bills are decided, and it bears that ride's day.
+  Written as text and read again, it's the same.
+- Neither moving the House behind the title card nor taking the second chance touches what's saved.
 
-The proofs stop at places, headings and the record's entries. None covers what the page draws or
-prints, the clock that moves the ride, or the browser's storage.
+*Small print*
+
+- A piece is in force just when a bill has passed with it in that ride, and no Repeal has passed
+  since.
+- What's in force settles the horse's turning circles, how long a member digs in for, the members'
+  opinions and where the rocks stand. The effects of Long Whip and Fog are only tested.
+- A rock stands 3 meters right of the middle under Boundary, and otherwise in the middle. One that
+  any member has reached never moves, which relies on a check below.
+- In a Free Vote, one Aye and one No change their minds, with one arrow each, and nobody else does.
+  Neither is the member to be persuaded.
+
+*The second chance*
+
+- It's available just when it hasn't been used in that ride, and nobody has voted on the bill on the
+  board.
+- It puts the members, their tempers, the horse and the time to the rock back as they were when that
+  bill was read. It changes no vote, bill, rock or small print.
+- Nothing else takes a member back. That one jump is the only exception to the rules here on how
+  horses move and tempers change.
+
+*Members*
+
+- Every member stays between the fences, and holds their own opinion of the bill on the board.
+  Friendship and rivalry are mutual. That members steer by these is only tested.
+- A Whip who stays within 0.8 meters makes a member dig in, in half a second or less. That holds
+  even in the scramble after a bill is read.
+- Digging in lasts six seconds, or ten if it starts under Sulks, even if a new bill is read or the
+  small print changes.
+- A member gets no nearer to digging in while everyone else, including the Whip, is more than five
+  meters away across the trail or along it.
+
+*The horse*
+
+- Each faster gait has a wider turning circle, in Mud or out of it. The horse's heading never turns
+  faster than its gait's circle allows, and it never skips a gait. That its hoofprints follow its
+  heading is only tested.
+- The horse and its dotted guide stay between the fences, and never change sides within 13 meters of
+  a rock.
+
+The next three rules are proved for the horse by itself. That the ride tells it truly what the
+player asks and where the House is, and that it never leaves the House, are only tested.
+
+- Within 11 meters of the House's middle, or when it's ridden back, it changes toward the gait
+  that's asked as soon as it can.
+- More than 15 meters ahead, it never breaks into a charge. That far behind, it never slows to a
+  canter or a trot.
+- Once it has settled into a straight gallop there, it keeps to that until it's steered, ridden back
+  or within 13.5 meters.
 
 **Checked as it runs,** since the proofs rely on them. The ride would stop if one failed:
 
@@ -163,9 +188,9 @@ prints, the clock that moves the ride, or the browser's storage.
 - Each bill has an Aye and a No who could rebel.
 - A Gazette's day is at least 1, and its seven bills have different titles.
 
-What's saved is checked for that last rule whenever it's read. It must also list each member once at
-each rock, with verdicts that follow from the lists, and small print in force that follows from the
-verdicts. That catches damage, but not a careful forgery.
+A kept Gazette is checked whenever it's read. It must have such a day and such titles, and list each
+member once at each rock. Its verdicts must follow from the lists, and its small print in force from
+the verdicts. That catches damage, but not a careful forgery.
 
 **Only tested:**
 
@@ -186,8 +211,8 @@ verdicts. That catches damage, but not a careful forgery.
   needs no scrolling. With six pieces in force, the pause keeps all three buttons in sight at
   320×568, 667×320 and 320×320.
 - The button for the second chance: when it's disabled and what the pause then says, that it lets go
-  of the keys and the pointer, and that the previous result isn't shown or sounded again. A bill
-  that's ridden again with the same reins ends the day just as it would have.
+  of the pointer and of a key that isn't repeating, and that the previous result isn't shown or
+  sounded again. A bill that's ridden again with the same reins ends the day just as it would have.
 - Members steer by their own opinions and by riders within eight meters, and neither a seat nor a
   side is favored. Friends follow friends and rivals keep apart, which is tried for every pair of
   seats.
