@@ -85,6 +85,16 @@ test "the horse follows the newest finger that's still down, in whatever order t
   }
 }
 
+test "when two fingers are spread on the trail, the newer one goes on leading the horse" {
+  tab = mount_up_by_touch()
+  tab.finger_down(css("canvas"), 460, 505)
+  tab.finger_down(css("canvas"), 490, 505, finger: 2)
+  tab.finger_move(css("canvas"), 300, 505)
+  tab.finger_move(css("canvas"), 540, 505, finger: 2)
+  wait(3s)
+  expect whip_column(tab) is some(520..=550)
+}
+
 fn has_whip_at_lower_left(tab: BrowserTab) -> Bool {
   for y in 730..830 by 10 {
     for x in 0..100 by 10 {
