@@ -19,11 +19,18 @@ always has the same bills, small print, orders and opinions.
 
     stet run --watch    # serves the page, and prints its address
     stet test           # runs the tests, some of them in Chromium
+    stet test --scripts # also runs those in test/, which need Python 3.10
     stet prove          # proves the claims
     stet accept         # records a change to what's saved, in saved/
     stet release        # writes the site to site/dist
 
 Stet's pages are experimental. This one has been tried only in Chromium.
+
+## The controls
+
+- The Gazette and the menus can be zoomed with two fingers. A ride that starts or goes on zoomed
+  stays so until it's pinched back, and one finger still leads the horse. Once it's at its normal
+  size, fingers don't zoom it.
 
 ## The second chance
 
@@ -230,6 +237,8 @@ the verdicts. That catches damage, but not a careful forgery.
 - No order is met if everyone votes as they think, under any small print. A simple scripted player
   usually wins at each rock, and meets most orders under any one piece.
 - The keys, the pointer, touch with several fingers, and pausing.
+- A pinch brings back a zoomed ride, whichever button led into it, and two fingers on any parts of
+  an unzoomed one don't zoom it.
 
 Nobody has listened to the sounds, and the printout has been seen only as a PDF. The rest of the
 drawing was checked by eye. Riders, badges and the signpost can hide one another. On the smallest
@@ -259,7 +268,8 @@ names of what's in force can cover a horse at the very rear.
 
 ## The code
 
-It's all in site/src.
+It's all in site/src, with its tests. Stet's test tabs can't stay zoomed or change the browser's
+font, so the scripts in test/ drive Chromium for that.
 
 | Part | Files |
 |-|-|

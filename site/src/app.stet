@@ -1,4 +1,5 @@
 // Division at a Gallop: a parliament on horseback votes by which side of a rock it passes.
+import browser
 import icons { Icon }
 import ./game
 import ./gazette { Gazette }
@@ -8,6 +9,9 @@ import ./menus { PauseDialog, TitleCard }
 import ./sound
 import ./trail_view { TrailView }
 
+// The scale of a page that isn't zoomed, with room for the browser's rounding.
+const normal_scale = 1.001
+
 view Page() {
   <main class="light" on.keydown={key_down(event)} on.keyup={input.key_up(event)}>
     if game.phase is :reading(record) { <Gazette record={record}/> } else { <Stage/> }
@@ -15,7 +19,15 @@ view Page() {
 }
 
 view Stage() {
-  <div class="stage">
+  var is_zoomed = false
+
+  fn watch_zoom() {
+    viewport = window.visual_viewport else return
+    @is_zoomed = viewport.scale > normal_scale
+    viewport.on_resize(_ => @is_zoomed = viewport.scale > normal_scale)
+  }
+
+  <div class="stage" class.is-zoomed={@is_zoomed} on.mount={watch_zoom()}>
     <TrailView/>
     if game.phase == :title {
       <TitleCard/>
