@@ -21,6 +21,16 @@ pub fn mount_up(address: Str = "/") -> BrowserTab {
   tab
 }
 
+pub fn mount_up_by_touch(width: Int = 960, height: Int = 640) -> BrowserTab {
+  tab = open_blank_tab()
+  tab.add_touch_screen()
+  tab.resize(width, height)
+  tab.visit("/")
+  tab.set_frame_rate(4)
+  tab.tap("Mount up")
+  tab
+}
+
 // The Whip swerves in among the Ayes and stays there, which turns some votes.
 pub fn record_of_day(day: Int) -> Record {
   var ride = Ride(day)

@@ -1,5 +1,5 @@
-import test_tabs { BrowserTab, TestColor, css, open_blank_tab, wait }
-import ./helpers { is_whip_yellow, mount_up, open_game, whip_column }
+import test_tabs { BrowserTab, TestColor, css, wait }
+import ./helpers { is_whip_yellow, mount_up, mount_up_by_touch, open_game, whip_column }
 import ./ride { Ride }
 import ./vector { Vector }
 
@@ -34,16 +34,6 @@ test "the rock's signpost has Aye on the left, and No on the right" {
   wait(22s)
   expect column_has(tab, 460.0, aye_blue) and not column_has(tab, 460.0, no_red)
   expect column_has(tab, 500.0, no_red) and not column_has(tab, 500.0, aye_blue)
-}
-
-fn mount_up_by_touch() -> BrowserTab {
-  tab = open_blank_tab()
-  tab.add_touch_screen()
-  tab.resize(960, 640)
-  tab.visit("/")
-  tab.set_frame_rate(4)
-  tab.tap("Mount up")
-  tab
 }
 
 test "a finger leads the horse from below, so as not to hide it" {
