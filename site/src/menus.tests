@@ -178,6 +178,8 @@ test "with six pieces in force, a phone has the pause's heading and buttons in s
       tab.resize(width, height)
       window = BoundingBox { x: 0.0, y: 0.0, width: F64(width), height: F64(height) }
       page = Visit { tab, window }
+      expect not tab.bounding_box(css(pause))
+        .overlaps(tab.bounding_box(css(".tools > :last-child")))
       for (distance, shown, hidden) in [(-2000, "h3", ".keys"), (2000, ".keys", "h3")] {
         tab.scroll_by(css("{pause} .briefing"), 0, F64(distance))
         expect fixed.filter(part => not page.has_in_sight(pause, part)) == []
