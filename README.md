@@ -31,6 +31,8 @@ Stet's pages are experimental. This one has been tried only in Chromium.
 - The Gazette and the menus can be zoomed with two fingers. A ride that starts or goes on zoomed
   stays so until it's pinched back, and one finger still leads the horse. Once it's at its normal
   size, fingers don't zoom it.
+- The pause never opens over Pause's place, and doesn't move a zoomed view. So a second tap there
+  can't start the day again or spend the second chance. Like any tap outside the pause, it rides on.
 
 ## The second chance
 
@@ -239,6 +241,7 @@ the verdicts. That catches damage, but not a careful forgery.
 - The keys, the pointer, touch with several fingers, and pausing.
 - A pinch brings back a zoomed ride, whichever button led into it, and two fingers on any parts of
   an unzoomed one don't zoom it.
+- A second tap on Pause's place costs nothing, in three dozen windows with various fonts and zooms.
 
 Nobody has listened to the sounds, and the printout has been seen only as a PDF. The rest of the
 drawing was checked by eye. Riders, badges and the signpost can hide one another. On the smallest

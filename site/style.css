@@ -54,3 +54,6 @@ mark { background: var(--gold); color: var(--ink); print-color-adjust: exact }
 
 .tools { position: absolute; right: 14px; bottom: 14px; display: flex; gap: 8px }
 .tools button { width: 44px; height: 44px; background: var(--paper); border: 2px solid var(--ink) }
+
+/* The look's buttons grow with the font, and shrink from under a finger that's on a corner. */
+.tools button { min-height: 0; scale: none }

@@ -57,6 +57,17 @@ kbd { margin-right: 2px; border-color: var(--faded-ink); background: white; colo
 .recess button { flex: auto }
 .refusal { color: var(--faded-ink); font-size: 0.85rem; line-height: 1.2; text-align: center }
 
+/* A second tap on Pause mustn't reach a button here. Pause's place is within 58 pixels of the
+   window's corner, and a browser moves a tap up to 16 more to meet a button. So if there isn't that
+   much room at its side, the pause stays above it. */
+@media (max-width: calc(30em + 2 * 74px)) {
+  .recess { bottom: 74px; max-height: calc(100% - 74px - 6px) }
+  .recess > .briefing { min-height: 48px }
+}
+
+/* Otherwise the browser would move a zoomed view to this button, and another under the finger. */
+:global(.is-zoomed) .recess .primary { scroll-margin: 100vmax }
+
 @media (hover: none) and (pointer: coarse) {
   .with-keyboard { display: none }
 }
@@ -78,7 +89,7 @@ kbd { margin-right: 2px; border-color: var(--faded-ink); background: white; colo
 
 @media (max-height: 520px) {
   .title-card { top: 50%; left: 50%; translate: -50% -50%; width: min(46rem, 95vw); gap: 6px; padding: 10px 14px }
-  .recess { gap: 8px; padding: 12px 14px }
+  .recess { gap: 6px; padding: 8px 14px }
   h1 { font-size: 1.8rem }
   h1 small { display: inline }
   .advice { gap: 0; padding: 4px 0 }
@@ -87,5 +98,5 @@ kbd { margin-right: 2px; border-color: var(--faded-ink); background: white; colo
 /* The card's last line and the pause's buttons would wrap, and take room from the advice. */
 @media (max-width: 359px) {
   .title-card .caption { letter-spacing: 0 }
-  .recess { padding-inline: 14px }
+  .recess { max-width: calc(100% - 6px); padding-inline: 14px }
 }

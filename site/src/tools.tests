@@ -30,6 +30,7 @@ test "two taps on Pause keep the ride and the second chance, and the day can sti
       expect tab.is_visible(paused) and tab.is_enabled("Ride this bill again")
       tap_at(tab, F64(x), F64(height - above_foot))
       if tab.is_visible(paused) { tab.tap("Ride on") }
+      wait(500ms)
       expect tab.is_visible("Bill 5 of 7")
     }
   }

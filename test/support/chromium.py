@@ -149,7 +149,12 @@ class Tab:
 
     def touch(self, kind, *places):
         zoom = self.zoom()
-        fingers = [{"id": index, "x": x / zoom, "y": y / zoom} for index, (x, y) in enumerate(places)]
+
+        # The browser moves a broad finger's tap to a button that's near, as it does on a phone.
+        fingers = [
+            {"id": index, "x": x / zoom, "y": y / zoom, "radiusX": 20, "radiusY": 20}
+            for index, (x, y) in enumerate(places)
+        ]
         self.send("Input.dispatchTouchEvent", type=kind, touchPoints=fingers)
 
     def tap(self, place):
