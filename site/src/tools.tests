@@ -1,6 +1,6 @@
 // Mute and Pause, as a finger uses them.
 import test_tabs { BrowserTab, css, wait }
-import ./helpers { mount_up_by_touch }
+import ./helpers { is_whip_yellow, mount_up_by_touch }
 
 with test_tabs
 
@@ -39,4 +39,37 @@ test "two taps on Pause keep the ride and the second chance, and the day can sti
   expect tab.is_enabled("Ride this bill again")
   tab.tap("Start the day again")
   expect tab.is_visible("Bill 1 of 7")
+}
+
+// Whether the Whip's coat is beside the House in the left third of a phone of 390 by 760.
+fn is_whip_on_left(tab: BrowserTab) -> Bool {
+  for x in 30..130 by 4 {
+    for y in 420..470 by 4 {
+      if is_whip_yellow(tab.color_at(css("canvas"), F64(x), F64(y))) { return true }
+    }
+  }
+
+  false
+}
+
+fn tap_with_other_finger(tab: BrowserTab, button: Str) {
+  tab.finger_down(button, 22, 22, finger: 2)
+  tab.finger_up(finger: 2)
+}
+
+test "Mute and Pause answer one finger while another leads the horse" {
+  set_time_limit(2m)
+  tab = mount_up_by_touch(390, 760)
+  expect not is_whip_on_left(tab)
+  tab.finger_down(css("canvas"), 80, 505)
+  tap_with_other_finger(tab, "Mute")
+  expect tab.is_visible("Unmute")
+  wait(6s)
+  expect is_whip_on_left(tab)
+  tap_with_other_finger(tab, "Unmute")
+  expect tab.is_visible("Mute")
+  tap_with_other_finger(tab, "Pause")
+  tab.finger_up()
+  wait(1s)
+  expect tab.is_visible(paused)
 }
