@@ -73,3 +73,67 @@ test "Mute and Pause answer one finger while another leads the horse" {
   wait(1s)
   expect tab.is_visible(paused)
 }
+
+// The other finger lands and lifts before the tap (0), during it (1) or after it (2).
+test "a tap acts once and doesn't lead the horse, whenever another finger comes and goes" {
+  set_time_limit(4m)
+  tab = mount_up_by_touch(390, 760)
+  (lands, lifts) = each((0, 0), (0, 1), (0, 2), (1, 1), (1, 2))
+  for (button, outcome) in [("Mute", "Unmute"), ("Unmute", "Mute"), ("Pause", paused)] {
+    for moment in 0..=2 {
+      if moment == lands { tab.finger_down(css("canvas"), 195, 505) }
+      if moment == lifts { tab.finger_up() }
+      if moment == 0 { tab.finger_down(button, 22, 22, finger: 2) }
+      if moment == 1 {
+        // A finger that low would ask for a trot.
+        wait(1s)
+        expect tab.texts(css(".gaits [aria-current=true]")) == ["Gallop"]
+        tab.finger_up(finger: 2)
+      }
+    }
+
+    wait(1s)
+    expect tab.is_visible(outcome)
+  }
+}
+
+test "a finger that slides off a button doesn't press it, but one that only rolls a little does" {
+  set_time_limit(2m)
+  tab = mount_up_by_touch(390, 760)
+  if each(false, true) { tab.finger_down(css("canvas"), 195, 505) }
+  for (y, outcome) in [(-60.0, "Mute"), (-2.0, "Unmute")] {
+    tab.finger_down("Mute", 22, 4, finger: 2)
+    tab.finger_move("Mute", 22, y, finger: 2)
+    tab.finger_up(finger: 2)
+    expect tab.is_visible(outcome)
+  }
+}
+
+test "with a finger on each of Mute and Pause, both act" {
+  tab = mount_up_by_touch(390, 760)
+  tab.finger_down("Pause", 22, 22)
+  tap_with_other_finger(tab, "Mute")
+  tab.finger_up()
+  expect tab.is_visible(paused)
+  tab.tap("Ride on")
+  expect tab.is_visible("Unmute")
+}
+
+test "one press of Mute changes it once, by any means, even after a tap with two fingers down" {
+  set_time_limit(2m)
+  tab = mount_up_by_touch(390, 760)
+  tab.finger_down(css("canvas"), 195, 505)
+  tap_with_other_finger(tab, "Mute")
+  tab.finger_up()
+  tab.tap("Unmute")
+  tab.click("Mute")
+  tab.press_in("Unmute", "enter")
+  tab.press_in("Mute", "space")
+  expect tab.is_visible("Unmute")
+}
+
+test "a quick double tap on Pause leaves the ride paused" {
+  tab = mount_up_by_touch(390, 760)
+  for _ in 0..2 { tap_at(tab, 354, 724) }
+  expect tab.is_visible(paused)
+}
