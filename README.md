@@ -31,6 +31,8 @@ Stet's pages are experimental. This one has been tried only in Chromium.
 - The Gazette and the menus can be zoomed with two fingers. A ride that starts or goes on zoomed
   stays so until it's pinched back, and one finger still leads the horse. Once it's at its normal
   size, fingers don't zoom it.
+- Mute and Pause act once for a tap, whether or not other fingers are down, and that tap doesn't
+  lead the horse. The pause's own buttons wait for the other fingers to lift.
 - The pause never opens over Pause's place, and doesn't move a zoomed view. So a second tap there
   can't start the day again or spend the second chance. Like any tap outside the pause, it rides on.
 
@@ -238,7 +240,8 @@ the verdicts. That catches damage, but not a careful forgery.
   with six pieces in force. The Gazette fits across a monitor and an A4 sheet.
 - No order is met if everyone votes as they think, under any small print. A simple scripted player
   usually wins at each rock, and meets most orders under any one piece.
-- The keys, the pointer, touch with several fingers, and pausing.
+- The keys, the pointer, touch with several fingers, and pausing. Mute and Pause are tapped while
+  another finger lands and lifts in every order.
 - A pinch brings back a zoomed ride, whichever button led into it, and two fingers on any parts of
   an unzoomed one don't zoom it.
 - A second tap on Pause's place costs nothing, in three dozen windows with various fonts and zooms.

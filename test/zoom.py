@@ -41,6 +41,7 @@ def open_menu(tab, menu):
 
 class Zoom(unittest.TestCase):
     def expect_whole_ride(self, tab):
+        self.assertEqual(tab.texts(".recess"), [])
         self.assertEqual(tab.zoom(), 1)
         for part in [".figures span", ".clock", ".gaits", ".tools button"]:
             self.assertTrue(tab.is_in_sight(part), part)
@@ -76,7 +77,7 @@ class Zoom(unittest.TestCase):
             tab.press(".title-card .primary")
             parts = ["canvas", ".bill", ".gaits", "[aria-label=Mute]", "[aria-label=Pause]"]
             for first, second in itertools.combinations(parts, 2):
-                tab.slide([tab.middle_of(first), tab.middle_of(second)], [(5, 5), (385, 690)])
+                tab.slide([tab.middle_of(first), tab.middle_of(second)], [(5, 5), (385, 650)])
                 self.expect_whole_ride(tab)
 
     def test_one_finger_leads_the_horse_while_the_ride_is_zoomed(self):

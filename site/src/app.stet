@@ -1,12 +1,11 @@
 // Division at a Gallop: a parliament on horseback votes by which side of a rock it passes.
 import browser
-import icons { Icon }
 import ./game
 import ./gazette { Gazette }
 import ./hud { Hud }
 import ./input
 import ./menus { PauseDialog, TitleCard }
-import ./sound
+import ./tools { Tools }
 import ./trail_view { TrailView }
 
 // The scale of a page that isn't zoomed, with room for the browser's rounding.
@@ -33,18 +32,7 @@ view Stage() {
       <TitleCard/>
     } else {
       <Hud/>
-      <div class="tools">
-        <button
-          class="icon"
-          aria-label={if sound.is_muted { "Unmute" } else { "Mute" }}
-          on.click={sound.toggle()}
-        >
-          <Icon name={if sound.is_muted { icons.volume_x } else { icons.volume_2 }}/>
-        </button>
-        <button class="icon" aria-label="Pause" on.click={game.pause()}>
-          <Icon name={icons.pause}/>
-        </button>
-      </div>
+      <Tools/>
     }
     if game.phase == :paused { <PauseDialog/> }
   </div>

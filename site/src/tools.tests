@@ -81,11 +81,11 @@ test "a tap acts once and doesn't lead the horse, whenever another finger comes 
   (lands, lifts) = each((0, 0), (0, 1), (0, 2), (1, 1), (1, 2))
   for (button, outcome) in [("Mute", "Unmute"), ("Unmute", "Mute"), ("Pause", paused)] {
     for moment in 0..=2 {
-      if moment == lands { tab.finger_down(css("canvas"), 195, 505) }
+      if moment == lands { tab.finger_down(css("canvas"), 195, 559) }
       if moment == lifts { tab.finger_up() }
       if moment == 0 { tab.finger_down(button, 22, 22, finger: 2) }
       if moment == 1 {
-        // A finger that low would ask for a trot.
+        // The other finger keeps the horse where it is, but one on a button would ask for a trot.
         wait(1s)
         expect tab.texts(css(".gaits [aria-current=true]")) == ["Gallop"]
         tab.finger_up(finger: 2)
