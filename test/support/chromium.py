@@ -140,6 +140,11 @@ class Tab:
             for left, top, right, bottom in boxes
         )
 
+    def overflows(self, selector):
+        return self.evaluate(
+            f"[...document.querySelectorAll(`{selector}`)].some(it => it.scrollWidth > it.clientWidth)"
+        )
+
     def press(self, selector):
         """Presses a button from the keyboard, which reaches it wherever it is."""
         self.evaluate(f"document.querySelector(`{selector}`).focus()")
