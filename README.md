@@ -36,6 +36,9 @@ Stet's pages are experimental. This one has been tried only in Chromium.
 - The pause never opens over Pause's place, and doesn't move a zoomed view. So a second tap there
   can't start the day again or spend the second chance. Like any tap outside the pause, it rides on.
 
+The boards' lettering grows with the browser's font as far as the window has room. The gaits, what's
+in force and the two buttons don't grow, since the riders come right down to them.
+
 ## The second chance
 
 **An open question for the owner:** should a bill be ridden again once its voting has begun? That
@@ -238,6 +241,8 @@ the verdicts. That catches damage, but not a careful forgery.
 - The boards, the announcements and the Gazette show the right names and figures. The orders, the
   result, the names of what's in force, the gaits and the buttons keep clear of each other, even
   with six pieces in force. The Gazette fits across a monitor and an A4 sheet.
+- With fonts of 16 to 24 pixels, those parts and the count are whole, and as clear of each other as
+  at 16. That's tried with the longest words, in some 90 windows of 320 to 2,560 pixels each way.
 - No order is met if everyone votes as they think, under any small print. A simple scripted player
   usually wins at each rock, and meets most orders under any one piece.
 - The keys, the pointer, touch with several fingers, and pausing. Mute and Pause are tapped while

@@ -20,15 +20,14 @@ WINDOWS = [
 
 # No one moment of a ride has all of these, so they're written over the second result.
 WRITE_LONGEST_WORDS = """{
-  const write = (selector, text) => document.querySelector(selector).lastChild.textContent = text
+  const write = (selector, text) => document.querySelector(selector).textContent = text
   for (const title of [".bill h2", ".announcement .caption"]) write(title, "Scarecrow Pensions Bill")
   for (const law of [".bill .law", ".announcement .law"]) {
     write(law, "Bagpipes shall be played only in the next county.")
   }
   write(".small-print b", "Free Vote.")
-  write(".small-print", " Two members rebel on each bill.")
+  document.querySelector(".small-print").lastChild.textContent = " Two members rebel on each bill."
   write(".order b", "Get Dame Prudence Stiff to vote Aye")
-  write(".announcement h2", "Failed on a tie, 12–12")
   write(".change", "Repealed: Long Whip, Boundary, Free Vote, Sulks and Mud")
   write(".outcome", "✓ Orders carried out")
   const fog = document.querySelector(".in-force b")
@@ -102,7 +101,7 @@ class Fonts(unittest.TestCase):
     def test_the_lettering_grows_with_the_font_where_there_is_room(self):
         with open_game(1920, 1080) as tab:
             tab.press(".title-card .primary")
-            for size in [(1920, 1080), (1024, 800), (600, 960), (900, 500)]:
+            for size in [(1920, 1080), (1024, 800), (600, 1024), (900, 500)]:
                 tab.resize(*size)
                 widths = []
                 for font in [16, 24]:

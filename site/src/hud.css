@@ -1,14 +1,28 @@
-.boards, .gaits, .in-force { position: absolute; pointer-events: none; line-height: 1.25 }
+/* Sizes here go by --letter in place of rem. It follows the browser's font, but past 16 pixels only
+   as far as --room, which each layout sets. The foot of the window has no room to spare. */
+.boards, .gaits, .in-force {
+  --room: 16px;
+  --letter: min(1rem, max(16px, var(--room)));
+  position: absolute;
+  pointer-events: none;
+  font-size: clamp(var(--font-size), var(--letter), 1em);
+  line-height: 1.25;
+}
 
+.caption { font-size: calc(0.75 * var(--letter)) }
+
+.boards { --room: min(100vw / 66, 100dvh / 32) }
 .boards { inset: 14px 14px auto; display: grid; grid-template-columns: 1fr auto 1fr; align-items: start; gap: 6px }
 .boards section { display: grid; gap: 4px; padding: 10px 14px 12px }
-header { display: flex; justify-content: space-between; align-items: center; min-height: 1.3rem }
-h2 { font-size: 1.4rem; font-weight: bold }
+header { display: flex; justify-content: space-between; align-items: center }
+header { min-height: calc(1.3 * var(--letter)) }
+h2 { font-size: calc(1.4 * var(--letter)); font-weight: bold }
 .law { font-style: italic }
 
-.bill { width: min(23rem, 42vw) }
-.small-print { font-size: 0.9rem }
-.order { margin-top: 4px; padding: 6px 10px; border-radius: 6px; background: var(--gold); font-size: 1.1rem }
+.bill { width: min(23 * var(--letter), 42vw) }
+.small-print { font-size: calc(0.9 * var(--letter)) }
+.order { margin-top: 4px; padding: 6px 10px; border-radius: 6px; background: var(--gold) }
+.order { font-size: calc(1.1 * var(--letter)) }
 
 .score { display: flex; gap: 3px }
 .score i { width: 17px; height: 17px; border-radius: 50%; background: #e0d3b3; color: white }
@@ -16,11 +30,11 @@ h2 { font-size: 1.4rem; font-weight: bold }
 .score .missed, .outcome { background: var(--faded-ink) }
 .score .met, .outcome.met { background: var(--success-green) }
 
-.count { grid-area: 1 / 3; justify-self: end; width: min(19rem, 36vw) }
+.count { grid-area: 1 / 3; justify-self: end; width: min(19 * var(--letter), 36vw) }
 .clock { padding-inline: 6px; border-radius: 4px; white-space: nowrap }
 .clock.is-close { background: var(--ink); color: var(--gold) }
-.figures { display: flex; justify-content: space-between; font-size: 1.2rem }
-.figures b { font-size: 2.5rem; line-height: 1; font-variant-numeric: lining-nums tabular-nums }
+.figures { display: flex; justify-content: space-between; font-size: calc(1.2 * var(--letter)) }
+.figures b { font-size: calc(2.5 * var(--letter)); line-height: 1; font-variant-numeric: lining-nums tabular-nums }
 
 .benches { display: flex; gap: 2px }
 .benches i { flex: 1; height: 16px; border-radius: 3px; background: #e0d3b3 }
@@ -28,9 +42,9 @@ h2 { font-size: 1.4rem; font-weight: bold }
 /* The gap marks half the House. */
 .benches i:nth-child(12) { margin-right: 7px }
 
-.announcer { grid-area: 1 / 2; width: 21rem }
+.announcer { grid-area: 1 / 2; width: calc(21 * var(--letter)) }
 .announcement { display: grid; gap: 3px; justify-items: center; padding: 10px 14px; text-align: center }
-.announcement h2 { font-size: 1.8rem }
+.announcement h2 { font-size: calc(1.8 * var(--letter)) }
 .change { font-weight: bold }
 .outcome { padding: 2px 12px; border-radius: 1em; color: white; font-weight: bold }
 
@@ -61,34 +75,34 @@ h2 { font-size: 1.4rem; font-weight: bold }
 
 @media (max-width: 1150px) {
   /* With no room between the boards, the result covers the count while the House regroups. */
-  .boards { grid-template-columns: auto minmax(0, 1fr) }
+  .boards { --room: min(100vw / 38, 100dvh / 32); grid-template-columns: auto minmax(0, 1fr) }
   .count, .announcer { grid-area: 1 / 2; justify-self: end; max-width: 100% }
 }
 
 @media (max-width: 960px) {
-  .in-force { padding: 2px 6px; font-size: 0.8rem; line-height: 1.15 }
-  .in-force .caption { font-size: 0.6rem; letter-spacing: 0 }
+  .in-force { padding: 2px 6px; font-size: calc(0.8 * var(--letter)); line-height: 1.15 }
+  .in-force .caption { font-size: calc(0.6 * var(--letter)); letter-spacing: 0 }
 }
 
 @media (max-width: 600px), (max-height: 520px) {
-  .boards { inset: 6px 6px auto }
+  .boards { --room: min(100vw / 30, 100dvh / 20); inset: 6px 6px auto }
   .boards section { gap: 1px; padding: 5px 10px 7px }
-  h2 { font-size: 1.1rem }
-  .announcement h2 { font-size: 1.3rem }
-  .law, .order, .gaits { font-size: 0.9rem }
-  .small-print, .change { font-size: 0.8rem; line-height: 1.1 }
+  h2 { font-size: calc(1.1 * var(--letter)) }
+  .announcement h2 { font-size: calc(1.3 * var(--letter)) }
+  .law, .order, .gaits { font-size: calc(0.9 * var(--letter)) }
+  .small-print, .change { font-size: calc(0.8 * var(--letter)); line-height: 1.1 }
   .in-force { left: 246px }
   .order { padding-block: 3px }
-  .figures b { font-size: 1.5rem }
+  .figures b { font-size: calc(1.5 * var(--letter)) }
   .benches i { height: 9px }
-  .bill { width: 15rem }
-  .count, .announcer { width: 16rem }
+  .bill { width: calc(15 * var(--letter)) }
+  .count, .announcer { width: calc(16 * var(--letter)) }
   .announcement { gap: 0; padding-block: 5px }
   .count .caption { letter-spacing: 0 }
 }
 
-@media (max-width: 600px) and (orientation: portrait) {
-  .boards { grid-template-columns: minmax(0, 1fr) }
+@media (max-width: 600px) and (orientation: portrait), (max-width: 430px) {
+  .boards { --room: min(100vw / 20, 100dvh / 42); grid-template-columns: minmax(0, 1fr) }
   .bill, .count, .announcer { width: 100% }
   .count, .announcer { grid-area: 2 / 1 }
 }
@@ -98,11 +112,11 @@ h2 { font-size: 1.4rem; font-weight: bold }
   .in-force { inset: auto 2px 61px; column-gap: 0.55em; padding-block: 0; border-width: 1px; box-shadow: none }
 }
 
-@media (max-height: 400px) and (orientation: portrait) {
+@media (max-width: 430px) and (max-height: 400px) {
   .boards { zoom: 0.8 }
 }
 
 @media (max-width: 359px) {
-  .in-force { font-size: 0.7rem }
+  .in-force { font-size: calc(0.7 * var(--letter)) }
   .gaits li { padding-inline: 4px }
 }
