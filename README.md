@@ -28,6 +28,8 @@ Stet's pages are experimental. This one has been tried only in Chromium.
 
 ## The controls
 
+- The horse answers only to keys and fingers that were pressed since the ride last started or went
+  on. A key that's still down, even if it repeats, has to be pressed afresh.
 - The Gazette and the menus can be zoomed with two fingers. A ride that starts or goes on zoomed
   stays so until it's pinched back, and one finger still leads the horse. Once it's at its normal
   size, fingers don't zoom it.
@@ -225,8 +227,8 @@ the verdicts. That catches damage, but not a careful forgery.
   needs no scrolling. With six pieces in force, the pause keeps all three buttons in sight at
   320×568, 667×320 and 320×320.
 - The button for the second chance: when it's disabled and what the pause then says, that it lets go
-  of the pointer and of a key that isn't repeating, and that the previous result isn't shown or
-  sounded again. A bill that's ridden again with the same reins ends the day just as it would have.
+  of the pointer and the keys, and that the previous result isn't shown or sounded again. A bill
+  that's ridden again with the same reins ends the day just as it would have.
 - Members steer by their own opinions and by riders within eight meters, and neither a seat nor a
   side is favored. Friends follow friends and rivals keep apart, which is tried for every pair of
   seats.
@@ -247,6 +249,7 @@ the verdicts. That catches damage, but not a careful forgery.
   usually wins at each rock, and meets most orders under any one piece.
 - The keys, the pointer, touch with several fingers, and pausing. Mute and Pause are tapped while
   another finger lands and lifts in every order.
+- No key counts that was down before, whichever button starts a ride or goes on with it.
 - A pinch brings back a zoomed ride, whichever button led into it, and two fingers on any parts of
   an unzoomed one don't zoom it.
 - A second tap on Pause's place costs nothing, in three dozen windows with various fonts and zooms.

@@ -1,6 +1,6 @@
 import test_tabs { BrowserTab, becomes_true, css, wait }
 import ./agenda { motions_for }
-import ./helpers { mount_up, open_game }
+import ./helpers { gait_shown, mount_up, open_game }
 import ./ride { Ride }
 import ./twin { pass_bills }
 
@@ -65,8 +65,6 @@ test "with no hands on day 1, the boards follow the small print from rock to roc
     "Repealed: Fog and Boundary |  | ",
   ]
 }
-
-fn gait_shown(tab: BrowserTab) -> Text { tab.texts(css(".gaits [aria-current=true]")).join(" ") }
 
 test "the gait follows the keys, and goes back to a gallop" {
   set_time_limit(2m)

@@ -18,7 +18,9 @@ var presses = List<Press>()
 pub fn key_down(event: KeyEvent) {
   if aid_for(event.code) is none or event.ctrl or event.meta or event.alt { return }
   event.prevent_default()
-  @held_keys.add(event.code)
+
+  // A repeat may be of a key that was down before the ride started or went on.
+  if not event.repeat { @held_keys.add(event.code) }
 }
 
 pub fn key_up(event: KeyEvent) { @held_keys.swap_remove(event.code) }

@@ -1,7 +1,7 @@
 // Keys and fingers that are still down when a ride starts or goes on.
 import json
 import test_tabs { BrowserTab, css, wait }
-import ./helpers { mount_up, open_game, record_of_day, whip_column }
+import ./helpers { gait_shown, mount_up, open_game, record_of_day, whip_column }
 
 with test_tabs
 
@@ -11,8 +11,6 @@ fn keep_repeating(tab: BrowserTab, keys: Str, seconds: Int) {
     wait(500ms)
   }
 }
-
-fn gait_shown(tab: BrowserTab) -> Text { tab.texts(css(".gaits [aria-current=true]")).join(" ") }
 
 test "a key that's still repeating doesn't steer a bill that's ridden again, until it's pressed afresh" {
   set_time_limit(2m)

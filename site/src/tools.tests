@@ -1,6 +1,6 @@
 // Mute and Pause, as a finger uses them.
 import test_tabs { BrowserTab, css, wait }
-import ./helpers { is_whip_yellow, mount_up_by_touch }
+import ./helpers { gait_shown, is_whip_yellow, mount_up_by_touch }
 
 with test_tabs
 
@@ -87,7 +87,7 @@ test "a tap acts once and doesn't lead the horse, whenever another finger comes 
       if moment == 1 {
         // The other finger keeps the horse where it is, but one on a button would ask for a trot.
         wait(1s)
-        expect tab.texts(css(".gaits [aria-current=true]")) == ["Gallop"]
+        expect gait_shown(tab) == "Gallop"
         tab.finger_up(finger: 2)
       }
     }
