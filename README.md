@@ -26,8 +26,9 @@ always has the same bills, small print, orders and opinions.
 
 Stet's pages are experimental. This one has been tried only in Chromium.
 
-## The controls
+## The controls and the screen
 
+- The letter keys go by their place on a QWERTY keyboard, and the number pad isn't used.
 - The horse answers only to keys and fingers that were pressed since the ride last started or went
   on. A key that's still down, even if it repeats, has to be pressed afresh.
 - The Gazette and the menus can be zoomed with two fingers. A ride that starts or goes on zoomed
@@ -37,17 +38,11 @@ Stet's pages are experimental. This one has been tried only in Chromium.
   lead the horse. The pause's own buttons wait for the other fingers to lift.
 - The pause never opens over Pause's place, and doesn't move a zoomed view. So a second tap there
   can't start the day again or spend the second chance. Like any tap outside the pause, it rides on.
-
-The boards' lettering grows with the browser's font as far as the window has room. The gaits, what's
-in force and the two buttons don't grow, since the riders come right down to them.
+- A reload ends a ride without asking.
+- The boards' lettering grows with the browser's font as far as the window has room. The gaits,
+  what's in force and the two buttons don't grow, since the riders come right down to them.
 
 ## The second chance
-
-**An open question for the owner:** should a bill be ridden again once its voting has begun? That
-would take back votes, and each member casts exactly one vote at a rock, which never changes. That
-rule is kept. So from a bill's first vote until the next bill is read, about two seconds, the button
-is disabled and the pause says why. The same goes while the seventh result shows. The chance isn't
-spent by that.
 
 - "Ride this bill again" takes the ride back to the moment that the bill on the board was read.
   Every member is where they were, and as calm or as cross. The horse has the place, heading and
@@ -56,6 +51,10 @@ spent by that.
 - The bill, its orders, the opinions and the small print in force are as they were the first time,
   and nothing about an earlier bill changes. The previous result isn't shown or sounded again,
   though members who are back beside its island still have their calls over them.
+- A bill can't be ridden again once its voting has begun, since each member casts exactly one vote
+  at a rock. From a bill's first vote until the next bill is read, about two seconds, the button is
+  disabled and the pause says why. The same goes while the seventh result shows. The chance isn't
+  spent by that.
 - It can be used once in a ride. Then the button is disabled, and the pause says so. Every new ride
   has its own, and an unused one isn't carried over.
 - The Gazette says nothing of it, and a kept Gazette isn't touched until a ride finishes.
@@ -255,10 +254,17 @@ the verdicts. That catches damage, but not a careful forgery.
 - A second tap on Pause's place costs nothing, in three dozen windows with various fonts and zooms.
 
 Nobody has listened to the sounds, and the printout has been seen only as a PDF. The rest of the
-drawing was checked by eye. Riders, badges and the signpost can hide one another. On the smallest
-phones the boards can cover the name of a member who's to be persuaded, who still has a halo, and a
-result can cover the leading members while it shows. In a window that's both narrow and low, the
-names of what's in force can cover a horse at the very rear.
+drawing was checked by eye. Touch has been tried only in Chromium's emulation of a phone.
+
+## Known limits
+
+- Riders, badges and the signpost can hide one another.
+- On the smallest phones the boards can cover the coming rock, and the name of a member who's to be
+  persuaded, who still has a halo. A result can cover the leading members while it shows.
+- In a window that's both narrow and low, the names of what's in force can cover a horse at the very
+  rear.
+- Forced colors hide the current gait and the row of seats.
+- On a device that won't save, Mute brings up a notice that has to be dismissed.
 
 ## Where the brief was silent
 
@@ -277,8 +283,7 @@ names of what's in force can cover a horse at the very rear.
 - In a small window the title card and the pause keep their heading and buttons in sight, and the
   text between them scrolls.
 - If several fingers are down, the newest leads the horse.
-- Leaving the window pauses the ride, and a reload starts the day again. Only muting and the last
-  Gazette are saved.
+- Leaving the window pauses the ride. Only muting and the last Gazette are saved.
 
 ## The code
 
@@ -291,7 +296,7 @@ font, so the scripts in test/ drive Chromium for that.
 | Movement | trail, horse, rider, temper, controls |
 | The day's business | house, bills, small_print, order, agenda |
 | State | game, input |
-| Views | app, trail_view, hud, menus, gazette, roll_call |
+| Views | app, trail_view, hud, tools, menus, gazette, roll_call |
 | Drawing and sound | camera, paint/, cues, sound |
 
 The page uses Stet's look, icons, dialog, tabs and data table. It leaves three parts that might have
