@@ -37,7 +37,8 @@ Stet's pages are experimental. This one has been tried only in Chromium.
 - Mute and Pause act once for a tap, whether or not other fingers are down, and that tap doesn't
   lead the horse. The pause's own buttons wait for the other fingers to lift.
 - The pause never opens over Pause's place, and doesn't move a zoomed view. So a second tap there
-  can't start the day again or spend the second chance. Like any tap outside the pause, it rides on.
+  can't start the day again or spend the second chance. Within half a second it does nothing, and
+  after that it rides on, like any tap outside the pause.
 - A reload ends a ride without asking.
 - The boards' lettering grows with the browser's font as far as the window has room. The gaits,
   what's in force and the two buttons don't grow, since the riders come right down to them.

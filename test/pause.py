@@ -41,9 +41,7 @@ class Pause(unittest.TestCase):
             # The second tap is on the part of Pause's place that's nearest to the button.
             x, y = tab.middle_of(button)
             tab.tap((min(max(x, left), right - 1), min(max(y, top), bottom - 1)))
-            if tab.texts(".recess"):
-                tab.press(".recess .primary")
-            self.assertEqual(tab.texts(".clock"), clock, button)
+            self.assertEqual(tab.texts(".clock, .recess"), clock, button)
 
     def test_a_second_tap_never_costs_the_ride_or_the_second_chance(self):
         rng = random.Random(1)

@@ -163,6 +163,8 @@ class Tab:
         self.send("Input.dispatchTouchEvent", type=kind, touchPoints=fingers)
 
     def tap(self, place):
+        """Taps a second after the last, by the page's clock, or Stet would drop a double tap."""
+        self.evaluate("{ const now = performance.now.bind(performance); performance.now = () => now() + 1000 }")
         self.touch("touchStart", place)
         self.touch("touchEnd")
         self.settle()
