@@ -62,7 +62,9 @@ pub fn hang_back(edit ride: Ride, decided: Int) {
   while ride.decided < decided { ride.advance(0.05, Reins { gait: :trot }) }
 }
 
-pub fn gait_shown(tab: BrowserTab) -> Text { tab.texts(css(".gaits [aria-current=true]")).join(" ") }
+pub fn gait_shown(tab: BrowserTab) -> Text {
+  tab.texts(css(".gaits [aria-current=true]")).join(" ")
+}
 
 pub fn is_whip_yellow(color: TestColor) -> Bool { color.r > 200 and color.g > 140 and color.b < 30 }
 
