@@ -264,6 +264,8 @@ drawing was checked by eye. Touch has been tried only in Chromium's emulation of
   persuaded, who still has a halo. A result can cover the leading members while it shows.
 - In a window that's both narrow and low, the names of what's in force can cover a horse at the very
   rear.
+- In a zoomed ride the pause can open out of view, until the player pinches.
+- With a large font at 320×320, the pause has to be scrolled to its last buttons.
 - Forced colors hide the current gait and the row of seats.
 - On a device that won't save, Mute brings up a notice that has to be dismissed.
 
