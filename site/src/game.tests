@@ -2,26 +2,19 @@
 import json
 import test_tabs { BrowserTab, becomes_true, css, wait }
 import ./agenda { motions_for }
-import ./helpers { open_game, record_of_day }
+import ./helpers { Device, open_game, record_of_day, saved_day }
 
 with test_tabs
 
 const whole_ride = 190s
 
 // A small window makes a long ride cheaper.
-fn open_with_saved(text: Str?, address: Str = "/") -> BrowserTab {
-  tab = open_game(address, width: 320, height: 480)
-  tab.store(:local, "gazette", text)
-  reload(tab)
-  tab
-}
+const small = Device { width: 320, height: 480 }
 
 fn reload(tab: BrowserTab) {
   tab.reload()
-  tab.set_frame_rate(4)
+  tab.set_frame_rate(small.frames_a_second)
 }
-
-fn saved_day(day: Int) -> Text { json.encode(record_of_day(day)) }
 
 fn offer_of(day: Int) -> Text { "Read the last Gazette (day {day})" }
 
@@ -46,7 +39,7 @@ fn is_starting(tab: BrowserTab, day: Int) -> Bool {
 
 test "the Gazette outlasts a reload, an unfinished ride and the parade, until the next is printed" {
   set_time_limit(8m)
-  tab = open_with_saved(none)
+  tab = open_game(small)
   expect title_buttons(tab) == ["Mount up"]
   tab.click("Mount up")
   wait(whole_ride)
@@ -97,7 +90,7 @@ test "the Gazette outlasts a reload, an unfinished ride and the parade, until th
 }
 
 test "a kept Gazette goes by its own day, and the title card by the one in the address" {
-  tab = open_with_saved(saved_day(1), address: "/?day=12")
+  tab = open_game(small, "/?day=12", kept: saved_day(1))
   (button, day) = each(("Mount up", 12), ("Ride this day again", 1), ("Ride the next day", 2))
   if button != "Mount up" {
     tab.click(offer_of(1))
@@ -113,7 +106,7 @@ test "a kept Gazette stays as printed, though its day now has other bills, order
   // dropped.
   other = record_of_day(2)
   saved = json.encode(other).replace(other.entries[0].bill.title, "Fog Folding")
-  tab = open_with_saved(saved)
+  tab = open_game(small, kept: saved)
   tab.click(offer_of(2))
   printed = whole_gazette(tab)
   expect tab.is_visible("Fog Folding Bill") and tab.count(css(".voters mark")) > 0
@@ -129,7 +122,7 @@ const old_record: Str = embed "golden/before_small_print.json"
 const old_printout: Str = embed "golden/before_small_print.txt"
 
 test "a Gazette that was kept before there was small print opens as it was printed" {
-  tab = open_with_saved(old_record)
+  tab = open_game(small, kept: old_record)
   tab.click(offer_of(2))
   expect tab.texts(css(".masthead dl, .laws, .division")).join("\n") == old_printout.trim()
 }
@@ -137,7 +130,7 @@ test "a Gazette that was kept before there was small print opens as it was print
 test "what isn't a sound record isn't offered, and the next ride's Gazette takes its place" {
   set_time_limit(5m)
   on_both_sides = saved_day(3).replace(`"noes":[`, `"noes":[0,`)
-  tab = open_with_saved(each("Dear diary", on_both_sides[..]))
+  tab = open_game(small, kept: each("Dear diary", on_both_sides[..]))
   expect title_buttons(tab) == ["Mount up"]
   tab.click("Mount up")
   wait(whole_ride)
@@ -149,7 +142,7 @@ test "what isn't a sound record isn't offered, and the next ride's Gazette takes
 
 test "if the device won't save, the ride ends with its own Gazette, and the older one is still kept" {
   set_time_limit(3m)
-  tab = open_with_saved(saved_day(3))
+  tab = open_game(small, kept: saved_day(3))
   tab.set_storage_full(true)
   tab.click("Mount up")
   wait(whole_ride)
@@ -162,7 +155,7 @@ test "if the device won't save, the ride ends with its own Gazette, and the olde
 }
 
 test "a ride that ends in another tab is offered here, but doesn't change a Gazette that's open" {
-  tab = open_with_saved(saved_day(1))
+  tab = open_game(small, kept: saved_day(1))
   tab.store(:local, "gazette", saved_day(2))
   tab.click(offer_of(2))
   printed = whole_gazette(tab)
@@ -171,7 +164,7 @@ test "a ride that ends in another tab is offered here, but doesn't change a Gaze
 }
 
 test "the largest day can be kept and read, and the day after it is the first" {
-  tab = open_with_saved(saved_day(Int.max_value()))
+  tab = open_game(small, kept: saved_day(Int.max_value()))
   tab.click(offer_of(Int.max_value()))
   tab.click("Ride the next day")
   expect is_starting(tab, 1)

@@ -1,6 +1,6 @@
 import test_tabs { BrowserTab, becomes_true, css, role, wait }
 import ./agenda { motions_for }
-import ./helpers { mount_up, open_game }
+import ./helpers { mount_up, narrow, open_game }
 import ./house { Party, seats }
 
 with test_tabs
@@ -34,8 +34,7 @@ fn expect_same_by_member(tab: BrowserTab) {
 
 test "when the Whip hangs back, the record has everyone voting as they think" {
   set_time_limit(5m)
-  tab = open_game("/?day=3", width: 390)
-  tab.click("Mount up")
+  tab = mount_up(narrow, day: 3)
   tab.key_down("down")
   wait(190s)
   expect tab.texts(css(".masthead dd")) == ["0 of 7", "Passenger", "0"]
@@ -126,8 +125,7 @@ fn widest_of(days: Int) -> Int {
 
 test "every vote fits on a monitor and on the paper, by bill or by member" {
   set_time_limit(5m)
-  tab = open_game("/?day={each(2, widest_of(5000))}", width: 390)
-  tab.click("Mount up")
+  tab = mount_up(narrow, day: each(2, widest_of(5000)))
   wait(190s)
   tab.click("By member")
   for width in [1100, 1280, 1920] {
@@ -151,6 +149,6 @@ test "every vote fits on a monitor and on the paper, by bill or by member" {
 }
 
 test "an address with no sensible day opens the first" {
-  tab = open_game(each("/?day=0", "/?day=-4", "/?day=soon", "/?day=99999999999999999999"))
+  tab = open_game(address: each("/?day=0", "/?day=-4", "/?day=soon", "/?day=99999999999999999999"))
   expect tab.is_visible("Day 1 · 7 bills · about three minutes")
 }

@@ -1,4 +1,5 @@
 // What the tests share.
+import json
 import test_tabs { BrowserTab, TestColor, css, open_blank_tab }
 import ./agenda { Motion, motions_for }
 import ./horse { Reins }
@@ -6,28 +7,41 @@ import ./record { Record, record_of }
 import ./ride { Ride }
 import ./small_print { Piece }
 
-// Few frames and a small window keep a long ride cheap.
-pub fn open_game(address: Str = "/", width: Int = 960, height: Int = 640) -> BrowserTab {
+// What the page is opened on. Few frames and a small window keep a long ride cheap.
+pub data Device {
+  width: Int = 960,
+  height: Int = 640,
+  frames_a_second: Int = 4,
+  has_touch: Bool = false,
+  reduces_motion: Bool = false,
+}
+
+pub const laptop = Device {}
+pub const tablet = Device { has_touch: true }
+pub const phone = Device { width: 390, height: 760, has_touch: true }
+
+// This is for a long ride with the keys or the mouse, since it has less to paint than the laptop.
+pub const narrow = Device { width: 390 }
+
+// Opens the page at its title card. `kept` is the text of a Gazette that the device has saved.
+pub fn open_game(device: Device = laptop, address: Str = "/", kept: Str? = none) -> BrowserTab {
   tab = open_blank_tab()
-  tab.resize(width, height)
+  if device.has_touch { tab.add_touch_screen() }
+  if device.reduces_motion { tab.set_reduced_motion(true) }
+  tab.resize(device.width, device.height)
   tab.visit(address)
-  tab.set_frame_rate(4)
+  if kept is not none {
+    tab.store(:local, "gazette", kept)
+    tab.reload()
+  }
+
+  tab.set_frame_rate(device.frames_a_second)
   tab
 }
 
-pub fn mount_up(address: Str = "/") -> BrowserTab {
-  tab = open_game(address)
-  tab.click("Mount up")
-  tab
-}
-
-pub fn mount_up_by_touch(width: Int = 960, height: Int = 640) -> BrowserTab {
-  tab = open_blank_tab()
-  tab.add_touch_screen()
-  tab.resize(width, height)
-  tab.visit("/")
-  tab.set_frame_rate(4)
-  tab.tap("Mount up")
+pub fn mount_up(device: Device = laptop, day: Int = 1) -> BrowserTab {
+  tab = open_game(device, "/?day={day}")
+  if device.has_touch { tab.tap("Mount up") } else { tab.click("Mount up") }
   tab
 }
 
@@ -40,6 +54,8 @@ pub fn record_of_day(day: Int) -> Record {
 
   record_of(ride) else panic("the ride is over")
 }
+
+pub fn saved_day(day: Int) -> Text { json.encode(record_of_day(day)) }
 
 // A bill that the whole House is for, or else against.
 pub data Foregone { small_print: Piece?, passes: Bool = true }

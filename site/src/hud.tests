@@ -1,6 +1,6 @@
 import test_tabs { BrowserTab, becomes_true, css, wait }
 import ./agenda { motions_for }
-import ./helpers { gait_shown, mount_up, open_game }
+import ./helpers { Device, gait_shown, mount_up, narrow, open_game }
 import ./ride { Ride }
 import ./twin { pass_bills }
 
@@ -43,8 +43,7 @@ test "a tie is announced as a failure, and then the next bill is read" {
 
 test "with no hands on day 1, the boards follow the small print from rock to rock" {
   set_time_limit(3m)
-  tab = open_game(width: 390)
-  tab.click("Mount up")
+  tab = mount_up(narrow)
   wait(2.5s)
 
   // After each rock, these are the news, what's in force, and the next bill's small print.
@@ -87,8 +86,7 @@ test "the gait follows the keys, and goes back to a gallop" {
 
 // Holds a key from the start of day 1, and lists the gaits that show in turn from 10 to 20 seconds.
 fn gaits_at_the_limit(key: Str) -> List<Text> {
-  tab = open_game(width: 390)
-  tab.click("Mount up")
+  tab = mount_up(narrow)
   tab.key_down(key)
   wait(10s)
 
@@ -141,7 +139,7 @@ test "a pause stops the clock, and starting again resets it" {
 
 test "votes that were cast behind the title don't count" {
   set_time_limit(2m)
-  tab = open_game(width: 390)
+  tab = open_game(narrow)
   wait(30s)
   tab.click("Mount up")
   expect tab.is_visible("Bill 1 of 7") and tab.texts(css(".clock")) == ["Rock in 26 s"]
@@ -149,8 +147,7 @@ test "votes that were cast behind the title don't count" {
 }
 
 test "on a narrow phone, the Mute button leaves the gaits in view" {
-  tab = open_game(width: 320, height: 568)
-  tab.click("Mount up")
+  tab = mount_up(Device { width: 320, height: 568 })
   expect not tab.bounding_box("Mute").overlaps(tab.bounding_box(css(".gaits")))
 }
 
@@ -187,8 +184,7 @@ fn expect_clear_in_every_window(tab: BrowserTab) {
 
 test "in any window, the orders, the result, the gaits and the buttons keep clear of each other" {
   set_time_limit(3m)
-  tab = open_game(width: 390)
-  tab.click("Mount up")
+  tab = mount_up(narrow)
 
   // The third order is the longest, and it's read while the second result is announced.
   wait(54.5s)
@@ -200,8 +196,7 @@ test "in any window, the orders, the result, the gaits and the buttons keep clea
 
 test "so they do with six pieces in force, and all six are named" {
   set_time_limit(5m)
-  tab = open_game("/?day=12", width: 390)
-  tab.click("Mount up")
+  tab = mount_up(narrow, day: 12)
   var twin = Ride(12)
   pass_bills(tab, edit twin, 6)
   tab.click("Pause")

@@ -1,7 +1,6 @@
 // Keys and fingers that are still down when a ride starts or goes on.
-import json
 import test_tabs { BrowserTab, css, wait }
-import ./helpers { gait_shown, mount_up, open_game, record_of_day, whip_column }
+import ./helpers { gait_shown, mount_up, open_game, saved_day, whip_column }
 
 with test_tabs
 
@@ -56,8 +55,7 @@ fn expect_no_reins(tab: BrowserTab) {
 
 test "whichever way a ride starts or goes on, no key counts that was down before" {
   set_time_limit(4m)
-  tab = open_game()
-  tab.store(:local, "gazette", json.encode(record_of_day(1)))
+  tab = open_game(kept: saved_day(1))
   read = "Read the last Gazette (day 1)"
   clicks: List<Text> = each(
     ["Mount up"],

@@ -1,7 +1,6 @@
-import json
 import random
-import test_tabs { BoundingBox, BrowserTab, css, open_blank_tab, wait }
-import ./helpers { open_game, record_of_day }
+import test_tabs { BoundingBox, BrowserTab, css, wait }
+import ./helpers { Device, mount_up, narrow, open_game, saved_day }
 import ./ride { Ride }
 import ./twin { pass_bills }
 
@@ -10,19 +9,13 @@ with test_tabs
 const title_card = ".title-card"
 const pause = ".recess"
 
-// A page that's opened in a window of this size, with a Gazette kept.
-data Visit { tab: BrowserTab, window: BoundingBox }
+// A page in a window of this size.
+data Visit { tab: BrowserTab, width: Int, height: Int }
 
-fn visit(width: Int, height: Int, day: Int = 1, is_touch: Bool = false) -> Visit {
-  tab = open_blank_tab()
-  if is_touch { tab.add_touch_screen() }
-  tab.set_reduced_motion(true)
-  tab.resize(width, height)
-  tab.visit("/")
-  tab.store(:local, "gazette", json.encode(record_of_day(day)))
-  tab.visit("/?day={day}")
-  tab.set_frame_rate(4)
-  Visit { tab, window: BoundingBox { x: 0.0, y: 0.0, width: F64(width), height: F64(height) } }
+// A kept Gazette gives the title card its second button, and reduced motion keeps the menus still.
+fn visit(width: Int, height: Int, day: Int = 1, has_touch: Bool = false) -> Visit {
+  device = Device { width, height, has_touch, reduces_motion: true }
+  Visit { tab: open_game(device, "/?day={day}", kept: saved_day(day)), width, height }
 }
 
 fn Visit.pause(self) {
@@ -43,7 +36,8 @@ fn encloses(outer: BoundingBox, inner: BoundingBox) -> Bool {
 fn Visit.has_in_sight(self, menu: Str, part: Str) -> Bool {
   [box] = @tab.bounding_boxes(css("{menu} {part}")) else return false
   frames = @tab.bounding_boxes(css("{menu}, {menu} :has({part})"))
-  encloses(@window, box) and frames.all(frame => encloses(frame, box))
+  window = BoundingBox { x: 0.0, y: 0.0, width: F64(@width), height: F64(@height) }
+  encloses(window, box) and frames.all(frame => encloses(frame, box))
 }
 
 test "on a phone that's held sideways, the title card's last line isn't cut off" {
@@ -114,7 +108,7 @@ test "on phones, and either side of each change in the layout, both menus open w
     (320, 2560),
     (1280, 800),
   )
-  visit(width, height, is_touch: width == 667 or width == 390).expect_whole_menus()
+  visit(width, height, has_touch: width == 667 or width == 390).expect_whole_menus()
 }
 
 test "so they are in the smallest window, on the day with the longest number" {
@@ -131,8 +125,7 @@ test "so they are in windows of other sizes" {
 
 test "the pause explains each piece in force, and starting the day again ends them all" {
   set_time_limit(3m)
-  tab = open_game(width: 390)
-  tab.click("Mount up")
+  tab = mount_up(narrow)
   var twin = Ride(1)
   pass_bills(tab, edit twin, 2)
   tab.click("Pause")
@@ -145,8 +138,7 @@ test "the pause explains each piece in force, and starting the day again ends th
   for (width, height) in [(320, 568), (667, 320), (320, 320)] {
     tab.resize(width, height)
     tab.scroll_by(css("{pause} .briefing"), 0, -1000)
-    window = BoundingBox { x: 0.0, y: 0.0, width: F64(width), height: F64(height) }
-    page = Visit { tab, window }
+    page = Visit { tab, width, height }
     expect page.has_in_sight(pause, "h2") and page.has_in_sight(pause, "button.primary")
     terms: List<Text> = [".terms li:first-child", ".terms li:last-child"]
     expect page.out_of_reach(pause, terms + advice) == []
@@ -160,8 +152,7 @@ test "the pause explains each piece in force, and starting the day again ends th
 
 test "with six pieces in force, a phone has the pause's heading and buttons in sight as it scrolls" {
   set_time_limit(6m)
-  tab = open_game("/?day=12", width: 390)
-  tab.click("Mount up")
+  tab = mount_up(narrow, day: 12)
   var twin = Ride(12)
   pass_bills(tab, edit twin, 6)
   var fixed: List<Text> = pause_buttons + ["h2"]
@@ -176,8 +167,7 @@ test "with six pieces in force, a phone has the pause's heading and buttons in s
     expect tab.count(css(".terms li")) == 6
     for (width, height) in [(320, 568), (667, 320), (320, 320)] {
       tab.resize(width, height)
-      window = BoundingBox { x: 0.0, y: 0.0, width: F64(width), height: F64(height) }
-      page = Visit { tab, window }
+      page = Visit { tab, width, height }
       expect not tab.bounding_box(css(pause))
         .overlaps(tab.bounding_box(css(".tools > :last-child")))
       for (distance, shown, hidden) in [(-2000, "h3", ".keys"), (2000, ".keys", "h3")] {

@@ -1,5 +1,5 @@
 import ./bills { bills }
-import ./helpers { Foregone, hang_back, record_of_day, ride_opening_with }
+import ./helpers { Foregone, hang_back, record_of_day, ride_opening_with, saved_day }
 import ./horse { Reins }
 
 test "a bill is printed only once it's decided, and a tie is printed as a failure" {
@@ -116,7 +116,7 @@ test "a record that's damaged at any rock can't be read" {
 }
 
 test "nor can one that's cut short, lacks a part, or names a seat that isn't in the House" {
-  text = json.encode(record_of_day(1))
+  text = saved_day(1)
   for size in 0..text.size {
     expect json.try_decode<Record>(text.first_bytes(size)) is none
   }

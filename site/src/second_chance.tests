@@ -1,7 +1,7 @@
 // "Ride this bill again", as it's used on the page.
 import json
 import test_tabs { BrowserTab, becomes_true, css, wait }
-import ./helpers { mount_up, open_game, record_of_day, whip_column }
+import ./helpers { mount_up, narrow, saved_day, whip_column }
 import ./horse { Reins }
 import ./record { Record, record_of }
 import ./ride { Ride }
@@ -12,13 +12,6 @@ with test_tabs
 const again = "Ride this bill again"
 const used = "Your second chance has been used."
 const too_late = "Too late: votes on this bill are cast."
-
-// A narrow window makes a long ride cheaper.
-fn mount_up_on_phone(address: Str = "/") -> BrowserTab {
-  tab = open_game(address, width: 390)
-  tab.click("Mount up")
-  tab
-}
 
 fn ride_again(tab: BrowserTab) {
   tab.click("Pause")
@@ -61,8 +54,8 @@ test "the horse is put back in the middle, and a key or pointer that's still dow
 
 test "riding the fifth bill again leaves the first four, their small print and the kept Gazette" {
   set_time_limit(4m)
-  tab = mount_up_on_phone()
-  kept = json.encode(record_of_day(3))
+  tab = mount_up(narrow)
+  kept = saved_day(3)
   tab.store(:local, "gazette", kept)
   wait(119s)
   expect becomes_true(2s, () => bill_and_clock(tab) == ["Owl Questions Bill", "Rock in 10 s"])
@@ -89,7 +82,7 @@ test "riding the fifth bill again leaves the first four, their small print and t
 
 test "a result that's showing goes and doesn't come back, but the next one shows" {
   set_time_limit(2m)
-  tab = mount_up_on_phone()
+  tab = mount_up(narrow)
   wait(52s)
   expect becomes_true(3s, () => tab.is_visible("Bill 3 of 7"))
   wait(2s)
@@ -109,7 +102,7 @@ test "a result that's showing goes and doesn't come back, but the next one shows
 
 test "once it's been used the button is disabled, until the day is started again" {
   set_time_limit(2m)
-  tab = mount_up_on_phone()
+  tab = mount_up(narrow)
   wait(32s)
   ride_again(tab)
   for (time, bill) in [(10s, "Bill 2 of 7"), (26s, "Bill 3 of 7")] {
@@ -127,7 +120,7 @@ test "once it's been used the button is disabled, until the day is started again
 }
 
 test "a second chance that wasn't used isn't carried over to the next ride" {
-  tab = mount_up_on_phone()
+  tab = mount_up(narrow)
   tab.click("Pause")
   tab.click("Start the day again")
   ride_again(tab)
@@ -136,7 +129,7 @@ test "a second chance that wasn't used isn't carried over to the next ride" {
 
 test "it's refused, and isn't spent, while votes are being cast and while the last result shows" {
   set_time_limit(3m)
-  tab = mount_up_on_phone()
+  tab = mount_up(narrow)
   wait(24s)
   expect becomes_true(3s, () => tab.is_visible("Votes cast"))
   expect pause_for_refusal(tab) == too_late
@@ -152,7 +145,7 @@ test "it's refused, and isn't spent, while votes are being cast and while the la
 
 test "the seventh bill is ridden again under the same six pieces, and with the same rebels" {
   set_time_limit(6m)
-  tab = mount_up_on_phone("/?day=12")
+  tab = mount_up(narrow, day: 12)
   var twin = Ride(12)
   pass_bills(tab, edit twin, 6)
   stances = twin.riders.map(rider => rider.stance)

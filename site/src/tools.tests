@@ -1,6 +1,6 @@
 // Mute and Pause, as a finger uses them.
 import test_tabs { BrowserTab, css, wait }
-import ./helpers { gait_shown, is_whip_yellow, mount_up_by_touch }
+import ./helpers { Device, gait_shown, is_whip_yellow, mount_up, phone }
 
 with test_tabs
 
@@ -16,7 +16,7 @@ fn tap_at(tab: BrowserTab, x: F64, y: F64) {
 
 test "two taps on Pause keep the ride and the second chance, and the day can still be started again" {
   set_time_limit(3m)
-  tab = mount_up_by_touch(320, 568)
+  tab = mount_up(Device { ..phone, width: 320, height: 568 })
   wait(110s)
   expect tab.texts(css(".in-force b")) == ["Fog", "Boundary"]
   for height in [568, 320] {
@@ -59,7 +59,7 @@ fn tap_with_other_finger(tab: BrowserTab, button: Str) {
 
 test "Mute and Pause answer one finger while another leads the horse" {
   set_time_limit(2m)
-  tab = mount_up_by_touch(390, 760)
+  tab = mount_up(phone)
   expect not is_whip_on_left(tab)
   tab.finger_down(css("canvas"), 80, 505)
   tap_with_other_finger(tab, "Mute")
@@ -77,7 +77,7 @@ test "Mute and Pause answer one finger while another leads the horse" {
 // The other finger lands and lifts before the tap (0), during it (1) or after it (2).
 test "a tap acts once and doesn't lead the horse, whenever another finger comes and goes" {
   set_time_limit(4m)
-  tab = mount_up_by_touch(390, 760)
+  tab = mount_up(phone)
   (lands, lifts) = each((0, 0), (0, 1), (0, 2), (1, 1), (1, 2))
   for (button, outcome) in [("Mute", "Unmute"), ("Unmute", "Mute"), ("Pause", paused)] {
     for moment in 0..=2 {
@@ -99,7 +99,7 @@ test "a tap acts once and doesn't lead the horse, whenever another finger comes 
 
 test "a finger that slides off a button doesn't press it, but one that only rolls a little does" {
   set_time_limit(2m)
-  tab = mount_up_by_touch(390, 760)
+  tab = mount_up(phone)
   if each(false, true) { tab.finger_down(css("canvas"), 195, 505) }
   for (y, outcome) in [(-60.0, "Mute"), (-2.0, "Unmute")] {
     tab.finger_down("Mute", 22, 4, finger: 2)
@@ -110,7 +110,7 @@ test "a finger that slides off a button doesn't press it, but one that only roll
 }
 
 test "with a finger on each of Mute and Pause, both act" {
-  tab = mount_up_by_touch(390, 760)
+  tab = mount_up(phone)
   tab.finger_down("Pause", 22, 22)
   tap_with_other_finger(tab, "Mute")
   tab.finger_up()
@@ -121,7 +121,7 @@ test "with a finger on each of Mute and Pause, both act" {
 
 test "one press of Mute changes it once, by any means, even after a tap with two fingers down" {
   set_time_limit(2m)
-  tab = mount_up_by_touch(390, 760)
+  tab = mount_up(phone)
   tab.finger_down(css("canvas"), 195, 505)
   tap_with_other_finger(tab, "Mute")
   tab.finger_up()
@@ -133,7 +133,7 @@ test "one press of Mute changes it once, by any means, even after a tap with two
 }
 
 test "a quick double tap on Pause leaves the ride paused" {
-  tab = mount_up_by_touch(390, 760)
+  tab = mount_up(phone)
   for _ in 0..2 { tap_at(tab, 354, 724) }
   expect tab.is_visible(paused)
 }

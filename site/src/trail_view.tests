@@ -1,5 +1,5 @@
 import test_tabs { BrowserTab, TestColor, css, wait }
-import ./helpers { is_whip_yellow, mount_up, mount_up_by_touch, open_game, whip_column }
+import ./helpers { Device, is_whip_yellow, mount_up, tablet, whip_column }
 import ./ride { Ride }
 import ./vector { Vector }
 
@@ -37,7 +37,7 @@ test "the rock's signpost has Aye on the left, and No on the right" {
 }
 
 test "a finger leads the horse from below, so as not to hide it" {
-  tab = mount_up_by_touch()
+  tab = mount_up(tablet)
   tab.finger_down(css("canvas"), 480, 505)
   tab.finger_move(css("canvas"), 540, 505)
   wait(3s)
@@ -47,7 +47,7 @@ test "a finger leads the horse from below, so as not to hide it" {
 }
 
 test "a finger goes on leading the horse after another has brushed the screen" {
-  tab = mount_up_by_touch()
+  tab = mount_up(tablet)
   tab.finger_down(css("canvas"), 480, 505)
   tab.finger_down(css("canvas"), 900, 400, finger: 2)
   tab.finger_up(finger: 2)
@@ -58,7 +58,7 @@ test "a finger goes on leading the horse after another has brushed the screen" {
 
 test "the horse follows the newest finger that's still down, in whatever order they're lifted" {
   set_time_limit(2m)
-  tab = mount_up_by_touch()
+  tab = mount_up(tablet)
   columns = [540, 420, 480]
   var down: List<Int> = [0, 1, 2]
   for index in down {
@@ -76,7 +76,7 @@ test "the horse follows the newest finger that's still down, in whatever order t
 }
 
 test "when two fingers are spread on the trail, the newer one goes on leading the horse" {
-  tab = mount_up_by_touch()
+  tab = mount_up(tablet)
   tab.finger_down(css("canvas"), 460, 505)
   tab.finger_down(css("canvas"), 490, 505, finger: 2)
   tab.finger_move(css("canvas"), 300, 505)
@@ -96,8 +96,7 @@ fn has_whip_at_lower_left(tab: BrowserTab) -> Bool {
 }
 
 test "a horse that drops back along the fence stays in a tall window" {
-  tab = open_game(width: 900, height: 1000)
-  tab.click("Mount up")
+  tab = mount_up(Device { width: 900, height: 1000 })
   tab.key_down("left")
   wait(9s)
   expect has_whip_at_lower_left(tab)
@@ -119,8 +118,7 @@ fn has_guide_dot(tab: BrowserTab, start: Vector, direction: F64, from: F64, to: 
 }
 
 test "the dots of the guide are drawn out to 40°, and no further" {
-  tab = open_game(width: 1920, height: 1280)
-  tab.click("Mount up")
+  tab = mount_up(Device { width: 1920, height: 1280 })
   tab.click("Pause")
   wait(1s)
   for direction in [-1.0, 1.0] {

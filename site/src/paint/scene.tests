@@ -1,12 +1,12 @@
 // Reads the horses and the calls back from the canvas, and holds them against the Gazette.
 //
 // To know where to look, a test rides a twin of the page's ride, a frame at a time.
-import test_tabs { BrowserTab, TestColor, css, wait }
+import test_tabs { BrowserTab, css, wait }
 import ../rider { Rider }
 import ../camera { Spot }
 import ../controls { reins_for_keys }
 import ../division { Side }
-import ../helpers { open_game }
+import ../helpers { mount_up, narrow }
 import ../house { name_of, seats }
 import ../twin { pass_bills }
 
@@ -41,7 +41,6 @@ fn follow_frame(edit twin: Ride, keys: List<Text> = []) {
 // The Whip swerves in among the Ayes and stays there, which turns a few votes. Returns the twin.
 fn start_meddling(tab: BrowserTab) -> Ride {
   var twin = Ride(1)
-  tab.click("Mount up")
   tab.key_down("left")
   wait(frame * 4)
   for _ in 0..4 { follow_frame(edit twin, keys: ["ArrowLeft"]) }
@@ -141,7 +140,7 @@ fn names_seen_on(side: Side, sightings: [Set<Side>]) -> List<Text> {
 
 test "each member is seen to pass, and to call out, on the side that the Gazette prints" {
   set_time_limit(5m)
-  tab = open_game(width: 390)
+  tab = mount_up(narrow)
   var twin = start_meddling(tab)
 
   // The light is nearly white at these rocks.
@@ -178,8 +177,7 @@ fn is_chalked_for_aye(tab: BrowserTab, twin: Ride, place: Vector) -> Bool {
 
 test "under Boundary, the next rock and all that goes with it are seen three meters to the right" {
   set_time_limit(5m)
-  tab = open_game(width: 390)
-  tab.click("Mount up")
+  tab = mount_up(narrow)
   var twin = Ride(1)
   _ = watch_rock(tab, edit twin, 1040.0)
 
@@ -233,7 +231,7 @@ fn shows_badge(tab: BrowserTab, spot: Spot, rider: Rider) -> Bool {
 
 test "between rocks, the badges show who thinks what, who's cross and who's to be persuaded" {
   set_time_limit(3m)
-  tab = open_game(width: 390)
+  tab = mount_up(narrow)
   var twin = start_meddling(tab)
   ride_to(edit twin, 350.0)
   tab.resize(width, height)
@@ -264,8 +262,7 @@ test "between rocks, the badges show who thinks what, who's cross and who's to b
 
 test "the name of the member who's to be persuaded leaves the pair ahead their badges" {
   set_time_limit(3m)
-  tab = open_game("/?day=24", width: 390)
-  tab.click("Mount up")
+  tab = mount_up(narrow, day: 24)
   var twin = Ride(24)
   ride_to(edit twin, 660.0)
   tab.resize(width, height)
@@ -307,8 +304,7 @@ test "while a member is being persuaded, only a nearer badge ever hides a badge 
 
   // These days have no Fog by then.
   day = each(3, 4, 8)
-  tab = open_game("/?day={day}", width: 390)
-  tab.click("Mount up")
+  tab = mount_up(narrow, day: day)
   var twin = Ride(day), checked = Set<Seat>()
   index = twin.motions.find_where(it => it.order is :persuade(_, _)) else panic("every day has one")
   rock = twin.divisions[index].rock
@@ -372,8 +368,7 @@ fn expect_arrows_within(seen: [(F64, Bool)], reach: F64) {
 
 test "in Fog, arrows show only within six meters, but the halo and the calls show, until a Repeal" {
   set_time_limit(4m)
-  tab = open_game(width: 390)
-  tab.click("Mount up")
+  tab = mount_up(narrow)
   var twin = Ride(1)
   ride_to(edit twin, 550.0)
   expect_arrows_within(watch_arrows(tab, edit twin), 6.0)
@@ -402,8 +397,7 @@ fn is_pale_at(tab: BrowserTab, twin: Ride, meters: F64) -> Bool {
 
 test "under Long Whip and Fog, the pale circle and the arrows both reach eight meters" {
   set_time_limit(4m)
-  tab = open_game(width: 390)
-  tab.click("Mount up")
+  tab = mount_up(narrow)
   var twin = Ride(1)
   pass_bills(tab, edit twin, 2)
 
