@@ -2,10 +2,9 @@
 import json
 import test_tabs { BrowserTab, becomes_true, css, wait }
 import ./helpers { mount_up, narrow, saved_day, whip_column }
-import ./horse { Reins }
 import ./record { Record, record_of }
 import ./ride { Ride }
-import ./twin { pass_bills }
+import ./twin { follow_frame, pass_bills, ride_frames }
 
 with test_tabs
 
@@ -149,8 +148,7 @@ test "the seventh bill is ridden again under the same six pieces, and with the s
   var twin = Ride(12)
   pass_bills(tab, edit twin, 6)
   stances = twin.riders.map(rider => rider.stance)
-  wait(10s)
-  for _ in 0..520 { twin.advance(0.25 / 13.0, Reins {}) }
+  ride_frames(edit twin, 40)
   ride_again(tab)
   twin.ride_again()
   expect twin.riders.map(rider => rider.stance) == stances
@@ -163,7 +161,7 @@ test "the seventh bill is ridden again under the same six pieces, and with the s
   wait(5s)
   expect tab.texts(css("[data-rock='7'] .in-force"))
     == ["In force at this rock: Fog, Boundary, Sulks, Free Vote, Mud and Long Whip"]
-  while not twin.is_over() { twin.advance(0.25 / 13.0, Reins {}) }
+  while not twin.is_over() { follow_frame(edit twin) }
   expect json.try_decode<Record>(tab.stored(:local, "gazette") else "") == record_of(twin)
 }
 

@@ -1,18 +1,13 @@
 // Reads the horses and the calls back from the canvas, and holds them against the Gazette.
-//
-// To know where to look, a test rides a twin of the page's ride, a frame at a time.
 import test_tabs { BrowserTab, css, wait }
 import ../rider { Rider }
 import ../camera { Spot }
-import ../controls { reins_for_keys }
 import ../division { Side }
 import ../helpers { mount_up, narrow }
 import ../house { name_of, seats }
-import ../twin { pass_bills }
+import ../twin { hold_key, pass_bills, ride_to }
 
 with test_tabs
-
-const frame = 250ms
 
 // Large enough that a call of "Aye!" is five pixels longer at each end than one of "No!".
 const width = 1440
@@ -34,29 +29,11 @@ const bristling_orange = 0xff8a1f
 const on_coat = [(0.0, 1.06), (-0.22, 1.2), (0.22, 1.2), (0.0, 0.85), (-0.45, 1.3), (0.45, 1.3)]
 const on_rump = [(-0.25, 0.3), (0.25, 0.3), (-0.25, 0.05), (0.25, 0.05), (0.0, 0.5)]
 
-fn follow_frame(edit twin: Ride, keys: List<Text> = []) {
-  for _ in 0..13 { twin.advance(0.25 / 13.0, reins_for_keys(Set.of(keys))) }
-}
-
 // The Whip swerves in among the Ayes and stays there, which turns a few votes. Returns the twin.
 fn start_meddling(tab: BrowserTab) -> Ride {
   var twin = Ride(1)
-  tab.key_down("left")
-  wait(frame * 4)
-  for _ in 0..4 { follow_frame(edit twin, keys: ["ArrowLeft"]) }
-  tab.key_up("left")
+  hold_key(tab, edit twin, "left", "ArrowLeft", 4)
   twin
-}
-
-// Brings the page and its twin to the first frame in which the House has got this far.
-fn ride_to(edit twin: Ride, house_y: F64) {
-  var frames = 0
-  while twin.house_y < house_y {
-    follow_frame(edit twin)
-    frames += 1
-  }
-
-  wait(frame * frames)
 }
 
 fn camera_on(twin: Ride) -> Camera {
@@ -130,7 +107,7 @@ fn watch_rock(tab: BrowserTab, edit twin: Ride, rock: F64, x: F64 = 0.0) -> Sigh
     }
   }
 
-  tab.resize(390, 640)
+  tab.resize(narrow.width, narrow.height)
   seen
 }
 
@@ -184,7 +161,7 @@ test "under Boundary, the next rock and all that goes with it are seen three met
   tab.resize(width, height)
   ride_to(edit twin, 1080.0)
   expect has_dashes_at(tab, twin, 3.0) and not has_dashes_at(tab, twin, 0.0)
-  tab.resize(390, 640)
+  tab.resize(narrow.width, narrow.height)
   ride_to(edit twin, 1255.0)
   tab.resize(width, height)
   ride_to(edit twin, 1260.0)
@@ -355,7 +332,7 @@ fn watch_arrows(tab: BrowserTab, edit twin: Ride) -> List<(F64, Bool)> {
     seen += arrows_by_distance(tab, twin)
   }
 
-  tab.resize(390, 640)
+  tab.resize(narrow.width, narrow.height)
   seen
 }
 
@@ -377,7 +354,7 @@ test "in Fog, arrows show only within six meters, but the halo and the calls sho
   ride_to(edit twin, 665.0)
   expect (twin.riders[3].place - twin.horse.place).length() > 6.0
   expect has_color(tab, spot_of(twin, 3, 2.9), 0.0, 0.0, gold)
-  tab.resize(390, 640)
+  tab.resize(narrow.width, narrow.height)
   expect watch_rock(tab, edit twin, 780.0).calls.all(sides => sides.size == 1)
 
   ride_to(edit twin, 1650.0)
@@ -402,10 +379,7 @@ test "under Long Whip and Fog, the pale circle and the arrows both reach eight m
   pass_bills(tab, edit twin, 2)
 
   // The Whip comes up from the rear, into the middle of the House.
-  tab.key_down("up")
-  wait(frame * 10)
-  for _ in 0..10 { follow_frame(edit twin, keys: ["ArrowUp"]) }
-  tab.key_up("up")
+  hold_key(tab, edit twin, "up", "ArrowUp", 10)
   expect_arrows_within(watch_arrows(tab, edit twin), 8.0)
 
   tab.resize(width, height)
