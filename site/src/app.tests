@@ -1,5 +1,5 @@
 import test_tabs { css, wait }
-import ./helpers { mount_up, open_game, whip_column }
+import ./helpers { is_whip_in_middle, mount_up, open_game, whip_column }
 
 with test_tabs
 
@@ -15,7 +15,7 @@ test "the trail runs between green fields, under a blue sky" {
 test "a key steers the horse for as long as it's held" {
   tab = mount_up()
   wait(500ms)
-  expect whip_column(tab) is some(460..=490)
+  expect is_whip_in_middle(tab)
   key = each("left", "a")
   tab.key_down(key)
   wait(500ms)
@@ -45,7 +45,7 @@ test "a key that's let go during a pause doesn't stay held" {
   tab.press("escape")
   expect not tab.is_visible("The House is grazing")
   wait(2s)
-  expect whip_column(tab) is some(460..=490)
+  expect is_whip_in_middle(tab)
 }
 
 test "a key whose release is never reported is dropped when the ride resumes" {
@@ -55,7 +55,7 @@ test "a key whose release is never reported is dropped when the ride resumes" {
   tab.show()
   tab.click("Ride on")
   wait(2s)
-  expect whip_column(tab) is some(460..=490)
+  expect is_whip_in_middle(tab)
 }
 
 test "the ride stays paused while Escape is held down" {

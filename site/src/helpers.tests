@@ -1,6 +1,6 @@
 // What the tests share.
 import json
-import test_tabs { BrowserTab, TestColor, css, open_blank_tab }
+import test_tabs { BrowserTab, css, open_blank_tab }
 import ./agenda { Motion, motions_for }
 import ./horse { Reins }
 import ./record { Record, record_of }
@@ -82,16 +82,24 @@ pub fn gait_shown(tab: BrowserTab) -> Text {
   tab.texts(css(".gaits [aria-current=true]")).join(" ")
 }
 
-pub fn is_whip_yellow(color: TestColor) -> Bool { color.r > 200 and color.g > 140 and color.b < 30 }
+// A part of the canvas to search, in pixels. `step` is how far apart to look, across and down.
+pub data Patch { left: Int, right: Int, top: Int, bottom: Int, step: (Int, Int) }
 
-// Finds the Whip's yellow coat on the canvas, and gives the x at which it starts. The coat is only
-// a few pixels high and bobs with each stride, so this looks along several rows.
-pub fn whip_column(tab: BrowserTab) -> Int? {
-  for x in 300..700 by 10 {
-    for y in [408.0, 414.0, 420.0, 426.0] {
-      if is_whip_yellow(tab.color_at(css("canvas"), F64(x), y)) { return x }
+// On the laptop, this is level with where the Whip starts. The coat is only a few pixels high and
+// bobs with each stride, so it takes in several rows.
+const starting_row = Patch { left: 300, right: 700, top: 408, bottom: 430, step: (10, 6) }
+
+// Finds the Whip's yellow coat on the canvas, and gives the x at which it starts.
+pub fn whip_column(tab: BrowserTab, patch: Patch = starting_row) -> Int? {
+  for x in patch.left..patch.right by patch.step.0 {
+    for y in patch.top..patch.bottom by patch.step.1 {
+      color = tab.color_at(css("canvas"), F64(x), F64(y))
+      if color.r > 200 and color.g > 140 and color.b < 30 { return x }
     }
   }
 
   none
 }
+
+// The middle of the trail is at 480 on the laptop, and a coat starts a little left of its rider.
+pub fn is_whip_in_middle(tab: BrowserTab) -> Bool { whip_column(tab) is some(460..=490) }

@@ -1,6 +1,6 @@
 // Keys and fingers that are still down when a ride starts or goes on.
 import test_tabs { BrowserTab, css, wait }
-import ./helpers { gait_shown, mount_up, open_game, saved_day, whip_column }
+import ./helpers { gait_shown, is_whip_in_middle, mount_up, open_game, saved_day, whip_column }
 
 with test_tabs
 
@@ -16,7 +16,7 @@ test "a key that's still repeating doesn't steer a bill that's ridden again, unt
   tab = mount_up()
   wait(3s)
   with_no_key = whip_column(tab)
-  expect with_no_key is some(460..=490)
+  expect is_whip_in_middle(tab)
   tab.key_down("right")
   keep_repeating(tab, "right", 10)
   tab.click("Pause")
@@ -50,7 +50,7 @@ test "nor does it slow the horse after a pause, but a fresh press and its repeat
 }
 
 fn expect_no_reins(tab: BrowserTab) {
-  expect gait_shown(tab) == "Gallop" and whip_column(tab) is some(460..=490)
+  expect gait_shown(tab) == "Gallop" and is_whip_in_middle(tab)
 }
 
 test "whichever way a ride starts or goes on, no key counts that was down before" {

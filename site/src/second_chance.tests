@@ -1,7 +1,7 @@
 // "Ride this bill again", as it's used on the page.
 import json
 import test_tabs { BrowserTab, becomes_true, css, wait }
-import ./helpers { mount_up, narrow, saved_day, whip_column }
+import ./helpers { gait_shown, is_whip_in_middle, mount_up, narrow, saved_day }
 import ./record { Record, record_of }
 import ./ride { Ride }
 import ./twin { follow_frame, pass_bills, ride_frames }
@@ -39,14 +39,14 @@ test "the horse is put back in the middle, and a key or pointer that's still dow
   }
 
   wait(10s)
-  expect whip_column(tab) is not some(460..=490)
+  expect not is_whip_in_middle(tab)
   tab.press("escape")
   tab.press("tab")
   tab.press("enter")
   expect bill_and_clock(tab) == ["Sheep Census Bill", "Rock in 26 s"]
-  expect tab.texts(css(".gaits [aria-current=true]")) == ["Gallop"]
+  expect gait_shown(tab) == "Gallop"
   wait(2s)
-  expect whip_column(tab) is some(460..=490)
+  expect is_whip_in_middle(tab)
   wait(27s)
   expect tab.texts(css(".announcement h2")) == ["Failed on a tie, 12–12"]
 }

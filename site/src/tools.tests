@@ -1,6 +1,6 @@
 // Mute and Pause, as a finger uses them.
 import test_tabs { BrowserTab, css, wait }
-import ./helpers { Device, gait_shown, is_whip_yellow, mount_up, phone }
+import ./helpers { Device, Patch, gait_shown, mount_up, phone, whip_column }
 
 with test_tabs
 
@@ -41,16 +41,8 @@ test "two taps on Pause keep the ride and the second chance, and the day can sti
   expect tab.is_visible("Bill 1 of 7")
 }
 
-// Whether the Whip's coat is beside the House in the left third of a phone of 390 by 760.
-fn is_whip_on_left(tab: BrowserTab) -> Bool {
-  for x in 30..130 by 4 {
-    for y in 420..470 by 4 {
-      if is_whip_yellow(tab.color_at(css("canvas"), F64(x), F64(y))) { return true }
-    }
-  }
-
-  false
-}
+// This is beside the House, in the left third of the phone.
+const left_third = Patch { left: 30, right: 130, top: 420, bottom: 470, step: (4, 4) }
 
 fn tap_with_other_finger(tab: BrowserTab, button: Str) {
   tab.finger_down(button, 22, 22, finger: 2)
@@ -60,12 +52,12 @@ fn tap_with_other_finger(tab: BrowserTab, button: Str) {
 test "Mute and Pause answer one finger while another leads the horse" {
   set_time_limit(2m)
   tab = mount_up(phone)
-  expect not is_whip_on_left(tab)
+  expect whip_column(tab, patch: left_third) is none
   tab.finger_down(css("canvas"), 80, 505)
   tap_with_other_finger(tab, "Mute")
   expect tab.is_visible("Unmute")
   wait(6s)
-  expect is_whip_on_left(tab)
+  expect whip_column(tab, patch: left_third) is not none
   tap_with_other_finger(tab, "Unmute")
   expect tab.is_visible("Mute")
   tap_with_other_finger(tab, "Pause")

@@ -1,5 +1,5 @@
 import test_tabs { BrowserTab, TestColor, css, wait }
-import ./helpers { Device, is_whip_yellow, mount_up, tablet, whip_column }
+import ./helpers { Device, Patch, mount_up, tablet, whip_column }
 import ./ride { Ride }
 import ./vector { Vector }
 
@@ -85,21 +85,12 @@ test "when two fingers are spread on the trail, the newer one goes on leading th
   expect whip_column(tab) is some(520..=550)
 }
 
-fn has_whip_at_lower_left(tab: BrowserTab) -> Bool {
-  for y in 730..830 by 10 {
-    for x in 0..100 by 10 {
-      if is_whip_yellow(tab.color_at(css("canvas"), F64(x), F64(y))) { return true }
-    }
-  }
-
-  false
-}
-
 test "a horse that drops back along the fence stays in a tall window" {
   tab = mount_up(Device { width: 900, height: 1000 })
   tab.key_down("left")
   wait(9s)
-  expect has_whip_at_lower_left(tab)
+  lower_left = Patch { left: 0, right: 100, top: 730, bottom: 830, step: (10, 10) }
+  expect whip_column(tab, patch: lower_left) is not none
 }
 
 // Whether the guide has a dot between these headings, on the circle of a gallop from this place.
