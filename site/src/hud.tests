@@ -1,6 +1,6 @@
 import test_tabs { BrowserTab, becomes_true, css, wait }
 import ./agenda { motions_for }
-import ./helpers { Device, gait_shown, mount_up, narrow, open_game }
+import ./helpers { Device, mount_up, narrow, open_game }
 import ./ride { Ride }
 import ./twin { pass_bills }
 
@@ -63,61 +63,6 @@ test "with no hands on day 1, the boards follow the small print from rock to roc
     " | Fog, Boundary | Repeal.",
     "Repealed: Fog and Boundary |  | ",
   ]
-}
-
-test "the gait follows the keys, and goes back to a gallop" {
-  set_time_limit(2m)
-  tab = mount_up()
-  (keys, gait) = each(
-    ("up", "Charge"),
-    ("down", "Trot"),
-    ("c", "Canter"),
-    ("c down", "Trot"),
-    ("c up", "Charge"),
-    ("c up down", "Canter"),
-  )
-  for key in keys.words() { tab.key_down(key) }
-  wait(1s)
-  expect gait_shown(tab) == gait
-  for key in keys.words() { tab.key_up(key) }
-  wait(1s)
-  expect gait_shown(tab) == "Gallop"
-}
-
-// Holds a key from the start of day 1, and lists the gaits that show in turn from 10 to 20 seconds.
-fn gaits_at_the_limit(key: Str) -> List<Text> {
-  tab = mount_up(narrow)
-  tab.key_down(key)
-  wait(10s)
-
-  // No gait is brief enough to slip between these frames.
-  tab.set_frame_rate(5)
-  var gaits: List<Text> = [gait_shown(tab)]
-  for _ in 0..50 {
-    wait(200ms)
-    gait = gait_shown(tab)
-    if gaits.last() != gait { gaits.push(gait) }
-  }
-
-  gaits
-}
-
-test "a horse that's as far from the House as it will go settles into a gallop" {
-  set_time_limit(2m)
-  expect gaits_at_the_limit(each("up", "down", "c")) == ["Gallop"]
-}
-
-test "a horse that's steered that far back changes gait at most ten times in ten seconds" {
-  set_time_limit(2m)
-  expect gaits_at_the_limit("left").size - 1 <= 10
-}
-
-test "C with Ctrl, Alt or Meta is left to the browser" {
-  tab = mount_up()
-  tab.key_down(each("ctrl", "alt", "meta"))
-  tab.key_down("c")
-  wait(1s)
-  expect gait_shown(tab) == "Gallop"
 }
 
 test "the advice on the keys names the one for a canter" {

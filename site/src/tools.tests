@@ -1,4 +1,4 @@
-// Mute and Pause, as a finger uses them.
+// Mute and Pause, mostly as a finger uses them.
 import test_tabs { BrowserTab, css, wait }
 import ./helpers { Device, Patch, gait_shown, mount_up, phone, whip_column }
 
@@ -128,4 +128,13 @@ test "a quick double tap on Pause leaves the ride paused" {
   tab = mount_up(phone)
   for _ in 0..2 { tap_at(tab, 354, 724) }
   expect tab.is_visible(paused)
+}
+
+test "muting outlasts a reload" {
+  tab = mount_up()
+  tab.click("Mute")
+  tab.reload()
+  tab.click("Mount up")
+  tab.click("Unmute")
+  expect tab.is_visible("Mute")
 }

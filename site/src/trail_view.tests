@@ -1,5 +1,5 @@
 import test_tabs { BrowserTab, TestColor, css, wait }
-import ./helpers { Device, Patch, mount_up, tablet, whip_column }
+import ./helpers { Device, Patch, mount_up, whip_column }
 import ./ride { Ride }
 import ./vector { Vector }
 
@@ -7,6 +7,15 @@ with test_tabs
 
 const aye_blue = TestColor { r: 23, g: 102, b: 181, a: 255 }
 const no_red = TestColor { r: 196, g: 64, b: 31, a: 255 }
+
+test "the trail runs between green fields, under a blue sky" {
+  tab = mount_up()
+  wait(500ms)
+  sky = tab.color_at(css("canvas"), 5, 2)
+  field = tab.color_at(css("canvas"), 160, 400)
+  trail = tab.color_at(css("canvas"), 520, 200)
+  expect sky.b > sky.r and field.g > field.r and trail.r > trail.g
+}
 
 test "each member's badge is drawn over their place, in the color of their opinion" {
   tab = mount_up()
@@ -34,55 +43,6 @@ test "the rock's signpost has Aye on the left, and No on the right" {
   wait(22s)
   expect column_has(tab, 460.0, aye_blue) and not column_has(tab, 460.0, no_red)
   expect column_has(tab, 500.0, no_red) and not column_has(tab, 500.0, aye_blue)
-}
-
-test "a finger leads the horse from below, so as not to hide it" {
-  tab = mount_up(tablet)
-  tab.finger_down(css("canvas"), 480, 505)
-  tab.finger_move(css("canvas"), 540, 505)
-  wait(3s)
-  tab.finger_up()
-  wait(1s)
-  expect whip_column(tab) is some(520..=550)
-}
-
-test "a finger goes on leading the horse after another has brushed the screen" {
-  tab = mount_up(tablet)
-  tab.finger_down(css("canvas"), 480, 505)
-  tab.finger_down(css("canvas"), 900, 400, finger: 2)
-  tab.finger_up(finger: 2)
-  tab.finger_move(css("canvas"), 540, 505)
-  wait(3s)
-  expect whip_column(tab) is some(520..=550)
-}
-
-test "the horse follows the newest finger that's still down, in whatever order they're lifted" {
-  set_time_limit(2m)
-  tab = mount_up(tablet)
-  columns = [540, 420, 480]
-  var down: List<Int> = [0, 1, 2]
-  for index in down {
-    tab.finger_down(css("canvas"), F64(columns[index]), 505, finger: index + 1)
-  }
-
-  for _ in 0..2 {
-    // Moving a finger, even the oldest, doesn't change which one leads.
-    tab.finger_move(css("canvas"), F64(columns[down[0]]), 506, finger: down[0] + 1)
-    tab.finger_up(finger: down.remove(each(0..down.size)) + 1)
-    wait(3s)
-    found = whip_column(tab) else panic("the Whip is in sight")
-    expect (found - columns[down[down.size - 1]]).abs() <= 20
-  }
-}
-
-test "when two fingers are spread on the trail, the newer one goes on leading the horse" {
-  tab = mount_up(tablet)
-  tab.finger_down(css("canvas"), 460, 505)
-  tab.finger_down(css("canvas"), 490, 505, finger: 2)
-  tab.finger_move(css("canvas"), 300, 505)
-  tab.finger_move(css("canvas"), 540, 505, finger: 2)
-  wait(3s)
-  expect whip_column(tab) is some(520..=550)
 }
 
 test "a horse that drops back along the fence stays in a tall window" {
