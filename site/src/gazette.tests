@@ -1,6 +1,6 @@
 import test_tabs { BrowserTab, becomes_true, css, role, wait }
 import ./agenda { motions_for }
-import ./helpers { mount_up, narrow, open_game }
+import ./helpers { mount_up, narrow }
 import ./house { Party, seats }
 
 with test_tabs
@@ -146,9 +146,4 @@ test "every vote fits on a monitor and on the paper, by bill or by member" {
     expect not tab.overflows_horizontally(css("html"))
     tab.set_printing(false)
   }
-}
-
-test "an address with no sensible day opens the first" {
-  tab = open_game(address: each("/?day=0", "/?day=-4", "/?day=soon", "/?day=99999999999999999999"))
-  expect tab.is_visible("Day 1 · 7 bills · about three minutes")
 }

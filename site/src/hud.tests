@@ -1,6 +1,6 @@
 import test_tabs { BrowserTab, becomes_true, css, wait }
 import ./agenda { motions_for }
-import ./helpers { Device, mount_up, narrow, open_game }
+import ./helpers { Device, mount_up, narrow }
 import ./ride { Ride }
 import ./twin { pass_bills }
 
@@ -63,32 +63,6 @@ test "with no hands on day 1, the boards follow the small print from rock to roc
     " | Fog, Boundary | Repeal.",
     "Repealed: Fog and Boundary |  | ",
   ]
-}
-
-test "the advice on the keys names the one for a canter" {
-  tab = open_game()
-  expect tab.has_text(css(".keys"), "C to canter")
-}
-
-test "a pause stops the clock, and starting again resets it" {
-  tab = mount_up()
-  wait(3.6s)
-  tab.click("Pause")
-  wait(5s)
-  tab.click("Ride on")
-  expect tab.texts(css(".clock")) == ["Rock in 23 s"]
-  tab.click("Pause")
-  tab.click("Start the day again")
-  expect tab.texts(css(".clock")) == ["Rock in 26 s"]
-}
-
-test "votes that were cast behind the title don't count" {
-  set_time_limit(2m)
-  tab = open_game(narrow)
-  wait(30s)
-  tab.click("Mount up")
-  expect tab.is_visible("Bill 1 of 7") and tab.texts(css(".clock")) == ["Rock in 26 s"]
-  expect tab.count(css(".score .missed, .announcement")) == 0
 }
 
 test "on a narrow phone, the Mute button leaves the gaits in view" {

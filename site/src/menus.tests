@@ -56,6 +56,11 @@ test "on a phone that's held upright, the title card has the advice on friends a
   expect page.tab.is_visible("Arrows show opinions.")
 }
 
+test "the advice on the keys names the one for a canter" {
+  tab = open_game()
+  expect tab.has_text(css(".keys"), "C to canter")
+}
+
 const advice: List<Text> = List.filled_by(4, index => ".advice li:nth-child({index + 1})")
 const pause_buttons: List<Text> = List.filled_by(3, index => "button:nth-child({index + 1})")
 
@@ -121,6 +126,17 @@ test "so they are in windows of other sizes" {
   set_time_limit(3m)
   var rng = random.new(each(1..=12))
   visit(rng.between(320, 900), rng.between(320, 900)).expect_whole_menus()
+}
+
+test "in the pause, Ride on has the focus, and Tab goes on to the other two buttons in turn" {
+  tab = mount_up()
+  tab.press("escape")
+  buttons: List<Text> = ["Ride on", "Ride this bill again", "Start the day again"]
+  expect tab.texts(css("{pause} button")) == buttons
+  for button in buttons {
+    expect tab.is_focused(button)
+    tab.press("tab")
+  }
 }
 
 test "the pause explains each piece in force, and starting the day again ends them all" {

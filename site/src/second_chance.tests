@@ -164,14 +164,3 @@ test "the seventh bill is ridden again under the same six pieces, and with the s
   while not twin.is_over() { follow_frame(edit twin) }
   expect json.try_decode<Record>(tab.stored(:local, "gazette") else "") == record_of(twin)
 }
-
-test "Ride on has the focus, and Tab goes on to the other two buttons in turn" {
-  tab = mount_up()
-  tab.press("escape")
-  buttons: List<Text> = ["Ride on", again, "Start the day again"]
-  expect tab.texts(css(".recess button")) == buttons
-  for button in buttons {
-    expect tab.is_focused(button)
-    tab.press("tab")
-  }
-}
