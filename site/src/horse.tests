@@ -16,7 +16,7 @@ test "the hoofprints of each faster gait make a wider circle" {
   expect Gait.all.map(gait => measured_radius(gait).round_to(1)) == [2.0, 4.5, 8.0, 16.0]
 }
 
-test "in Mud, each of those circles is half as wide again" {
+test "in Mud, each gait's circle of hoofprints is half as wide again" {
   radii = Gait.all.map(gait => measured_radius(gait, is_in_mud: true).round_to(2))
   expect radii == [3.0, 6.75, 12.0, 24.0]
 }

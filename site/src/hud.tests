@@ -113,7 +113,7 @@ test "in any window, the orders, the result, the gaits and the buttons keep clea
   expect_clear_in_every_window(tab)
 }
 
-test "so they do with six pieces in force, and all six are named" {
+test "with six pieces in force, all six are named, and the ride's parts keep clear of each other" {
   set_time_limit(5m)
   tab = mount_up(narrow, day: 12)
   var twin = Ride(12)

@@ -116,13 +116,13 @@ test "on phones, and either side of each change in the layout, both menus open w
   visit(width, height, has_touch: width == 667 or width == 390).expect_whole_menus()
 }
 
-test "so they are in the smallest window, on the day with the longest number" {
+test "both menus are whole in the smallest window, on the day with the longest number" {
   set_time_limit(2m)
   visit(320, 320, day: Int.max_value()).expect_whole_menus()
 }
 
 // Each window takes seconds, so only a few are drawn. One that's any larger has room to spare.
-test "so they are in windows of other sizes" {
+test "both menus are whole in windows of random sizes" {
   set_time_limit(3m)
   var rng = random.new(each(1..=12))
   visit(rng.between(320, 900), rng.between(320, 900)).expect_whole_menus()

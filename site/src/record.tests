@@ -115,7 +115,7 @@ test "a record that's damaged at any rock can't be read" {
   }
 }
 
-test "nor can one that's cut short, lacks a part, or names a seat that isn't in the House" {
+test "a record can't be read if it's cut short, lacks a part, or names a seat outside the House" {
   text = saved_day(1)
   for size in 0..text.size {
     expect json.try_decode<Record>(text.first_bytes(size)) is none

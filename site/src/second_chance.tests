@@ -99,7 +99,7 @@ test "a result that's showing goes and doesn't come back, but the next one shows
   expect tab.texts(css(".announcement .caption")) == ["Rooster Hours Bill"]
 }
 
-test "once it's been used the button is disabled, until the day is started again" {
+test "once the second chance is used its button is disabled, until the day is started again" {
   set_time_limit(2m)
   tab = mount_up(narrow)
   wait(32s)
@@ -126,7 +126,7 @@ test "a second chance that wasn't used isn't carried over to the next ride" {
   expect pause_for_refusal(tab) == used
 }
 
-test "it's refused, and isn't spent, while votes are being cast and while the last result shows" {
+test "the second chance is refused, and isn't spent, during a vote and while the last result shows" {
   set_time_limit(3m)
   tab = mount_up(narrow)
   wait(24s)

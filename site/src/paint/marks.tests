@@ -55,7 +55,7 @@ test "at a gallop in the open, each arm ends 5.2 meters ahead and 1.9 to the sid
   expect (tip.x.round_to(1), tip.y.round_to(1)) == (1.9 * direction, 105.2)
 }
 
-test "in Mud, they end 7.7 meters ahead and 2.8 to the side" {
+test "in Mud, each arm of the guide ends 7.7 meters ahead and 2.8 to the side" {
   direction = each(-1.0, 1.0)
   tip = tip_of(
     tightest_turn(Horse { place: Vector { y: 100.0 }, is_in_mud: true }, direction, Course {})
