@@ -1,6 +1,6 @@
 import test_tabs { BrowserTab, becomes_true, css, wait }
 import ./agenda { motions_for }
-import ./helpers { Device, mount_up, narrow }
+import ./helpers { mount_up, narrow }
 import ./ride { Ride }
 import ./twin { pass_bills }
 
@@ -65,20 +65,26 @@ test "with no hands on day 1, the boards follow the small print from rock to roc
   ]
 }
 
-test "on a narrow phone, the Mute button leaves the gaits in view" {
-  tab = mount_up(Device { width: 320, height: 568 })
-  expect not tab.bounding_box("Mute").overlaps(tab.bounding_box(css(".gaits")))
-}
+const phones_and_monitor: List<(Int, Int)> = [
+  (320, 320), (320, 568), (344, 880), (480, 320), (568, 320), (667, 320), (844, 390), (1920, 1080),
+]
 
-// Narrow phones, either side of each change in the layout, and a monitor.
-const windows = [
-  (320, 568), (344, 880), (360, 640), (480, 320), (568, 320), (600, 800), (601, 800), (844, 390),
-  (320, 320), (559, 320), (560, 320), (620, 800), (621, 800), (667, 320), (960, 700), (961, 700),
-  (1150, 700), (1151, 700), (1920, 1080),
+// Each pair lies either side of a change in hud.css's layout.
+const either_side: List<(Int, Int)> = [
+  (1150, 700), (1151, 700),  // The result gets a place between the boards.
+  (960, 700), (961, 700),    // What's in force gets its full size.
+  (600, 800), (601, 800),    // The boards get their full size, by the width...
+  (601, 520), (601, 521),    // ...and by the height.
+  (600, 600), (600, 599),    // The boards are no longer stacked, by the shape...
+  (430, 320), (431, 320),    // ...and by the width.
+  (320, 400), (320, 401),    // Stacked boards are no longer shrunk.
+  (559, 320), (560, 320),    // What's in force fits beside small gaits...
+  (620, 800), (621, 800),    // ...and beside those of full size.
+  (359, 640), (360, 640),    // The gaits are no longer squeezed.
 ]
 
 fn expect_clear_in_every_window(tab: BrowserTab) {
-  for (width, height) in windows {
+  for (width, height) in phones_and_monitor + either_side {
     tab.resize(width, height)
 
     // In a narrow window the result covers the count on purpose.

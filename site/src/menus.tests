@@ -89,31 +89,48 @@ fn Visit.out_of_reach(self, menu: Str, parts: List<Text>) -> List<Text> {
   unseen
 }
 
+fn Visit.is_pause_clear_of_its_button(self) -> Bool {
+  not @tab.bounding_box(css(pause)).overlaps(@tab.bounding_box(css(".tools > :last-child")))
+}
+
 fn Visit.expect_whole_menus(self) {
   expect @has_in_sight(title_card, "h1") and @has_in_sight(title_card, "button.primary")
   others: List<Text> = ["button:not(.primary)", ".keys"]
   expect @out_of_reach(title_card, advice + others + [".premise", ".small-print", ".caption"]) == []
   @pause()
   expect @has_in_sight(pause, "h2") and @has_in_sight(pause, "button.primary")
+  expect @is_pause_clear_of_its_button()
   expect @out_of_reach(pause, advice + pause_buttons + [".keys"]) == []
 }
 
-test "on phones, and either side of each change in the layout, both menus open well and are whole" {
+test "on phones, a laptop and the longest windows, both menus open well and are whole" {
   set_time_limit(3m)
   (width, height) = each(
     (667, 320),
     (320, 568),
     (390, 800),
-    (320, 320),
     (320, 321),
-    (520, 520),
-    (521, 521),
     (320, 521),
+    (1280, 800),
     (2560, 320),
     (320, 2560),
-    (1280, 800),
   )
   visit(width, height, has_touch: width == 667 or width == 390).expect_whole_menus()
+}
+
+// Each pair lies either side of a change in menus.css's layout.
+const either_side: List<(Int, Int)> = [
+  (628, 320), (629, 320),    // The pause gets room to open beside Pause's place.
+  (1280, 840), (1280, 841),  // The heading takes three lines.
+  (320, 320), (321, 320),    // The window is no longer upright.
+  (520, 520), (521, 521),    // The menus are no longer packed into a low window.
+  (359, 640), (360, 640),    // Nor are they squeezed into a narrow one.
+]
+
+test "either side of each change in the layout, both menus open well and are whole" {
+  set_time_limit(3m)
+  (width, height) = each(either_side)
+  visit(width, height).expect_whole_menus()
 }
 
 test "both menus are whole in the smallest window, on the day with the longest number" {
@@ -184,8 +201,7 @@ test "with six pieces in force, a phone has the pause's heading and buttons in s
     for (width, height) in [(320, 568), (667, 320), (320, 320)] {
       tab.resize(width, height)
       page = Visit { tab, width, height }
-      expect not tab.bounding_box(css(pause))
-        .overlaps(tab.bounding_box(css(".tools > :last-child")))
+      expect page.is_pause_clear_of_its_button()
       for (distance, shown, hidden) in [(-2000, "h3", ".keys"), (2000, ".keys", "h3")] {
         tab.scroll_by(css("{pause} .briefing"), 0, F64(distance))
         expect fixed.filter(part => not page.has_in_sight(pause, part)) == []
