@@ -1,7 +1,9 @@
+import json
 import test_tabs { BrowserTab, becomes_true, css, role, wait }
 import ./agenda { motions_for }
-import ./helpers { mount_up, narrow }
+import ./helpers { Foregone, hang_back, mount_up, narrow, open_game, ride_opening_with }
 import ./house { Party, seats }
+import ./record { record_of }
 
 with test_tabs
 
@@ -108,6 +110,31 @@ test "when the Whip meddles, the record matches what was announced on the trail"
   expect_same_by_member(tab)
   tab.click("Ride this day again")
   expect tab.is_visible("{motions_for(1)[0].bill.title} Bill")
+}
+
+test "when the whole House votes against every bill, the Gazette says that nothing passed" {
+  var ride = ride_opening_with(motions_for(1)
+    .map(motion => Foregone { small_print: motion.small_print, passes: false }))
+  hang_back(edit ride, 7)
+  tab = open_game(kept: json.encode(record_of(ride)))
+  tab.click("Read the last Gazette (day 1)")
+  expect tab.texts(css(".verdict")) == List.filled(7, "Failed 0–24")
+  expect tab.count(css(".laws li")) == 0
+  expect tab.is_visible("Nothing passed today. The country is said to be relieved.")
+  expect tab.texts(css(".masthead dd")) == ["3 of 7", "Junior Whip", "0"]
+}
+
+test "with no hands on day 12, three Acts pass, and their small print is in force at the end" {
+  set_time_limit(3m)
+  tab = mount_up(narrow, day: 12)
+  wait(190s)
+  expect tab.texts(css(".aye h4")) == [12, 8, 16, 16, 20, 12, 8].map(ayes => "Aye: {ayes}")
+  expect tab.texts(css(".laws .caption"))
+    == ["Nap Protection Act", "Staircase Honesty Act", "Cheese Peerage Act"]
+  expect tab.count(css(".voters mark")) == 0
+  for rock in [6, 7] {
+    expect printed(tab, rock, ".in-force") == ["In force at this rock: Sulks, Free Vote and Mud"]
+  }
 }
 
 // An A4 sheet has about this many pixels between its margins.

@@ -92,6 +92,20 @@ test "the horse follows the pointer only while it's pressed" {
   expect is_whip_led_right(tab)
 }
 
+test "a press of the mouse outranks a key that's held, and the key counts again on its release" {
+  tab = mount_up()
+  tab.key_down("down")
+  wait(1s)
+  expect gait_shown(tab) == "Trot"
+  tab.point_at(css("canvas"), 480, 200)
+  tab.pointer_down()
+  wait(1s)
+  expect gait_shown(tab) == "Charge"
+  tab.pointer_up()
+  wait(1s)
+  expect gait_shown(tab) == "Trot"
+}
+
 test "a finger leads the horse from below, so as not to hide it" {
   tab = mount_up(tablet)
   tab.finger_down(css("canvas"), 480, 505)
