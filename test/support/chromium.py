@@ -1,5 +1,6 @@
 """Plays the built site in Chromium, for what Stet's test tabs can't do: they have just one font
-size, and their zoom ends when the fingers lift."""
+size, their zoom ends when the fingers lift, they hold only the mouse's left button, and they read
+colors only from a canvas."""
 import contextlib
 import functools
 import http.server
@@ -118,6 +119,13 @@ class Tab:
     def texts(self, selector):
         return self.evaluate(f"[...document.querySelectorAll(`{selector}`)].map(it => it.textContent)")
 
+    def colors(self, selector):
+        """The color of an element's text, and of its own background."""
+        return self.evaluate(f"""{{
+          const style = getComputedStyle(document.querySelector(`{selector}`));
+          [style.color, style.backgroundColor]
+        }}""")
+
     def zoom(self):
         return self.evaluate("visualViewport.scale")
 
@@ -150,6 +158,11 @@ class Tab:
         self.evaluate(f"document.querySelector(`{selector}`).focus()")
         self.send("Input.dispatchKeyEvent", type="keyDown", key="Enter", code="Enter", text="\r")
         self.send("Input.dispatchKeyEvent", type="keyUp", key="Enter", code="Enter")
+        self.settle()
+
+    def hold_mouse(self, button, place):
+        x, y = place
+        self.send("Input.dispatchMouseEvent", type="mousePressed", button=button, x=x, y=y, clickCount=1)
         self.settle()
 
     def touch(self, kind, *places):
