@@ -19,7 +19,7 @@ class Mouse(unittest.TestCase):
                 self.assertEqual(tab.texts(".gaits [aria-current=true]"), [gait])
 
                 # A pause would leave the horse at a gallop too.
-                self.assertEqual(tab.texts(".recess"), [])
+                self.assertEqual(tab.texts(".pause-dialog"), [])
 
 
 unittest.main()

@@ -10,7 +10,7 @@ from support.chromium import open_game
 PAUSE = "[aria-label=Pause]"
 
 # These are "Ride this bill again" and "Start the day again". Each would put the clock back.
-COSTLY_BUTTONS = [".recess button:nth-child(2)", ".recess button:nth-child(3)"]
+COSTLY_BUTTONS = [".pause-dialog button:nth-child(2)", ".pause-dialog button:nth-child(3)"]
 
 
 def set_small_print_height(tab, pixels):
@@ -41,7 +41,7 @@ class Pause(unittest.TestCase):
             # The second tap is on the part of Pause's place that's nearest to the button.
             x, y = tab.middle_of(button)
             tab.tap((min(max(x, left), right - 1), min(max(y, top), bottom - 1)))
-            self.assertEqual(tab.texts(".clock, .recess"), clock, button)
+            self.assertEqual(tab.texts(".clock, .pause-dialog"), clock, button)
 
     def test_a_second_tap_never_costs_the_ride_or_the_second_chance(self):
         rng = random.Random(1)

@@ -15,9 +15,9 @@ MIDDLE = (195, 380)
 # Every button that leads into a ride, after the menu that it's in.
 WAYS_IN = [
     ("title", ".title-card .primary"),
-    ("pause", ".recess button:nth-child(1)"),
-    ("pause", ".recess button:nth-child(2)"),
-    ("pause", ".recess button:nth-child(3)"),
+    ("pause", ".pause-dialog button:nth-child(1)"),
+    ("pause", ".pause-dialog button:nth-child(2)"),
+    ("pause", ".pause-dialog button:nth-child(3)"),
     ("gazette", ".masthead button:nth-child(1)"),
     ("gazette", ".masthead button:nth-child(2)"),
 ]
@@ -41,7 +41,7 @@ def open_menu(tab, menu):
 
 class Zoom(unittest.TestCase):
     def expect_whole_ride(self, tab):
-        self.assertEqual(tab.texts(".recess"), [])
+        self.assertEqual(tab.texts(".pause-dialog"), [])
         self.assertEqual(tab.zoom(), 1)
         for part in [".figures span", ".clock", ".gaits", ".tools button"]:
             self.assertTrue(tab.is_in_sight(part), part)

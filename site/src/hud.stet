@@ -90,7 +90,7 @@ view Announcement(entry: Entry) {
       {entry.verdict()}
     </h2>
     <p class="law">{entry.consequence()}</p>
-    if entry.change_of_terms() is some(change) { <p class="change">{change}</p> }
+    if entry.change_in_force() is some(change) { <p class="change">{change}</p> }
     <p class="outcome" class.met={entry.is_order_met}>
       if entry.is_order_met { "✓ Orders carried out" } else { "× Orders missed" }
     </p>

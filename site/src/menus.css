@@ -1,8 +1,8 @@
-.title-card, .recess { display: flex; flex-direction: column }
-.title-card > *, .recess > * { flex: none }
+.title-card, .pause-dialog { display: flex; flex-direction: column }
+.title-card > *, .pause-dialog > * { flex: none }
 
 /* A shadow shows at an edge that has more beyond it. Paper that scrolls with the text covers it. */
-.title-card > .briefing, .recess > .briefing {
+.title-card > .briefing, .pause-dialog > .briefing {
   flex: 0 1 auto;
   display: grid;
   gap: inherit;
@@ -32,7 +32,7 @@ h1 small { display: block; font-size: 1.2rem; font-style: italic; font-weight: n
 .title-card .caption { text-align: center }
 .title-card button { white-space: normal }
 .title-card .primary { min-height: 48px; font-size: 1.25rem; font-weight: bold }
-.premise, .small-print, .terms, .advice, .keys { line-height: 1.3 }
+.premise, .small-print, .in-force-explained, .advice, .keys { line-height: 1.3 }
 
 .advice {
   display: grid;
@@ -44,29 +44,29 @@ h1 small { display: block; font-size: 1.2rem; font-style: italic; font-weight: n
   list-style: none;
 }
 
-.terms ul { padding: 0; font-size: 0.98rem; list-style: none }
-.terms li { margin: 4px 0 0 }
+.in-force-explained ul { padding: 0; font-size: 0.98rem; list-style: none }
+.in-force-explained li { margin: 4px 0 0 }
 .advice li { margin: 0 }
 .keys { font-size: 0.95rem }
 kbd { margin-right: 2px; border-color: var(--faded-ink); background: white; color: var(--ink) }
 .with-keyboard { display: block; margin-bottom: 4px }
 /* This is wide enough for the three buttons to share a line. */
-.recess { gap: 14px; width: 30rem }
-.recess > * { margin: 0 }
-.recess .row { --gap: 6px }
-.recess button { flex: auto }
+.pause-dialog { gap: 14px; width: 30rem }
+.pause-dialog > * { margin: 0 }
+.pause-dialog .row { --gap: 6px }
+.pause-dialog button { flex: auto }
 .refusal { color: var(--faded-ink); font-size: 0.85rem; line-height: 1.2; text-align: center }
 
 /* A second tap on Pause mustn't reach a button here. Pause's place is within 58 pixels of the
    window's corner, and a browser moves a tap up to 16 more to meet a button. So if there isn't that
    much room at its side, the pause stays above it. */
 @media (max-width: calc(30em + 2 * 74px)) {
-  .recess { bottom: 74px; max-height: calc(100% - 74px - 6px) }
-  .recess > .briefing { min-height: 48px }
+  .pause-dialog { bottom: 74px; max-height: calc(100% - 74px - 6px) }
+  .pause-dialog > .briefing { min-height: 48px }
 }
 
 /* Otherwise the browser would move a zoomed view to this button, and another under the finger. */
-:global(.is-zoomed) .recess .primary { scroll-margin: 100vmax }
+:global(.is-zoomed) .pause-dialog .primary { scroll-margin: 100vmax }
 
 @media (hover: none) and (pointer: coarse) {
   .with-keyboard { display: none }
@@ -84,12 +84,12 @@ kbd { margin-right: 2px; border-color: var(--faded-ink); background: white; colo
   .title-card { top: 8px; left: 50%; translate: -50%; gap: 7px; padding: 12px 14px 8px }
   h1 { font-size: 2rem }
   h1 small { display: inline }
-  .premise, .small-print, .terms ul, .advice, .keys { font-size: 0.92rem }
+  .premise, .small-print, .in-force-explained ul, .advice, .keys { font-size: 0.92rem }
 }
 
 @media (max-height: 520px) {
   .title-card { top: 50%; left: 50%; translate: -50% -50%; width: min(46rem, 95vw); gap: 6px; padding: 10px 14px }
-  .recess { gap: 6px; padding: 8px 14px }
+  .pause-dialog { gap: 6px; padding: 8px 14px }
   h1 { font-size: 1.8rem }
   h1 small { display: inline }
   .advice { gap: 0; padding: 4px 0 }
@@ -98,5 +98,5 @@ kbd { margin-right: 2px; border-color: var(--faded-ink); background: white; colo
 /* The card's last line and the pause's buttons would wrap, and take room from the advice. */
 @media (max-width: 359px) {
   .title-card .caption { letter-spacing: 0 }
-  .recess { max-width: calc(100% - 6px); padding-inline: 14px }
+  .pause-dialog { max-width: calc(100% - 6px); padding-inline: 14px }
 }

@@ -38,14 +38,14 @@ pub view PauseDialog() {
 
   // The Escape that opened the dialog may still be down, and its repeats would close it again.
   <dialog.Dialog
-    class="recess paper"
+    class="pause-dialog paper"
     aria-label="Paused"
     on.close={game.resume()}
     on.keydown.escape={if event.repeat { event.prevent_default() }}
   >
     <h2>"The House is grazing"</h2>
     <Briefing>
-      if not game.ride.in_force().is_empty() { <Terms/> }
+      if not game.ride.in_force().is_empty() { <InForceExplained/> }
       <Advice/>
     </Briefing>
     <div class="row">
@@ -68,8 +68,8 @@ view Briefing(children: view()) {
   <section class="briefing" aria-label="How to play" tabindex="0">children()</section>
 }
 
-view Terms() {
-  <div class="terms">
+view InForceExplained() {
+  <div class="in-force-explained">
     <h3 class="caption">"Small print in force"</h3>
     <ul>
       for piece in game.ride.in_force() key piece.name {

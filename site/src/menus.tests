@@ -7,7 +7,7 @@ import ./twin { pass_bills }
 with test_tabs
 
 const title_card = ".title-card"
-const pause = ".recess"
+const pause = ".pause-dialog"
 
 // A page in a window of this size.
 data Visit { tab: BrowserTab, width: Int, height: Int }
@@ -163,7 +163,7 @@ test "the pause explains each piece in force, and starting the day again ends th
   pass_bills(tab, edit twin, 2)
   tab.click("Pause")
   wait(1s)
-  expect tab.texts(css(".terms li")) == [
+  expect tab.texts(css(".in-force-explained li")) == [
     "Long Whip. Members edge away from you within 8 meters, in place of 6.",
     "Fog. A member's arrows show only within your pale circle.",
   ]
@@ -173,14 +173,14 @@ test "the pause explains each piece in force, and starting the day again ends th
     tab.scroll_by(css("{pause} .briefing"), 0, -1000)
     page = Visit { tab, width, height }
     expect page.has_in_sight(pause, "h2") and page.has_in_sight(pause, "button.primary")
-    terms: List<Text> = [".terms li:first-child", ".terms li:last-child"]
-    expect page.out_of_reach(pause, terms + advice) == []
+    pieces: List<Text> = [".in-force-explained li:first-child", ".in-force-explained li:last-child"]
+    expect page.out_of_reach(pause, pieces + advice) == []
   }
 
   expect tab.count(css(".in-force")) == 1
   tab.click("Start the day again")
   tab.click("Pause")
-  expect tab.count(css(".in-force, .terms")) == 0
+  expect tab.count(css(".in-force, .in-force-explained")) == 0
 }
 
 test "with six pieces in force, a phone has the pause's heading and buttons in sight as it scrolls" {
@@ -197,7 +197,7 @@ test "with six pieces in force, a phone has the pause's heading and buttons in s
 
     tab.click("Pause")
     wait(1s)
-    expect tab.count(css(".terms li")) == 6
+    expect tab.count(css(".in-force-explained li")) == 6
     for (width, height) in [(320, 568), (667, 320), (320, 320)] {
       tab.resize(width, height)
       page = Visit { tab, width, height }

@@ -31,9 +31,9 @@ pub type Record { pub readonly day: Int, pub readonly entries: List<Entry> }
   where day >= 1 and has_distinct_bills(entries)
   claim @entries.size == rock_count
   claim every entry in @entries { is_consistent(entry) }
-  // Only an older Gazette does without its terms, and then it has no small print at all.
+  // Only an older Gazette doesn't say what was in force, and then it has no small print at all.
   claim (every entry in @entries { entry.small_print is none and entry.in_force is none })
-    or every index, entry in @entries { has_due_terms(entry, @entries[..index]) }
+    or every index, entry in @entries { has_due_pieces_in_force(entry, @entries[..index]) }
 
 pub Record is Json
 
@@ -51,7 +51,7 @@ fn is_consistent(entry: Entry) -> Bool {
 }
 
 // Nothing is in force at the first rock, and what is at each other follows from the bill before it.
-fn has_due_terms(entry: Entry, earlier: [Entry]) -> Bool {
+fn has_due_pieces_in_force(entry: Entry, earlier: [Entry]) -> Bool {
   in_force = entry.in_force else return false
   last = earlier.last() else return in_force.is_empty()
   before = last.in_force else return false
@@ -69,7 +69,7 @@ pub fn record_of(ride: Ride) -> Record? {
   claim if result is some(record) {
     record.day == ride.day and record.entries.size == 7 and every index, entry in record.entries {
       matches(entry, ride.divisions[index])
-        and reports(entry, ride.motions[index], ride.terms[index])
+        and reports(entry, ride.motions[index], ride.in_force_at[index])
     }
   }
 
@@ -81,7 +81,9 @@ pub fn record_of(ride: Ride) -> Record? {
 pub fn entries_of(ride: Ride) -> List<Entry> {
   claim result.size == ride.decided
   claim every index, entry in result { matches(entry, ride.divisions[index]) }
-  claim every index, entry in result { reports(entry, ride.motions[index], ride.terms[index]) }
+  claim every index, entry in result {
+    reports(entry, ride.motions[index], ride.in_force_at[index])
+  }
 
   claim every entry in result { is_consistent(entry) }
 
@@ -95,7 +97,7 @@ pub fn entries_of(ride: Ride) -> List<Entry> {
 
   List.filled_by(
     ride.decided,
-    index => entry_for(ride.motions[index], ride.divisions[index], ride.terms[index]),
+    index => entry_for(ride.motions[index], ride.divisions[index], ride.in_force_at[index]),
   )
 }
 
@@ -108,8 +110,8 @@ spec fn matches(entry: Entry, division: Division) -> Bool {
     }
 }
 
-// An entry has its own rock's bill, small print, terms and order. What it says of the order and of
-// who was turned can be checked against the names that it lists.
+// An entry has its own rock's bill, small print and order, and what was in force there. What it
+// says of the order and of who was turned can be checked against the names that it lists.
 spec fn reports(entry: Entry, motion: Motion, in_force: [Piece]) -> Bool {
   entry.bill == motion.bill
     and entry.small_print == motion.small_print
@@ -184,7 +186,7 @@ pub fn Entry.consequence(self) -> Str {
 }
 
 // What the bill did to the small print, if it had any and passed.
-pub fn Entry.change_of_terms(self) -> Text? {
+pub fn Entry.change_in_force(self) -> Text? {
   if not @is_passed { return none }
   (piece, before) = (try @small_print, try @in_force)
   if piece != :repeal { return "{piece.title} is now in force" }

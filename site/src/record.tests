@@ -50,7 +50,7 @@ test "a Repeal that passes with nothing in force says so, and one that fails say
   passes = each(true, false)
   var ride = ride_opening_with([Foregone { small_print: :repeal, passes }])
   hang_back(edit ride, 1)
-  expect (entries_of(ride)[0].change_of_terms() else "")
+  expect (entries_of(ride)[0].change_in_force() else "")
     == (if passes { "There was nothing to repeal" } else { "" })
 }
 

@@ -21,10 +21,10 @@ data Reading { riders: List<Rider>, horse: Horse, house_y: F64 = 0.0 }
 
 pub type SecondChance = available | used | votes_cast
 
-// There's a motion and a division for each rock. The first `decided` of them are over. `terms` has
-// the small print that was in force at each of those, and then what's in force now. `reading` is
-// that of the bill before the House, and `ridden_again` the index of the bill that the second
-// chance was used on.
+// There's a motion and a division for each rock. The first `decided` of them are over.
+// `in_force_at` has the small print that was in force at each of those, and then what's in force
+// now. `reading` is that of the bill before the House, and `ridden_again` the index of the bill
+// that the second chance was used on.
 pub type Ride {
   pub readonly day: Int,
   pub readonly motions: List<Motion>,
@@ -32,7 +32,7 @@ pub type Ride {
   pub readonly riders: List<Rider>,
   pub readonly horse: Horse,
   pub readonly decided: Int = 0,
-  pub readonly terms: List<List<Piece>> = [[]],
+  pub readonly in_force_at: List<List<Piece>> = [[]],
   pub readonly course: Course = Course {},
   pub readonly house_y: F64 = 0.0,
   pub readonly seconds_on_bill: F64 = 0.0,
@@ -46,20 +46,21 @@ pub type Ride {
     every vote in @divisions[index].votes { vote is not none }
   }
   // A ride starts with no small print, and only the decision of a bill changes that.
-  claim @terms.size == @decided + 1 and @terms[0].is_empty()
+  claim @in_force_at.size == @decided + 1 and @in_force_at[0].is_empty()
   claim every index in 0..@decided {
     follows(
-      @terms[index],
-      @terms[index + 1],
+      @in_force_at[index],
+      @in_force_at[index + 1],
       @motions[index].small_print,
       @divisions[index].tally.passes(),
     )
   }
-  // A rock that's been decided stands as its own terms put it, and the rest as those in force do.
+  // A decided rock stands by what was in force at it, and the rest by what's in force now.
   claim every index in 0..rock_count {
-    @course.lines[index] == (if @terms[min(index, @decided)].has(:boundary) { 3.0 } else { 0.0 })
+    @course.lines[index]
+      == (if @in_force_at[min(index, @decided)].has(:boundary) { 3.0 } else { 0.0 })
   }
-  claim @horse.is_in_mud == @terms[@decided].has(:mud)
+  claim @horse.is_in_mud == @in_force_at[@decided].has(:mud)
   // Each vote is taken where the trail forks.
   claim every index, division in @divisions { identical(division.rock, rock_at(index)) }
   // Each member rides in their own name, and holds their own opinion of the bill that's been read.
@@ -68,7 +69,7 @@ pub type Ride {
       and rider.stance.opinion
         == @motions[min(@decided, rock_count - 1)].stance_of(
           seat,
-          @terms[min(@decided, rock_count - 1)],
+          @in_force_at[min(@decided, rock_count - 1)],
         ).opinion
   }
   claim every index in 0..rock_count {
@@ -266,7 +267,7 @@ pub fn Ride.advance(edit self, seconds: Step, reins: Reins) {
   }
 
   is_due = @decided < rock_count and @divisions[@decided].is_complete()
-  in_force = @terms[@decided]
+  in_force = @in_force_at[@decided]
   @house_y += house_pace * seconds
   @seconds_on_bill += seconds
   @horse.advance(seconds, reins, @house_y, @course)
@@ -370,11 +371,11 @@ fn Ride.decide(edit self) {
   }
 
   is_passed = @divisions[@decided].tally.passes()
-  @terms.push(in_force_after(@in_force(), @motions[@decided].small_print, is_passed))
+  @in_force_at.push(in_force_after(@in_force(), @motions[@decided].small_print, is_passed))
   @decided += 1
   @seconds_on_bill = 0.0
-  @horse.is_in_mud = @terms[@decided].has(:mud)
-  @course.move_rocks(@decided, line_under(@terms[@decided]))
+  @horse.is_in_mud = @in_force_at[@decided].has(:mud)
+  @course.move_rocks(@decided, line_under(@in_force_at[@decided]))
 
   // Nobody is near a rock that has just moved, so everyone still fits their place.
   prove every index in 0..rock_count {
@@ -386,7 +387,7 @@ fn Ride.decide(edit self) {
   }
 
   if @motions.get(@decided) is some(next) {
-    @riders = having_heard(@riders, next, @terms[@decided])
+    @riders = having_heard(@riders, next, @in_force_at[@decided])
   }
 
   @reading = Reading { riders: @riders, horse: @horse, house_y: @house_y }
@@ -418,7 +419,7 @@ pub fn Ride.ride_again(edit self) {
 
   // No bill is reopened, no vote is lost, and no small print comes or goes.
   claim @decided == old @decided and identical(@divisions, old @divisions)
-  claim identical(@terms, old @terms) and identical(@course, old @course)
+  claim identical(@in_force_at, old @in_force_at) and identical(@course, old @course)
 
   if @second_chance() != :available { return }
   @riders = @reading.riders
@@ -440,13 +441,13 @@ pub fn Ride.is_over(self) -> Bool {
   @decided == rock_count
 }
 
-pub fn Ride.in_force(self) -> [Piece] { @terms[@decided] }
+pub fn Ride.in_force(self) -> [Piece] { @in_force_at[@decided] }
 
 // A piece governs a rock just when an earlier bill has passed with it, and no Repeal has since. The
 // rock after the last one that's been decided stands for the ride as it is now.
 pub proof fn governs_just_when_passed(ride: Ride, rock: Int, piece: Piece) {
   require 0 <= rock <= ride.decided
-  claim ride.terms[rock].has(piece)
+  claim ride.in_force_at[rock].has(piece)
     == (piece != :repeal and any bill in 0..rock {
       ride.has_passed(bill, piece)
         and every later in bill + 1..rock { not ride.has_passed(later, :repeal) }
@@ -455,9 +456,9 @@ pub proof fn governs_just_when_passed(ride: Ride, rock: Int, piece: Piece) {
   if rock > 0 {
     governs_just_when_passed(ride, rock - 1, piece)
     prove ride.divisions[rock - 1].tally.passes() == (ride.divisions[rock - 1].tally.ayes >= 13)
-    prove ride.terms[rock].has(piece)
+    prove ride.in_force_at[rock].has(piece)
       == (not ride.has_passed(rock - 1, :repeal)
-        and (ride.terms[rock - 1].has(piece) or ride.has_passed(rock - 1, piece)))
+        and (ride.in_force_at[rock - 1].has(piece) or ride.has_passed(rock - 1, piece)))
   }
 }
 

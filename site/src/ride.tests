@@ -50,7 +50,8 @@ test "a House that's left alone votes as it thinks, but for rebels whose friends
   for index, motion in ride.motions {
     expect not motion.order.is_met(ride.divisions[index])
     for seat, vote in ride.divisions[index].votes {
-      is_rebel = ride.terms[index].has(:free_vote) and [motion.rebels.0, motion.rebels.1].has(seat)
+      is_rebel =
+        ride.in_force_at[index].has(:free_vote) and [motion.rebels.0, motion.rebels.1].has(seat)
       expect is_rebel or vote == some(motion.stances[seat].opinion.side)
     }
   }

@@ -35,14 +35,14 @@ test "at every step, what's in force is what has passed since the last Repeal" {
     }
   }
 
-  expect ride.terms == List.filled_by(8, rock => model_in_force(bills, rock))
+  expect ride.in_force_at == List.filled_by(8, rock => model_in_force(bills, rock))
 }
 
 test "with no hands on day 1, Fog and Boundary pass against the orders, and are repealed" {
   var ride = Ride(1)
   while not ride.is_over() { ride.advance(0.02, Reins {}) }
   expect ride.divisions[..4].map(division => division.tally.ayes) == [12, 16, 12, 16]
-  expect ride.terms == [[], [], [:fog], [:fog], [:fog, :boundary], [:fog, :boundary], [], []]
+  expect ride.in_force_at == [[], [], [:fog], [:fog], [:fog, :boundary], [:fog, :boundary], [], []]
   expect ride.course.lines == [0.0, 0.0, 0.0, 0.0, 3.0, 3.0, 0.0]
   expect ride.divisions[4..6].map(division => division.tally.passes()) == [false, true]
 }

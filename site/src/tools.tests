@@ -8,7 +8,7 @@ const paused = "The House is grazing"
 
 // This touches whatever is at that point of the window.
 fn tap_at(tab: BrowserTab, x: F64, y: F64) {
-  top_layer = css(if tab.is_visible(paused) { ".recess" } else { ".stage" })
+  top_layer = css(if tab.is_visible(paused) { ".pause-dialog" } else { ".stage" })
   box = tab.bounding_box(top_layer)
   tab.finger_down(top_layer, x - box.x, y - box.y)
   tab.finger_up()
