@@ -1,7 +1,6 @@
 // Which sounds are due, going by what has changed in a ride.
+import ./horse { meters_per_stride }
 import ./ride { Ride }
-
-const meters_between_hoofbeats = 4.6
 
 pub type Cue = hoofbeats | aye | no | grumble | countdown | fanfare | groan
 
@@ -17,7 +16,7 @@ pub type Noises {
 
 pub fn noises_of(ride: Ride) -> Noises {
   Noises {
-    strides: (ride.horse.place.y / meters_between_hoofbeats).to_int_clamped(),
+    strides: (ride.horse.place.y / meters_per_stride).to_int_clamped(),
     ayes: ride.divisions.sum(division => division.tally.ayes),
     noes: ride.divisions.sum(division => division.tally.noes),
     dug_in: ride.riders.count(rider => rider.temper is :dug_in(_)),

@@ -4,7 +4,7 @@ import storage
 import ./cues { cues_since, noises_of }
 import ./horse { Reins }
 import ./input
-import ./record { Entry, Record, entries_of, record_of }
+import ./record { Entry, Record, count_orders_met, entries_of, record_of }
 import ./ride { Ride }
 import ./sound
 
@@ -27,7 +27,7 @@ pub live has_failed_to_keep = @archive.has_failed
 pub live kept_record = @archive.value
 
 pub live entries = entries_of(@ride)
-pub live orders_met = @entries.count(entry => entry.is_order_met)
+pub live orders_met = count_orders_met(@entries)
 
 // The result at the last rock, while it's still news. It isn't when the next bill is ridden again.
 live has_news =

@@ -4,7 +4,7 @@ import widgets/tabs
 import ./division { Side }
 import ./game
 import ./house { Seat, name_of }
-import ./record { Entry, Record, rank_for }
+import ./record { Entry, Record, count_orders_met, rank_for }
 import ./roll_call { RollCall }
 import ./small_print { titles_of }
 
@@ -17,7 +17,7 @@ pub view Gazette(record: Record) {
 }
 
 view Masthead(record: Record) {
-  live orders_met = record.entries.count(entry => entry.is_order_met)
+  live orders_met = count_orders_met(record.entries)
 
   <header class="masthead">
     <p class="caption">"The official record · Day {record.day} · Price one carrot"</p>

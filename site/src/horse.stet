@@ -44,6 +44,9 @@ const steering_leeway = 2.5
 
 const seconds_per_gait = 0.22
 
+// Any horse's legs go round once in this distance, and the hoofbeats keep time with the Whip's.
+pub const meters_per_stride = 4.6
+
 // What the rider asks for. A heading is in radians, and is positive to the right.
 pub data Reins { heading: F64 = 0.0, gait: Gait = :gallop } where not heading.is_nan()
 

@@ -174,6 +174,8 @@ fn voters(division: Division, side: Side) -> List<Seat> {
   found
 }
 
+pub fn count_orders_met(entries: [Entry]) -> Int { entries.count(entry => entry.is_order_met) }
+
 // The Ayes always come first, as they do on the trail.
 pub fn Entry.verdict(self) -> Text {
   figures = "{@ayes.size}–{@noes.size}"

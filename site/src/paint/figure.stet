@@ -2,15 +2,13 @@
 import browser
 import math { tau }
 import ../camera { Camera, Spot }
-import ../horse { Horse }
+import ../horse { Horse, meters_per_stride }
 import ../house { party_of }
 import ../rider { Rider }
 import ../trail
 import ../vector { Vector }
 import ./costume { coat_of, paint_hat, paint_whip_hat }
 import ./pen { Pen, Point, disc, drawn_at, gold, ink, line, shadow }
-
-const meters_per_stride = 4.6
 
 data Breed { hide: Str, mane: Str }
 
