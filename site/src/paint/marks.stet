@@ -4,22 +4,18 @@ import browser
 import math { pi, tau }
 import ../agenda { Opinion }
 import ../camera { Camera, Spot }
-import ../controls { sharpest_heading }
 import ../division { Side }
-import ../horse { Horse }
+import ../guide { tightest_turn }
 import ../house { Seat, name_of, party_of }
 import ../ride { Ride }
 import ../rider { Rider, rival_reach, sight, whip_reach }
-import ../trail { Course, half_width, island_half_length, rock_count }
-import ../vector { Vector }
+import ../trail { island_half_length }
+import ../vector { Vector, rightward_of }
 import ./costume { coat_of }
 import ./pen { Pen, Point, color_of, disc, drawn_at, gold, ink, line, paper, polygon, write }
 
 // In meters above the ground, which is just over a hat.
 const badge_height = 2.9
-
-// Even on the guide's longest arm, this many pieces are each under 20 centimeters.
-const guide_pieces = 180
 
 const grumbles = ["Harrumph!", "Shan't!", "I say!", "Never!", "Cad!"]
 
@@ -58,31 +54,6 @@ fn paint_tightest_turn(pen: Pen, camera: Camera, ride: Ride, direction: F64) {
   line(pen, "rgb(120 80 0 / 0.6)", 3.5, path)
   pen.set_line_dash(List<Int>())
 }
-
-// This is the path that the horse would take if it turned as hard as its gait allows. It ends where
-// no control would turn it further, or where a fence or an island would push it aside.
-fn tightest_turn(horse: Horse, direction: F64, course: Course) -> List<Vector> {
-  // After the horse's own place, no point is beyond a fence, or across an island from the last.
-  claim every at in 1..result.size {
-    result[at].x.abs() < half_width and every index in 0..rock_count {
-      course.keeps_to_branch(result[at - 1].x, result[at].x, result[at].y, index)
-    }
-  }
-
-  radius = direction * horse.turning_radius()
-  center = horse.place + rightward_of(horse.heading) * radius
-  turn = direction * sharpest_heading - horse.heading
-  var path: List<Vector> = [horse.place]
-  for piece in 1..=guide_pieces {
-    place = center - rightward_of(horse.heading + turn * F64(piece) / F64(guide_pieces)) * radius
-    if course.move_across(path[piece - 1].x, place.x, place.y) != place.x { break }
-    path.push(place)
-  }
-
-  path
-}
-
-fn rightward_of(heading: F64) -> Vector { Vector { x: heading.cos(), y: -heading.sin() } }
 
 fn circle(camera: Camera, center: Vector, radius: F64) -> List<Point> {
   List.filled_by(41, step => pixel(camera, center + rightward_of(tau * F64(step) / 40.0) * radius))
