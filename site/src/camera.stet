@@ -3,6 +3,7 @@
 // The ground curves away like the top of a hill. In true perspective, a view that was low enough
 // to show the next rock would have the riders hiding one another.
 import ./horse { tether }
+import ./ride { Ride }
 import ./trail
 import ./vector { Vector }
 
@@ -25,6 +26,12 @@ pub data Camera { width: F64, height: F64, house_y: F64 }
 
 // A point on the screen. `scale` is how many pixels make a meter there.
 pub data Spot { x: F64, y: F64, scale: F64 }
+
+// The view of a ride on a canvas that fills the window. Both the drawing and the pointer go by it.
+pub fn camera_on(ride: Ride) -> Camera {
+  (width, height) = Window.size()
+  Camera { width: F64(max(width, 1)), height: F64(max(height, 1)), house_y: ride.house_y }
+}
 
 // `up` is a height above the ground.
 pub fn Camera.spot(self, place: Vector, up: F64 = 0.0) -> Spot {

@@ -1,7 +1,6 @@
 import random { Rng }
 import ./controls { reins_for_keys, reins_toward }
 import ./horse { Reins }
-import ./ride { Ride }
 
 // From a small phone, held either way, to a large monitor.
 type Pixels = Int where 320 <= it <= 2560

@@ -1,5 +1,5 @@
 // What the player is holding down.
-import ./camera { Camera }
+import ./camera { camera_on }
 import ./controls { aid_for, reins_for_keys, reins_toward }
 import ./horse { Reins }
 import ./ride { Ride }
@@ -52,12 +52,6 @@ fn press_of(event: PointerEvent) -> Press {
 pub fn let_go() {
   @held_keys = Set<Text>()
   @presses = []
-}
-
-// The canvas fills the window.
-pub fn camera_on(ride: Ride) -> Camera {
-  (width, height) = Window.size()
-  Camera { width: F64(max(width, 1)), height: F64(max(height, 1)), house_y: ride.house_y }
 }
 
 // The place on the ground that the pointer is leading the horse to.

@@ -1,6 +1,6 @@
 // The canvas, which fills the window.
 import browser
-import ./camera { Camera }
+import ./camera { Camera, camera_on }
 import ./game
 import ./input
 import ./paint/scene { paint_scene }
@@ -24,7 +24,7 @@ pub view TrailView() {
 fn animate(canvas: HTMLCanvasElement) {
   pen = canvas.get_context("2d") else return
   loop {
-    camera = input.camera_on(game.ride)
+    camera = camera_on(game.ride)
     density = min(window.device_pixel_ratio, 2.0)
     (width, height) = (camera.width * density, camera.height * density)
     resize(canvas, width.to_int_clamped(), height.to_int_clamped())
