@@ -4,9 +4,10 @@ import widgets/tabs
 import ./division { Side }
 import ./game
 import ./house { Seat, name_of }
-import ./record { Entry, Record, count_orders_met, rank_for }
+import ./record { Entry, Record, count_orders_met }
 import ./roll_call { RollCall }
 import ./small_print { titles_of }
+import ./wording { consequence_of, rank_for, verdict_of }
 
 pub view Gazette(record: Record) {
   <article class="gazette paper">
@@ -100,9 +101,9 @@ view DivisionReport(number: Int, entry: Entry) {
       <p class="caption">"Rock {number}"</p>
       <h3>"{entry.bill.title} Bill"</h3>
       <p class="verdict" class.aye={entry.is_passed} class.no={not entry.is_passed}>
-        {entry.verdict()}
+        {verdict_of(entry)}
       </p>
-      <p><i>{entry.consequence()}</i></p>
+      <p><i>{consequence_of(entry)}</i></p>
       <p class="orders" class.met={entry.is_order_met}>
         <b>
           if entry.is_order_met { "✓ Carried out: " } else { "× Missed: " }

@@ -5,6 +5,7 @@ import ./horse { Gait }
 import ./house { seats }
 import ./record { Entry }
 import ./trail { rock_count }
+import ./wording { change_in_force, consequence_of, verdict_of }
 
 pub view Hud() {
   <div class="boards">
@@ -87,10 +88,10 @@ view Announcement(entry: Entry) {
   <div class="announcement paper">
     <p class="caption">"{entry.bill.title} Bill"</p>
     <h2 class={if entry.is_passed { "aye" } else { "no" }}>
-      {entry.verdict()}
+      {verdict_of(entry)}
     </h2>
-    <p class="law">{entry.consequence()}</p>
-    if entry.change_in_force() is some(change) { <p class="change">{change}</p> }
+    <p class="law">{consequence_of(entry)}</p>
+    if change_in_force(entry) is some(change) { <p class="change">{change}</p> }
     <p class="outcome" class.met={entry.is_order_met}>
       if entry.is_order_met { "✓ Orders carried out" } else { "× Orders missed" }
     </p>

@@ -1,4 +1,4 @@
-// The printed record of a day's ride.
+// The record of a day's ride, as it's saved and checked. wording.stet puts it into words.
 import json { Json }
 import ./agenda { Motion }
 import ./bills { Bill }
@@ -6,7 +6,7 @@ import ./division { Division, Side }
 import ./house { Seat, house_size, seats }
 import ./order { Order }
 import ./ride { Ride }
-import ./small_print { Piece, follows, titles_of }
+import ./small_print { Piece, follows }
 import ./trail { rock_count }
 
 // `turned` has those who voted against their own opinion. `in_force` is what governed the rock, and
@@ -176,35 +176,8 @@ fn voters(division: Division, side: Side) -> List<Seat> {
 
 pub fn count_orders_met(entries: [Entry]) -> Int { entries.count(entry => entry.is_order_met) }
 
-// The Ayes always come first, as they do on the trail.
-pub fn Entry.verdict(self) -> Text {
-  figures = "{@ayes.size}–{@noes.size}"
-  if @is_passed { return "Passed {figures}" }
-  if @ayes.size == @noes.size { "Failed on a tie, {figures}" } else { "Failed {figures}" }
-}
-
-pub fn Entry.consequence(self) -> Str {
-  if @is_passed { @bill.law } else { @bill.otherwise }
-}
-
-// What the bill did to the small print, if it had any and passed.
-pub fn Entry.change_in_force(self) -> Text? {
-  if not @is_passed { return none }
-  (piece, before) = (try @small_print, try @in_force)
-  if piece != :repeal { return "{piece.title} is now in force" }
-  if before.is_empty() { "There was nothing to repeal" } else { "Repealed: {titles_of(before)}" }
-}
-
 pub fn Entry.vote_of(self, seat: Seat) -> Side {
   claim if @ayes.has(seat) != @noes.has(seat) { lists(self, seat, result) }
 
   if @ayes.has(seat) { :aye } else { :no }
-}
-
-pub table rank_for(orders_met: Int) -> Str {
-  0     => "Passenger"
-  1..=2 => "Stable Hand"
-  3..=4 => "Junior Whip"
-  5..=6 => "Chief Whip"
-  else  => "Master of the Horse"
 }

@@ -1,6 +1,6 @@
-import ./bills { bills }
-import ./helpers { Foregone, hang_back, record_of_day, ride_opening_with, saved_day }
+import ./helpers { record_of_day, saved_day }
 import ./horse { Reins }
+import ./wording { consequence_of, verdict_of }
 
 test "a bill is printed only once it's decided, and a tie is printed as a failure" {
   var ride = Ride(1)
@@ -10,8 +10,8 @@ test "a bill is printed only once it's decided, and a tie is printed as a failur
   }
 
   [entry] = entries_of(ride) else panic("one bill has been decided")
-  expect entry.verdict() == "Failed on a tie, 12–12"
-  expect entry.consequence() == ride.motions[0].bill.otherwise
+  expect verdict_of(entry) == "Failed on a tie, 12–12"
+  expect consequence_of(entry) == ride.motions[0].bill.otherwise
   expect entry.ayes == seats.filter(seat => ride.motions[0].stances[seat].opinion.side == :aye)
   expect entry.turned.is_empty() and not entry.is_order_met
 }
@@ -25,39 +25,6 @@ test "a ride has a record only once its seventh bill is decided" {
 
   expect record_of(ride) == Record { day: 5, entries: entries_of(ride) }
 }
-
-fn verdict_with(ayes: Int) -> Text {
-  Entry {
-    bill: bills[0],
-    order: :carry,
-    ayes: seats[..ayes],
-    noes: seats[ayes..],
-    turned: [],
-    is_passed: ayes >= 13,
-    is_order_met: ayes >= 13,
-  }.verdict()
-}
-
-test verdict_with {
-  0  => "Failed 0–24"
-  11 => "Failed 11–13"
-  12 => "Failed on a tie, 12–12"
-  13 => "Passed 13–11"
-  24 => "Passed 24–0"
-}
-
-test "a Repeal that passes with nothing in force says so, and one that fails says nothing" {
-  passes = each(true, false)
-  var ride = ride_opening_with([Foregone { small_print: :repeal, passes }])
-  hang_back(edit ride, 1)
-  expect (entries_of(ride)[0].change_in_force() else "")
-    == (if passes { "There was nothing to repeal" } else { "" })
-}
-
-expect rank_for(0) == "Passenger" and rank_for(7) == "Master of the Horse"
-expect rank_for(each(1, 2)) == "Stable Hand"
-expect rank_for(each(3, 4)) == "Junior Whip"
-expect rank_for(each(5, 6)) == "Chief Whip"
 
 test "a record is the same after it's been saved and read again" {
   record = record_of_day(each(1, 2, 3, Int.max_value()))
