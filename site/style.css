@@ -51,9 +51,3 @@ mark { background: var(--gold); color: var(--ink); print-color-adjust: exact }
 
 .aye { color: var(--aye) }
 .no { color: var(--no) }
-
-.tools { position: absolute; right: 14px; bottom: 14px; display: flex; gap: 8px }
-.tools button { width: 44px; height: 44px; background: var(--paper); border: 2px solid var(--ink) }
-
-/* The look's buttons grow with the font, and shrink from under a finger that's on a corner. */
-.tools button { min-height: 0; scale: none }

@@ -17,7 +17,8 @@ const distant_size = 0.36
 // Nobody drops further behind the House than this. A horse overshoots its tether a little.
 const rear = tether + 3.0
 
-// The gaits and the buttons cover this many pixels at the foot of the window.
+// The gaits and the buttons cover this many pixels at the foot of the window. It has to match
+// --foot-height in tools.css.
 const covered_foot = 60.0
 const coat_height = 1.4
 

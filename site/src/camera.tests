@@ -1,12 +1,10 @@
 import random { Rng }
 import ./controls { reins_for_keys, reins_toward }
+import ./helpers { foot_height }
 import ./horse { Reins }
 
 // From a small phone, held either way, to a large monitor.
 type Pixels = Int where 320 <= it <= 2560
-
-// The gaits and the buttons take up this many pixels at the foot of the window.
-const foot = 60.0
 
 // The player holds two keys, or else presses on the trail.
 data Hold { keys: List<Text>, pressed: (F64, F64)? }
@@ -29,7 +27,7 @@ fn is_in_sight(camera: Camera, place: Vector) -> Bool {
   half_horse = 0.6 * hooves.scale
   half_horse <= hooves.x <= camera.width - half_horse
     and hooves.y <= camera.height
-    and 0.0 <= coat.y <= camera.height - foot
+    and 0.0 <= coat.y <= camera.height - F64(foot_height)
 }
 
 test "however the Whip rides, everyone stays in sight" (width: Pixels, height: Pixels, day: Int) {

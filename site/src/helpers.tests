@@ -23,6 +23,10 @@ pub const phone = Device { width: 390, height: 760, has_touch: true }
 // This is for a long ride with the keys or the mouse, since it has less to paint than the laptop.
 pub const narrow = Device { width: 390 }
 
+// camera.tests keeps the riders above this many pixels at the foot of the window, and hud.tests
+// keeps the gaits and the buttons within them.
+pub const foot_height = 60
+
 // Opens the page at its title card. `kept` is the text of a Gazette that the device has saved.
 pub fn open_game(device: Device = laptop, address: Str = "/", kept: Str? = none) -> BrowserTab {
   tab = open_blank_tab()

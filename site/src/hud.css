@@ -48,13 +48,26 @@ h2 { font-size: calc(1.4 * var(--letter)); font-weight: bold }
 .change { font-weight: bold }
 .outcome { padding: 2px 12px; border-radius: 1em; color: white; font-weight: bold }
 
-.gaits { left: 14px; bottom: 14px; display: flex; margin: 0; padding: 4px; list-style: none }
+/* tools.css has the measures of the window's foot. */
+.gaits {
+  left: var(--foot-margin);
+  bottom: var(--foot-margin);
+  display: flex;
+  margin: 0;
+  padding: 4px;
+  list-style: none;
+}
+
 .gaits li { margin: 0; padding: 6px 9px; border-radius: 6px }
 .gaits [aria-current="true"] { background: var(--ink); color: var(--gold) }
 
-/* This sits between the gaits and the buttons, where the camera never puts a rider. */
+/* This sits between the gaits and the buttons, where the camera never puts a rider. --gaits-room
+   is the width of the gaits, with a gap after them. */
 .in-force {
-  inset: auto 116px 14px 274px;
+  --gaits-room: 260px;
+  left: calc(var(--foot-margin) + var(--gaits-room));
+  right: calc(var(--tools-reach) + 6px);
+  bottom: var(--foot-margin);
   display: flex;
   flex-wrap: wrap;
   justify-content: center;
@@ -91,7 +104,7 @@ h2 { font-size: calc(1.4 * var(--letter)); font-weight: bold }
   .announcement h2 { font-size: calc(1.3 * var(--letter)) }
   .law, .order, .gaits { font-size: calc(0.9 * var(--letter)) }
   .small-print, .change { font-size: calc(0.8 * var(--letter)); line-height: 1.1 }
-  .in-force { left: 246px }
+  .in-force { --gaits-room: 232px }
   .order { padding-block: 3px }
   .figures b { font-size: calc(1.5 * var(--letter)) }
   .benches i { height: 9px }
@@ -109,7 +122,13 @@ h2 { font-size: calc(1.4 * var(--letter)); font-weight: bold }
 
 @media (max-width: 559px), (max-width: 620px) and (min-height: 521px) {
   /* With no room beside the gaits, it's a thin strip above them. */
-  .in-force { inset: auto 2px 61px; column-gap: 0.55em; padding-block: 0; border-width: 1px; box-shadow: none }
+  .in-force {
+    inset: auto 2px calc(var(--foot-height) + 1px);
+    column-gap: 0.55em;
+    padding-block: 0;
+    border-width: 1px;
+    box-shadow: none;
+  }
 }
 
 @media (max-width: 430px) and (max-height: 400px) {

@@ -1,6 +1,6 @@
 import test_tabs { BrowserTab, becomes_true, css, wait }
 import ./agenda { motions_for }
-import ./helpers { mount_up, narrow }
+import ./helpers { foot_height, mount_up, narrow }
 import ./ride { Ride }
 import ./twin { pass_bills }
 
@@ -98,11 +98,11 @@ fn expect_clear_in_every_window(tab: BrowserTab) {
     }
 
     // The camera keeps the riders above this.
-    expect tab.bounding_boxes(css(".gaits, .tools")).all(box => box.y >= F64(height - 60))
+    expect tab.bounding_boxes(css(".gaits, .tools")).all(box => box.y >= F64(height - foot_height))
 
     // What's in force is down there too, or else takes just one line above it.
     strip = tab.bounding_box(css(".in-force"))
-    expect strip.y >= F64(height - (if width > 620 { 60 } else { 80 }))
+    expect strip.y >= F64(height - (if width > 620 { foot_height } else { foot_height + 20 }))
     expect not tab.overflows_horizontally(css(".in-force"))
   }
 }

@@ -57,11 +57,10 @@ kbd { margin-right: 2px; border-color: var(--faded-ink); background: white; colo
 .pause-dialog button { flex: auto }
 .refusal { color: var(--faded-ink); font-size: 0.85rem; line-height: 1.2; text-align: center }
 
-/* A second tap on Pause mustn't reach a button here. Pause's place is within 58 pixels of the
-   window's corner, and a browser moves a tap up to 16 more to meet a button. So if there isn't that
-   much room at its side, the pause stays above it. */
+/* A second tap on Pause mustn't reach a button here. So if there isn't room for that at the pause's
+   side, it stays above. 30em is its width, and 74px is --pause-clearance, from tools.css. */
 @media (max-width: calc(30em + 2 * 74px)) {
-  .pause-dialog { bottom: 74px; max-height: calc(100% - 74px - 6px) }
+  .pause-dialog { bottom: var(--pause-clearance); max-height: calc(100% - var(--pause-clearance) - 6px) }
   .pause-dialog > .briefing { min-height: 48px }
 }
 
