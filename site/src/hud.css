@@ -11,22 +11,51 @@
 
 .caption { font-size: calc(0.75 * var(--letter)) }
 
-.boards { --room: min(100vw / 66, 100dvh / 32) }
-.boards { inset: 14px 14px auto; display: grid; grid-template-columns: 1fr auto 1fr; align-items: start; gap: 6px }
+/* The bill is on the left and the count on the right, with the result between them. */
+.boards {
+  --room: min(100vw / 66, 100dvh / 32);
+  inset: 14px 14px auto;
+  display: grid;
+  grid-template-columns: 1fr auto 1fr;
+  align-items: start;
+  gap: 6px;
+}
+
 .boards section { display: grid; gap: 4px; padding: 10px 14px 12px }
-header { display: flex; justify-content: space-between; align-items: center }
-header { min-height: calc(1.3 * var(--letter)) }
+
+header {
+  display: flex;
+  justify-content: space-between;
+  align-items: center;
+  min-height: calc(1.3 * var(--letter));
+}
+
 h2 { font-size: calc(1.4 * var(--letter)); font-weight: bold }
 .law { font-style: italic }
 
 .bill { width: min(23 * var(--letter), 42vw) }
 .small-print { font-size: calc(0.9 * var(--letter)) }
-.order { margin-top: 4px; padding: 6px 10px; border-radius: 6px; background: var(--gold) }
-.order { font-size: calc(1.1 * var(--letter)) }
+
+.order {
+  margin-top: 4px;
+  padding: 6px 10px;
+  border-radius: 6px;
+  background: var(--gold);
+  font-size: calc(1.1 * var(--letter));
+}
 
 .score { display: flex; gap: 3px }
-.score i { width: 17px; height: 17px; border-radius: 50%; background: #e0d3b3; color: white }
-.score i { font: bold 12px/17px sans-serif; text-align: center }
+
+.score i {
+  width: 17px;
+  height: 17px;
+  border-radius: 50%;
+  background: #e0d3b3;
+  color: white;
+  font: bold 12px/17px sans-serif;
+  text-align: center;
+}
+
 .score .missed, .outcome { background: var(--faded-ink) }
 .score .met, .outcome.met { background: var(--success-green) }
 
@@ -86,17 +115,21 @@ h2 { font-size: calc(1.4 * var(--letter)); font-weight: bold }
   from { scale: 0.6; opacity: 0 }
 }
 
+/* The layouts for smaller windows follow. hud.tests and test/fonts.py try either side of each. */
+
+/* With no room between the boards, the result covers the count while the House regroups. */
 @media (max-width: 1150px) {
-  /* With no room between the boards, the result covers the count while the House regroups. */
   .boards { --room: min(100vw / 38, 100dvh / 32); grid-template-columns: auto minmax(0, 1fr) }
   .count, .announcer { grid-area: 1 / 2; justify-self: end; max-width: 100% }
 }
 
+/* What's in force is set smaller, so that six pieces still fit in the window's foot. */
 @media (max-width: 960px) {
   .in-force { padding: 2px 6px; font-size: calc(0.8 * var(--letter)); line-height: 1.15 }
   .in-force .caption { font-size: calc(0.6 * var(--letter)); letter-spacing: 0 }
 }
 
+/* On a phone, the boards and the gaits are set smaller and closer, to leave the trail in sight. */
 @media (max-width: 600px), (max-height: 520px) {
   .boards { --room: min(100vw / 30, 100dvh / 20); inset: 6px 6px auto }
   .boards section { gap: 1px; padding: 5px 10px 7px }
@@ -114,14 +147,16 @@ h2 { font-size: calc(1.4 * var(--letter)); font-weight: bold }
   .count .caption { letter-spacing: 0 }
 }
 
+/* With no room for the boards side by side, the count goes under the bill. */
 @media (max-width: 600px) and (orientation: portrait), (max-width: 430px) {
   .boards { --room: min(100vw / 20, 100dvh / 42); grid-template-columns: minmax(0, 1fr) }
   .bill, .count, .announcer { width: 100% }
   .count, .announcer { grid-area: 2 / 1 }
 }
 
+/* With no room between the gaits and the buttons, what's in force is a thin strip above them. That
+   comes sooner in a taller window, where the gaits have their full size. */
 @media (max-width: 559px), (max-width: 620px) and (min-height: 521px) {
-  /* With no room beside the gaits, it's a thin strip above them. */
   .in-force {
     inset: auto 2px calc(var(--foot-height) + 1px);
     column-gap: 0.55em;
@@ -131,10 +166,12 @@ h2 { font-size: calc(1.4 * var(--letter)); font-weight: bold }
   }
 }
 
+/* In a low window the stacked boards are shrunk, or they would reach the foot. */
 @media (max-width: 430px) and (max-height: 400px) {
   .boards { zoom: 0.8 }
 }
 
+/* On the narrowest phones, this keeps the strip to one line, and the gaits clear of Mute. */
 @media (max-width: 359px) {
   .in-force { font-size: calc(0.7 * var(--letter)) }
   .gaits li { padding-inline: 4px }

@@ -50,6 +50,7 @@ h1 small { display: block; font-size: 1.2rem; font-style: italic; font-weight: n
 .keys { font-size: 0.95rem }
 kbd { margin-right: 2px; border-color: var(--faded-ink); background: white; color: var(--ink) }
 .with-keyboard { display: block; margin-bottom: 4px }
+
 /* This is wide enough for the three buttons to share a line. */
 .pause-dialog { gap: 14px; width: 30rem }
 .pause-dialog > * { margin: 0 }
@@ -67,6 +68,7 @@ kbd { margin-right: 2px; border-color: var(--faded-ink); background: white; colo
 /* Otherwise the browser would move a zoomed view to this button, and another under the finger. */
 :global(.is-zoomed) .pause-dialog .primary { scroll-margin: 100vmax }
 
+/* A touch screen has no keys to explain. */
 @media (hover: none) and (pointer: coarse) {
   .with-keyboard { display: none }
 }
@@ -86,6 +88,7 @@ kbd { margin-right: 2px; border-color: var(--faded-ink); background: white; colo
   .premise, .small-print, .in-force-explained ul, .advice, .keys { font-size: 0.92rem }
 }
 
+/* In a low window the card spreads sideways, and both menus are packed closer. */
 @media (max-height: 520px) {
   .title-card { top: 50%; left: 50%; translate: -50% -50%; width: min(46rem, 95vw); gap: 6px; padding: 10px 14px }
   .pause-dialog { gap: 6px; padding: 8px 14px }
