@@ -25,10 +25,6 @@ mark { background: var(--gold); color: var(--ink); print-color-adjust: exact }
 .stage canvas { display: block; width: 100%; height: 100% }
 .stage canvas:focus-visible { outline: none }
 
-/* Fingers are for the controls, but a zoom that began in a menu can always be pinched away. */
-.stage :is(canvas, .tools) { touch-action: none }
-.stage.is-zoomed :is(canvas, .tools) { touch-action: pinch-zoom }
-
 .paper {
   background: var(--paper);
   color: var(--ink);

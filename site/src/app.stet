@@ -1,5 +1,4 @@
 // Division at a Gallop: a parliament on horseback votes by which side of a rock it passes.
-import browser
 import ./game
 import ./gazette { Gazette }
 import ./hud { Hud }
@@ -7,9 +6,7 @@ import ./input
 import ./menus { PauseDialog, TitleCard }
 import ./tools { Tools }
 import ./trail_view { TrailView }
-
-// The scale of a page that isn't zoomed, with room for the browser's rounding.
-const normal_scale = 1.001
+import ./zoom { ZoomGuard }
 
 view Page() {
   <main class="light" on.keydown={key_down(event)} on.keyup={input.key_up(event)}>
@@ -18,15 +15,7 @@ view Page() {
 }
 
 view Stage() {
-  var is_zoomed = false
-
-  fn watch_zoom() {
-    viewport = window.visual_viewport else return
-    @is_zoomed = viewport.scale > normal_scale
-    viewport.on_resize(_ => @is_zoomed = viewport.scale > normal_scale)
-  }
-
-  <div class="stage" class.is-zoomed={@is_zoomed} on.mount={watch_zoom()}>
+  <ZoomGuard class="stage">
     <TrailView/>
     if game.phase == :title {
       <TitleCard/>
@@ -35,7 +24,7 @@ view Stage() {
       <Tools/>
     }
     if game.phase == :paused { <PauseDialog/> }
-  </div>
+  </ZoomGuard>
 }
 
 fn key_down(event: KeyEvent) {

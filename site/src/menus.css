@@ -65,9 +65,6 @@ kbd { margin-right: 2px; border-color: var(--faded-ink); background: white; colo
   .pause-dialog > .briefing { min-height: 48px }
 }
 
-/* Otherwise the browser would move a zoomed view to this button, and another under the finger. */
-:global(.is-zoomed) .pause-dialog .primary { scroll-margin: 100vmax }
-
 /* A touch screen has no keys to explain. */
 @media (hover: none) and (pointer: coarse) {
   .with-keyboard { display: none }
