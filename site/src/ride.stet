@@ -1,4 +1,6 @@
 // One day's ride, from the first bill to the last rock.
+part ride/specs, ride/lemmas
+
 import ./agenda { Motion, has_fair_rebels, motions_for }
 import ./division { Division, Side, Tally, is_counted, side_of }
 import ./horse { Horse, Reins, is_fair_step }
@@ -39,12 +41,37 @@ pub type Ride {
   reading: Reading,
   pub readonly ridden_again: Int? = none,
 }
+  // THE DAY'S BUSINESS
   claim @riders.size == house_size and @divisions.size == rock_count
   claim @motions.size == rock_count and 0 <= @decided <= rock_count
+  // It's settled before the ride starts.
+  claim every method { identical(@motions, old @motions) and @day == old @day }
+
+  // VOTES
+  // Each vote is taken where the trail forks.
+  claim every index, division in @divisions { identical(division.rock, rock_at(index)) }
+  // A member has voted at just the rocks that they've reached, for the side that they passed on.
+  claim every index in 0..rock_count {
+    every seat in 0..house_size {
+      fits_place(@divisions[index].votes[seat], @riders[seat].place, index, @course.lines[index])
+    }
+  }
   // No bill is decided until every member has voted on it.
   claim every index in 0..@decided {
     every vote in @divisions[index].votes { vote is not none }
   }
+  // A vote that's been cast stands, whatever is done to the ride.
+  claim every method {
+    every index in 0..rock_count {
+      every seat in 0..house_size {
+        if old @divisions[index].votes[seat] is some(side) {
+          @divisions[index].votes[seat] == some(side)
+        }
+      }
+    }
+  }
+
+  // SMALL PRINT
   // A ride starts with no small print, and only the decision of a bill changes that.
   claim @in_force_at.size == @decided + 1 and @in_force_at[0].is_empty()
   claim every index in 0..@decided {
@@ -61,8 +88,6 @@ pub type Ride {
       == (if @in_force_at[min(index, @decided)].has(:boundary) { 3.0 } else { 0.0 })
   }
   claim @horse.is_in_mud == @in_force_at[@decided].has(:mud)
-  // Each vote is taken where the trail forks.
-  claim every index, division in @divisions { identical(division.rock, rock_at(index)) }
   // Each member rides in their own name, and holds their own opinion of the bill that's been read.
   claim every seat, rider in @riders {
     rider.seat == seat
@@ -72,11 +97,18 @@ pub type Ride {
           @in_force_at[min(@decided, rock_count - 1)],
         ).opinion
   }
-  claim every index in 0..rock_count {
-    every seat in 0..house_size {
-      fits_place(@divisions[index].votes[seat], @riders[seat].place, index, @course.lines[index])
+  // A rock that any member has reached never moves.
+  claim every method {
+    every index in 0..rock_count {
+      every seat in 0..house_size {
+        if @riders[seat].place.y >= rock_at(index) {
+          @course.lines[index] == old @course.lines[index]
+        }
+      }
     }
   }
+
+  // THE SECOND CHANCE
   // The reading has the same members with the same opinions, and the horse on the same ground. They
   // had all passed the rocks that are decided, and nobody had reached another.
   claim @reading.riders.size == house_size and @reading.horse.is_in_mud == @horse.is_in_mud
@@ -106,80 +138,6 @@ pub type Ride {
       every seat in 0..house_size { @riders[seat].place.y >= old @riders[seat].place.y }
     }
   }
-  // A vote that's been cast stands, whatever is done to the ride.
-  claim every method {
-    every index in 0..rock_count {
-      every seat in 0..house_size {
-        if old @divisions[index].votes[seat] is some(side) {
-          @divisions[index].votes[seat] == some(side)
-        }
-      }
-    }
-  }
-  // A rock that any member has reached never moves.
-  claim every method {
-    every index in 0..rock_count {
-      every seat in 0..house_size {
-        if @riders[seat].place.y >= rock_at(index) {
-          @course.lines[index] == old @course.lines[index]
-        }
-      }
-    }
-  }
-  // The day's business is settled before the ride starts.
-  claim every method { identical(@motions, old @motions) and @day == old @day }
-
-spec fn is_at_reading(ride: Ride) -> Bool {
-  identical(ride.riders, ride.reading.riders)
-    and identical(ride.horse, ride.reading.horse)
-    and identical(ride.house_y, ride.reading.house_y)
-    and ride.seconds_on_bill == 0.0
-}
-
-// A member has a vote at just those rocks that they've reached. They're never on the island at a
-// rock, and for 13 meters beyond it they can still be seen on the side that they're counted for.
-spec fn fits_place(vote: Side?, place: Vector, index: Int, line: F64) -> Bool {
-  (vote is none) == (place.y < rock_at(index))
-    and (if is_near_rock(place.y, index, 1.0) { is_off_island(place.x, line) })
-    and (if is_near_rock(place.y, index, 13.0) and vote is some(side) {
-      (side == :aye) == (place.x < line)
-    })
-}
-
-// The step from `from` to `to` takes a member past the rock, wholly on this side of its island.
-spec fn passes_on(side: Side, from: Vector, to: Vector, index: Int, line: F64) -> Bool {
-  from.y < rock_at(index) <= to.y and match side {
-    :aye => from.x < line - island_half_width and to.x < line - island_half_width
-    :no => from.x > line + island_half_width and to.x > line + island_half_width
-  }
-}
-
-spec fn crosses_cleanly(from: Vector, to: Vector, index: Int, line: F64) -> Bool {
-  if from.y < rock_at(index) and to.y >= rock_at(index) {
-    passes_on(if to.x < line { :aye } else { :no }, from, to, index, line)
-  }
-}
-
-// A stride is under a meter, so both ends of one that passes a rock are beside the island.
-proof fn stride_crosses_cleanly(
-  vote: Side?,
-  from: Vector,
-  to: Vector,
-  seconds: F64,
-  index: Int,
-  course: Course,
-) {
-  require 0 <= index < rock_count and is_on_trail(from) and is_on_trail(to)
-  require fits_place(vote, from, index, course.lines[index])
-    and is_stride(from, to, seconds, course)
-  claim crosses_cleanly(from, to, index, course.lines[index])
-}
-
-proof fn has_yet_to_vote(vote: Side?, place: Vector, index: Int, line: F64) {
-  require 0 <= index < rock_count and place.y < rock_at(index) - 13.5
-  require fits_place(vote, place, index, line)
-  claim vote is none
-}
 
 pub fn Ride.new(day: Int) -> Ride {
   claim result.day == day and result.decided == 0
@@ -443,31 +401,6 @@ pub fn Ride.is_over(self) -> Bool {
 
 pub fn Ride.in_force(self) -> [Piece] { @in_force_at[@decided] }
 
-// A piece governs a rock just when an earlier bill has passed with it, and no Repeal has since. The
-// rock after the last one that's been decided stands for the ride as it is now.
-pub proof fn governs_just_when_passed(ride: Ride, rock: Int, piece: Piece) {
-  require 0 <= rock <= ride.decided
-  claim ride.in_force_at[rock].has(piece)
-    == (piece != :repeal and any bill in 0..rock {
-      ride.has_passed(bill, piece)
-        and every later in bill + 1..rock { not ride.has_passed(later, :repeal) }
-    })
-
-  if rock > 0 {
-    governs_just_when_passed(ride, rock - 1, piece)
-    prove ride.divisions[rock - 1].tally.passes() == (ride.divisions[rock - 1].tally.ayes >= 13)
-    prove ride.in_force_at[rock].has(piece)
-      == (not ride.has_passed(rock - 1, :repeal)
-        and (ride.in_force_at[rock - 1].has(piece) or ride.has_passed(rock - 1, piece)))
-  }
-}
-
-spec fn Ride.has_passed(self, bill: Int, piece: Piece) -> Bool {
-  0 <= bill < @decided
-    and @motions[bill].small_print == some(piece)
-    and @divisions[bill].tally.ayes >= 13
-}
-
 // The index of the bill that's before the House, or of the last one once the ride is over.
 pub fn Ride.current(self) -> Int { min(@decided, rock_count - 1) }
 
@@ -485,13 +418,6 @@ pub fn Ride.forecast(self) -> Tally {
   }
 
   tally
-}
-
-spec fn Ride.is_heading_for_aye(self, seat: Int) -> Bool {
-  if not 0 <= seat < house_size { return false }
-  index = min(@decided, rock_count - 1)
-  vote = @divisions[index].votes[seat]
-  vote == some(Side.aye) or (vote is none and @riders[seat].place.x < @course.lines[index])
 }
 
 // How long the middle of the House will take to reach the current rock, rounded up.
