@@ -182,10 +182,6 @@ pub fn Ride.advance(edit self, seconds: Step, reins: Reins) {
     }
   }
 
-  claim every index in 0..rock_count {
-    identical(@divisions[index].rock, old @divisions[index].rock)
-  }
-
   // Nobody is counted for a side that they didn't ride past the rock on.
   claim every index in 0..rock_count {
     every seat in 0..house_size {
@@ -242,35 +238,8 @@ pub fn Ride.advance(edit self, seconds: Step, reins: Reins) {
   @riders = advance_all(@riders, around, seconds)
 
   places = @riders.map(rider => rider.place)
-  prove every index in 0..rock_count {
-    every seat in 0..house_size {
-      crosses_cleanly(old @riders[seat].place, places[seat], index, @course.lines[index])
-    }
-  } by {
-    stride_crosses_cleanly(
-      old @divisions[index].votes[seat],
-      old @riders[seat].place,
-      places[seat],
-      seconds,
-      index,
-      @course,
-    )
-  }
-
+  proof everyone_crosses_cleanly(old self, places, seconds)
   count_at_each_rock(edit @divisions, places, @course)
-  prove every index in 0..@decided { @divisions[index].tally == old @divisions[index].tally }
-  prove every index in 0..rock_count {
-    every seat in 0..house_size {
-      is_counted(
-        old @divisions[index].votes[seat],
-        @divisions[index].votes[seat],
-        places[seat],
-        rock_at(index),
-        @course.lines[index],
-      )
-    }
-  }
-
   if is_due { @decide() }
 }
 
@@ -313,36 +282,14 @@ fn Ride.decide(edit self) {
       and identical(@riders[seat].temper, old @riders[seat].temper)
   }
 
-  prove every index in @decided + 1..rock_count {
-    every seat in 0..house_size { @riders[seat].place.y < rock_at(index) - 13.5 }
-  } by {
-    cases @decided
-    cases index
-  }
-
-  // So the next bill is read with no vote cast on it, or on any after it.
-  prove every index in @decided + 1..rock_count {
-    every seat in 0..house_size { @divisions[index].votes[seat] is none }
-  } by {
-    prove @riders[seat].place.y < rock_at(index) - 13.5
-    has_yet_to_vote(@divisions[index].votes[seat], @riders[seat].place, index, @course.lines[index])
-  }
-
+  proof later_rocks_have_no_votes(self)
   is_passed = @divisions[@decided].tally.passes()
   @in_force_at.push(in_force_after(@in_force(), @motions[@decided].small_print, is_passed))
   @decided += 1
   @seconds_on_bill = 0.0
   @horse.is_in_mud = @in_force_at[@decided].has(:mud)
   @course.move_rocks(@decided, line_under(@in_force_at[@decided]))
-
-  // Nobody is near a rock that has just moved, so everyone still fits their place.
-  prove every index in 0..rock_count {
-    every seat in 0..house_size {
-      fits_place(@divisions[index].votes[seat], @riders[seat].place, index, @course.lines[index])
-    }
-  } by {
-    cases index < @decided
-  }
+  proof everyone_fits_moved_rocks(old self, @course)
 
   if @motions.get(@decided) is some(next) {
     @riders = having_heard(@riders, next, @in_force_at[@decided])

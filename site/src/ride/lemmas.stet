@@ -7,7 +7,8 @@ spec fn crosses_cleanly(from: Vector, to: Vector, index: Int, line: F64) -> Bool
   }
 }
 
-// A stride is under a meter, so both ends of one that passes a rock are beside the island.
+// A member moves under a meter in a step, so both ends of one that passes a rock are beside the
+// island.
 proof fn stride_crosses_cleanly(
   vote: Side?,
   from: Vector,
@@ -22,10 +23,71 @@ proof fn stride_crosses_cleanly(
   claim crosses_cleanly(from, to, index, course.lines[index])
 }
 
-proof fn has_yet_to_vote(vote: Side?, place: Vector, index: Int, line: F64) {
-  require 0 <= index < rock_count and place.y < rock_at(index) - 13.5
-  require fits_place(vote, place, index, line)
-  claim vote is none
+// `places` are where the members have got to, one step on from `ride`.
+proof fn everyone_crosses_cleanly(ride: Ride, places: [Vector], seconds: F64) {
+  require places.size == house_size
+  require every seat in 0..house_size {
+    is_on_trail(places[seat])
+      and is_stride(ride.riders[seat].place, places[seat], seconds, ride.course)
+  }
+
+  claim every index in 0..rock_count {
+    every seat in 0..house_size {
+      crosses_cleanly(ride.riders[seat].place, places[seat], index, ride.course.lines[index])
+    }
+  } by {
+    stride_crosses_cleanly(
+      ride.divisions[index].votes[seat],
+      ride.riders[seat].place,
+      places[seat],
+      seconds,
+      index,
+      ride.course,
+    )
+  }
+}
+
+// Nobody has reached the island of the rock after the one that's being decided.
+spec fn is_short_of_next_island(ride: Ride) -> Bool {
+  every rider in ride.riders {
+    rider.place.y < rock_at(ride.decided + 1) - island_half_length
+  }
+}
+
+// So the next bill is read with no vote cast on it, or on any after it.
+proof fn later_rocks_have_no_votes(ride: Ride) {
+  require is_short_of_next_island(ride)
+  claim every index in ride.decided + 1..rock_count {
+    every seat in 0..house_size {
+      ride.riders[seat].place.y < rock_at(index) - island_half_length
+        and ride.divisions[index].votes[seat] is none
+    }
+  } by {
+    cases ride.decided
+    cases index
+  }
+}
+
+// Nobody is near a later rock, so everyone still fits their place wherever those are moved to.
+proof fn everyone_fits_moved_rocks(ride: Ride, moved: Course) {
+  require ride.decided < rock_count and is_short_of_next_island(ride)
+  require every index in 0..=ride.decided {
+    identical(moved.lines[index], ride.course.lines[index])
+  }
+
+  claim every index in 0..rock_count {
+    every seat in 0..house_size {
+      fits_place(
+        ride.divisions[index].votes[seat],
+        ride.riders[seat].place,
+        index,
+        moved.lines[index],
+      )
+    }
+  } by {
+    later_rocks_have_no_votes(ride)
+    cases index <= ride.decided
+  }
 }
 
 // A piece governs a rock just when an earlier bill has passed with it, and no Repeal has since. The
