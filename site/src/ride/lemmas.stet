@@ -86,7 +86,6 @@ proof fn everyone_fits_moved_rocks(ride: Ride, moved: Course) {
     }
   } by {
     later_rocks_have_no_votes(ride)
-    cases index <= ride.decided
   }
 }
 
