@@ -1,9 +1,24 @@
 # Division at a Gallop
 
-A game on a 2D canvas. A parliament of 24 meets on horseback, and votes by which side of a rock it
-passes: left is Aye, and right is No. You're the Whip, with orders for each of the day's seven
-bills, and no vote of your own. Ride round a group and edge it across the trail, without crowding
-anyone so hard that they dig in. At dusk, the Gazette prints the new laws and who voted for them.
+This is a game on a 2D canvas. A parliament of 24 meets on horseback, and votes by which side of a
+rock it passes: left is Aye, and right is No. You're the Whip, with orders for each of the day's
+seven bills, and no vote of your own. Ride round a group and edge it across the trail, without
+crowding anyone so hard that they dig in. At dusk, the Gazette prints the laws and who voted for
+them.
+
+## Running it
+
+    stet run --watch    # serves the page, and prints its address
+    stet test           # runs the tests, most of the page's in Chromium
+    stet test --scripts # also runs those in test/, which need Python 3.10
+    stet prove          # proves the claims
+    stet accept         # records a change to what's saved, in saved/
+    stet release        # writes the site to site/dist
+
+## Playing it
+
+A day takes about three minutes. Its number is in the address, as in `?day=12`, and the same day
+always has the same bills, small print, orders and opinions.
 
 | To | Use |
 |-|-|
@@ -14,295 +29,224 @@ anyone so hard that they dig in. At dusk, the Gazette prints the new laws and wh
 | Pause | Escape, or the button |
 | Take your second chance | "Ride this bill again", in the pause |
 
-A day takes about three minutes. Its number is in the address, as in `?day=12`, and the same day
-always has the same bills, small print, orders and opinions.
+For example, open day 1, press "Mount up" and touch nothing. Your orders are to pass the Sheep
+Census Bill, but the House is split evenly, so it fails at the first rock. This does that without a
+window:
 
-    stet run --watch    # serves the page, and prints its address
-    stet test           # runs the tests, some of them in Chromium
-    stet test --scripts # also runs those in test/, which need Python 3.10
-    stet prove          # proves the claims
-    stet accept         # records a change to what's saved, in saved/
-    stet release        # writes the site to site/dist
+    stet eval site/src/app.stet 'tab = open_tab("/?day=1"); tab.set_frame_rate(4);
+      tab.click("Mount up"); wait(29s); tab.texts(css(".announcement h2, .outcome"))'
 
-Stet's pages are experimental. This one has been tried only in Chromium.
+It prints what the page shows, and answers `["Failed on a tie, 12–12", "× Orders missed"]`. To win,
+edge one of the Noes to the left.
 
-## The controls and the screen
+## The rules
 
-- The letter keys go by their place on a QWERTY keyboard, and the number pad isn't used.
+A rule that's marked **Proved** holds however the player rides. The proofs cover the ride and its
+record, and not what the page draws or prints, its keys, buttons and clock, or the browser's
+storage. Every other rule is only tested, as far as "How it's checked" says.
+
+### Votes
+
+- **Proved:** A member votes at the moment that they reach a rock, for the side that they rode past
+  on, wherever the rock stands. They pass clear of its island, and the vote never changes.
+- **Proved:** Nobody can hold up a vote. Until past the last rock, every member rides on at 4.9
+  meters a second or more.
+- **Proved:** A bill is decided as soon as all 24 have voted, and no sooner, with each counted once.
+  It passes if 13 or more vote Aye, so a tie fails. The ride isn't over until all seven are decided.
+- **Proved:** The forecast counts the votes that are cast, and everyone else by the side they're on.
+- No order is met if everyone votes as they think, under any small print.
+
+### Members
+
+- **Proved:** The members, the Whip's horse and its dotted guide stay between the fences, and never
+  change sides within 13 meters of a rock.
+- **Proved:** Each member holds their own opinion of the bill on the board. Friends are the four
+  members of a party, each party has one rival party, and both feelings are mutual.
+- Members steer by their own opinions and by the riders within eight meters, and neither a seat nor
+  a side is favored. Friends dress alike and follow each other, and rivals keep apart.
+- **Proved:** A Whip who stays within 0.8 meters makes a member dig in within half a second, even in
+  the scramble after a bill is read. A member gets no nearer to digging in while everyone else,
+  including the Whip, is more than five meters away across the trail or along it.
+- **Proved:** Digging in lasts six seconds, or ten if it starts under Sulks, even if a new bill is
+  read or the small print changes.
+- A member who has dug in ignores the Whip and their friends, and heads for the side that they
+  believe in. Other members can crowd them into it too, except in the scramble.
+
+### The horse
+
+- **Proved:** Each faster gait has a wider turning circle, in Mud or out of it. The horse's heading
+  never turns faster than its gait's circle allows, and it never skips a gait.
+- Its hoofprints follow its heading, even while it changes gait. But fences and islands push it
+  aside at no cost, and can do that more sharply than its gait could turn it.
+- The dotted guide shows the turning circle, as far as the horse could follow it. Each arm ends at
+  the sharpest heading that any control gives, about 40°, or where the horse would first brush a
+  fence or an island.
+- The horse won't leave the House. About 15 meters ahead or behind it settles into a gallop, and it
+  goes no further than about 17. A gallop on a slant loses ground, so a horse that's steered there
+  charges now and then. With a key held, that's less than one change of gait a second.
+- **Proved,** provided that the ride tells the horse truly what's asked and where the House is:
+  Within 11 meters of the House's middle, or when it's ridden back, it changes toward the gait
+  that's asked as soon as it can. More than 15 meters ahead it never breaks into a charge, and that
+  far behind it never slows to a canter or a trot. Once it has settled into a straight gallop there,
+  it keeps to that until it's steered, ridden back or within 13.5 meters.
+
+### Small print
+
+Each of the first six bills carries one piece of small print. Day 1 has Long Whip, Fog, Mud,
+Boundary, Free Vote and Repeal, in that sequence. Any other day's number settles its six pieces,
+with none twice and no Repeal on the first two bills. It also shuffles the second to sixth orders,
+each with its own head count.
+
+| Piece | While it's in force |
+|-|-|
+| Long Whip | Members edge away from the Whip within 8 meters, in place of 6. It has no effect on crowding |
+| Fog | A member's badge shows only within the Whip's reach, since even its color would give their arrows away |
+| Mud | **Proved:** Every gait's turning circle is half as wide again |
+| Boundary | **Proved:** Later rocks stand 3 meters right of the middle, in place of on it. Votes and the forecast go by that line |
+| Free Vote | **Proved:** On each later bill, just one Aye and one No change their minds, with one arrow each. Neither is the member to be persuaded |
+| Sulks | Digging in lasts longer, as "Members" says |
+| Repeal | **Proved:** It ends all small print, and doesn't stay in force itself |
+
+- **Proved:** A piece is in force just when a bill has been decided and passed with it in that ride,
+  whatever the orders were, and no Repeal has passed since. So every ride starts with none, and
+  pieces work together.
+- **Proved:** A rock that any member has reached never moves. This relies on a check below.
+- Under Boundary, members ride as far from the moved line as they did from the middle, so the Noes
+  have less room. The dashed line changes over at the far end of the island that's just been passed.
+- A rebel in a Free Vote still follows their friends, who draw about one in fifteen back across the
+  line with no help from the Whip. The Gazette marks that vote.
+- The bill's board gives its small print. What's in force is named on screen throughout, and the
+  pause explains it. A result says what came into force or was repealed, or that there was nothing
+  to repeal, and says nothing of small print that failed.
+
+### The second chance
+
+- **Proved:** It's available just when it hasn't been used in that ride, and nobody has voted on the
+  bill on the board. Every new ride has just one.
+- So the button is disabled once it's been used, for the two seconds or so from a bill's first vote
+  until the next is read, and while the seventh result shows. The pause then says why, and a refusal
+  doesn't spend the chance.
+- **Proved:** It puts the members, their tempers, the horse and the time to the rock back as they
+  were when that bill was read. It changes no vote, bill, order, opinion, rock or small print.
+- **Proved:** Nothing else takes a member back. That one jump is the only exception to the rules on
+  how horses move and tempers change.
+- The ride goes on at once. The previous result isn't shown or sounded again, though members who are
+  back beside its island still have their calls over them. The Gazette says nothing of it.
+
+### The Gazette
+
+- **Proved:** A ride has a whole record just when all seven bills are decided, and it bears that
+  ride's day. Each bill is recorded with its own small print and order, and what was in force.
+- **Proved:** Each member is listed once, on the side that they voted for, and the totals are those
+  that were counted at the rock. A vote is marked just when it went against the member's opinion, as
+  any Free Vote left it. An order is called met just when the listed votes meet it.
+- The Gazette prints that record. One that was kept before there was small print says nothing of it.
+- When the seventh bill is decided, its Gazette is kept on the device, in place of any earlier one.
+  An unfinished ride keeps nothing and erases nothing. Only the last Gazette and muting are saved.
+- **Proved:** Neither the House that rides behind the title card nor the second chance touches
+  what's saved. A record that's written as text and read again is the same.
+- The title card offers the kept Gazette, whichever day is in the address, and its buttons to ride
+  go by its own day. It stays as printed even if a later version deals that day differently. Members
+  are saved by seat, though, so renaming one would rename them there.
+- If the device won't save, the ride still ends with its Gazette, which says so, and any earlier one
+  stays kept. What's saved isn't offered unless it can be read and passes the checks below.
+
+### The controls and the screen
+
+- The letter keys go by their place on a QWERTY keyboard, and the number pad isn't used. A key
+  that's pressed with Ctrl, Alt or Meta is left to the browser.
+- A key to speed up or slow down outranks C. If both of those are held they cancel, and C counts.
+- If several fingers are down, the newest leads the horse.
 - The horse answers only to keys and fingers that were pressed since the ride last started or went
-  on. A key that's still down, even if it repeats, has to be pressed afresh.
-- The Gazette and the menus can be zoomed with two fingers. A ride that starts or goes on zoomed
-  stays so until it's pinched back, and one finger still leads the horse. Once it's at its normal
-  size, fingers don't zoom it.
+  on, by any button. A key that's still down, even if it repeats, has to be pressed afresh.
+- Leaving the window pauses the ride, and a reload ends it without asking.
 - Mute and Pause act once for a tap, whether or not other fingers are down, and that tap doesn't
   lead the horse. The pause's own buttons wait for the other fingers to lift.
 - The pause never opens over Pause's place, and doesn't move a zoomed view. So a second tap there
   can't start the day again or spend the second chance. Within half a second it does nothing, and
   after that it rides on, like any tap outside the pause.
-- A reload ends a ride without asking.
-- The boards' lettering grows with the browser's font as far as the window has room. The gaits,
-  what's in force and the two buttons don't grow, since the riders come right down to them.
+- The Gazette and the menus can be zoomed with two fingers. A ride that starts or goes on zoomed
+  stays so until it's pinched back, and one finger still leads the horse. Once it's at its normal
+  size, fingers don't zoom it.
+- In a window of 320 to 2,560 pixels each way, the Whip and every member stay inside it, above the
+  gaits and the buttons. The orders, the result, what's in force, the gaits and the buttons are
+  whole and clear of each other, even with six pieces in force.
+- The boards' lettering grows with the browser's font as far as the window has room, and the count
+  stays whole. The gaits, what's in force and the two buttons don't grow, since the riders come
+  right down to them.
+- The title card and the pause keep their heading and buttons in sight, and in a small window the
+  text between them scrolls. At 1280×720 the title card needs no scrolling. The Gazette fits across
+  a monitor and an A4 sheet.
+- Around the rock where a member is to be persuaded, only Fog or a nearer badge hides a badge, and
+  only a nearer badge hides a call.
 
-## The second chance
+## How it's checked
 
-- "Ride this bill again" takes the ride back to the moment that the bill on the board was read.
-  Every member is where they were, and as calm or as cross. The horse has the place, heading and
-  gait that it had, and the clock to the rock starts over.
-- The ride goes on at once, with no key or finger counted as held.
-- The bill, its orders, the opinions and the small print in force are as they were the first time,
-  and nothing about an earlier bill changes. The previous result isn't shown or sounded again,
-  though members who are back beside its island still have their calls over them.
-- A bill can't be ridden again once its voting has begun, since each member casts exactly one vote
-  at a rock. From a bill's first vote until the next bill is read, about two seconds, the button is
-  disabled and the pause says why. The same goes while the seventh result shows. The chance isn't
-  spent by that.
-- It can be used once in a ride. Then the button is disabled, and the pause says so. Every new ride
-  has its own, and an unused one isn't carried over.
-- The Gazette says nothing of it, and a kept Gazette isn't touched until a ride finishes.
-
-## Small print
-
-Each of the first six bills carries one piece of small print, and the seventh carries none.
-
-| Piece | While it's in force |
-|-|-|
-| Long Whip | Members edge away from the Whip within 8 meters, in place of 6. Crowding is unchanged |
-| Fog | A member's arrows show only within the Whip's reach |
-| Mud | Every gait's turning circle is half as wide again |
-| Boundary | Later rocks stand 3 meters right of the middle. Members, votes and the forecast go by that line |
-| Free Vote | On each later bill, one Aye and one No change their minds, with one arrow each. Neither is the member to be persuaded |
-| Sulks | Digging in lasts ten seconds, in place of six. Anyone who's already dug in keeps their time |
-| Repeal | It ends all small print, and doesn't stay in force itself |
-
-- A piece comes into force at the moment that its bill is decided and passes, whatever the orders
-  were. Pieces work together, and last until a Repeal or the end of the ride. Every ride starts with
-  none. A rock that any member has reached never moves.
-- Day 1 has Long Whip, Fog, Mud, Boundary, Free Vote and Repeal, in that sequence. Any other day's
-  number settles its six pieces, with none twice and no Repeal on the first two bills. It also
-  shuffles the second to sixth orders, each with its own head count.
-- The bill's board gives its small print, and the result says what came into force or was repealed.
-  What's in force is named on screen throughout, and the pause explains it.
-- The Gazette gives each bill's small print, and what was in force at each rock. One that was kept
-  before there was small print says nothing of it.
-
-## The horse and its guide
-
-- A key to speed up or slow down outranks C. If both of those are held they cancel, and C counts.
-  A key that's pressed with Ctrl, Alt or Meta is left to the browser.
-- The horse won't leave the House. About 15 meters ahead or behind, it settles into a gallop, and
-  answers at once when it's ridden back. A gallop on a slant loses ground, so a horse that's steered
-  there makes up a few meters at a charge now and then. With a key held, that's less than one change
-  of gait a second.
-- The dotted guide shows the turning circle, as far as the horse could follow it. Each arm ends at
-  the sharpest heading that any control gives, about 40°, or where the horse would first brush a
-  fence or an island.
-- Fences and islands push the horse aside at no cost, and can do that more sharply than its gait
-  could turn it.
-
-## The last Gazette
-
-- When the seventh bill of your ride is decided, its Gazette is kept on the device, in place of any
-  earlier one. An unfinished ride keeps nothing and erases nothing. Nor does the House that rides
-  behind the title card.
-- The title card then offers it, whichever day is in the address. Its buttons to ride go by its own
-  day.
-- Its bills, small print, orders and votes are saved with it, so it stays as printed even if a later
-  version deals that day differently. Members are saved by seat, so renaming one would rename them
-  there.
-- If the device won't save, the ride still ends with its Gazette, which says so. Any earlier one
-  stays kept. If what's saved can't be read, or isn't a whole and consistent record, it isn't
-  offered.
-
-## The rules that it keeps
-
-**Proved,** however the player rides. The proofs cover the ride and its record. They don't cover
-what the page draws or prints, its keys, buttons and clock, or the browser's storage.
-
-*Votes*
-
-- A member votes at the moment that they reach a rock. The vote is never cast sooner, and never
-  changes.
-- The vote is for the side that they rode past on, wherever the rock stands. They pass clear of its
-  island, and nobody changes sides within 13 meters of a rock.
-- Nobody can hold up a vote. Until past the last rock, every member rides on at 4.9 meters a second
-  or more.
-- A bill is decided as soon as all 24 have voted, and no sooner. The count has each of them once.
-  The ride isn't over until all seven bills are decided.
-- A bill passes if 13 or more vote Aye, and otherwise fails, so a tie fails.
-- The forecast counts the votes that are cast, and everyone else by the side that they're on.
-
-*The record that the Gazette is printed from*
-
-- Each decided bill is recorded with its own small print and order, and what was in force at its
-  rock.
-- Each member is listed once, on the side that they voted for, and the totals are those that were
-  counted at the rock.
-- A vote is marked just when it went against the member's opinion, as any Free Vote left it. An
-  order is called met just when the listed votes meet it.
-- A ride has a whole record just when all seven bills are decided, and it bears that ride's day.
-  Written as text and read again, it's the same.
-- Neither moving the House behind the title card nor taking the second chance touches what's saved.
-
-*Small print*
-
-- A piece is in force just when a bill has passed with it in that ride, and no Repeal has passed
-  since.
-- What's in force settles the horse's turning circles, how long a member digs in for, the members'
-  opinions and where the rocks stand. The effects of Long Whip and Fog are only tested.
-- A rock stands 3 meters right of the middle under Boundary, and otherwise in the middle. One that
-  any member has reached never moves, which relies on a check below.
-- In a Free Vote, one Aye and one No change their minds, with one arrow each, and nobody else does.
-  Neither is the member to be persuaded.
-
-*The second chance*
-
-- It's available just when it hasn't been used in that ride, and nobody has voted on the bill on the
-  board.
-- It puts the members, their tempers, the horse and the time to the rock back as they were when that
-  bill was read. It changes no vote, bill, rock or small print.
-- Nothing else takes a member back. That one jump is the only exception to the rules here on how
-  horses move and tempers change.
-
-*Members*
-
-- Every member stays between the fences, and holds their own opinion of the bill on the board.
-  Friendship and rivalry are mutual. That members steer by these is only tested.
-- A Whip who stays within 0.8 meters makes a member dig in, in half a second or less. That holds
-  even in the scramble after a bill is read.
-- Digging in lasts six seconds, or ten if it starts under Sulks, even if a new bill is read or the
-  small print changes.
-- A member gets no nearer to digging in while everyone else, including the Whip, is more than five
-  meters away across the trail or along it.
-
-*The horse*
-
-- Each faster gait has a wider turning circle, in Mud or out of it. The horse's heading never turns
-  faster than its gait's circle allows, and it never skips a gait. That its hoofprints follow its
-  heading is only tested.
-- The horse and its dotted guide stay between the fences, and never change sides within 13 meters of
-  a rock.
-
-The next three rules are proved for the horse by itself. That the ride tells it truly what the
-player asks and where the House is, and that it never leaves the House, are only tested.
-
-- Within 11 meters of the House's middle, or when it's ridden back, it changes toward the gait
-  that's asked as soon as it can.
-- More than 15 meters ahead, it never breaks into a charge. That far behind, it never slows to a
-  canter or a trot.
-- Once it has settled into a straight gallop there, it keeps to that until it's steered, ridden back
-  or within 13.5 meters.
-
-**Checked as it runs,** since the proofs rely on them. The ride would stop if one failed:
+**These are checked as it runs,** since the proofs rely on them. The ride would stop if one failed.
 
 - No step is longer than 0.05 seconds.
 - The Whip's place and heading, and the House's place, are numbers in a sensible range. The prover
   can't follow the sines that move the horse.
-- Each bill comes with an opinion for every member, and a place to ride within 12 meters of the
-  House's middle.
+- Each bill comes with an opinion for every member, a place to ride within 12 meters of the House's
+  middle, and an Aye and a No who could rebel.
 - When a bill is decided, no member has reached the next rock's island. In the wildest rides that
   were tried, they're some 200 meters short of it.
-- Each bill has an Aye and a No who could rebel.
 - A Gazette's day is at least 1, and its seven bills have different titles.
 
 A kept Gazette is checked whenever it's read. It must have such a day and such titles, and list each
 member once at each rock. Its verdicts must follow from the lists, and its small print in force from
 the verdicts. That catches damage, but not a careful forgery.
 
-**Only tested:**
+**The tests** ride whole days, with and without the page.
 
-- Which pieces and orders each day is dealt, and that day 1's bills, orders and opinions are as they
-  were.
-- Long Whip's reach, and that members make for their own side of a moved line. The pale circle, the
-  arrows in Fog, and a moved rock with its island, signpost, colored ground and dashed line are read
-  back from the canvas.
-- The horse's hoofprints follow its heading round those circles, even while it changes gait, and so
-  does the dotted guide. The guide keeps off the islands, and ends where the horse stops following
-  it.
-- The horse reaches its steady gallop at the limit, whatever came before, and goes no further out
-  than about 17 meters. How often it changes gait there is tried for every set of keys.
-- The Gazette is kept at the right moment, outlasts a reload, and then reads as it did. A device
-  that won't save, a damaged record and a Gazette from before there was small print are tried too.
-- The title card and the pause open with their heading and first button in sight, and the rest can
-  be scrolled to, in two dozen windows from 320 pixels each way. At 1280×720 the title card
-  needs no scrolling. With six pieces in force, the pause keeps all three buttons in sight at
-  320×568, 667×320 and 320×320.
-- The button for the second chance: when it's disabled and what the pause then says, that it lets go
-  of the pointer and the keys, and that the previous result isn't shown or sounded again. A bill
-  that's ridden again with the same reins ends the day just as it would have.
-- Members steer by their own opinions and by riders within eight meters, and neither a seat nor a
-  side is favored. Friends follow friends and rivals keep apart, which is tried for every pair of
-  seats.
-- A member who has dug in heads for their own side. Crowding by other members counts too, except in
-  the scramble.
-- At two rocks of one day, every member's horse and call are read from the canvas, and compared with
-  the Gazette. A call is told by its color and its length. The rock, its island, the signpost and
-  the badges are read back too.
-- In a window of 320 to 2,560 pixels each way, the Whip and every member stay inside it, and above
-  the gaits and the buttons. Around the rock where a member is to be persuaded, only Fog or a nearer
-  badge hides a badge, and only a nearer badge hides a call.
-- The boards, the announcements and the Gazette show the right names and figures. The orders, the
-  result, the names of what's in force, the gaits and the buttons keep clear of each other, even
-  with six pieces in force. The Gazette fits across a monitor and an A4 sheet.
-- With fonts of 16 to 24 pixels, those parts and the count are whole, and as clear of each other as
-  at 16. That's tried with the longest words, in some 90 windows of 320 to 2,560 pixels each way.
-- No order is met if everyone votes as they think, under any small print. A simple scripted player
-  usually wins at each rock, and meets most orders under any one piece.
-- The keys, the pointer, touch with several fingers, and pausing. Mute and Pause are tapped while
-  another finger lands and lifts in every order.
-- No key counts that was down before, whichever button starts a ride or goes on with it.
-- A pinch brings back a zoomed ride, whichever button led into it, and two fingers on any parts of
-  an unzoomed one don't zoom it.
-- A second tap on Pause's place costs nothing, in three dozen windows with various fonts and zooms.
+- They read the boards and the Gazette back. They also read the canvas, for the rock and its fork,
+  the guide, the badges and the Whip's reach. At two rocks of one day, every member's horse and call
+  are compared with the Gazette, and a call is told by its color and its length.
+- They try friends and rivals for every pair of seats, the horse's limit for every set of keys, and
+  a tap on Mute or Pause while another finger lands and lifts in every order. They also try a slow
+  device, reduced motion and each of the mouse's buttons.
+- The menus are tried in some 30 windows, and in three small ones with six pieces in force. The
+  boards are tried in some 90 with fonts of 16 to 24 pixels, and a second tap on Pause in three
+  dozen.
+- A simple scripted player usually wins at each rock, and meets most orders under any one piece.
 
-Nobody has listened to the sounds, and the printout has been seen only as a PDF. The rest of the
-drawing was checked by eye. Touch has been tried only in Chromium's emulation of a phone.
+Stet's pages are experimental. This one has been tried only in Chromium, and touch only in its
+emulation of a phone. No test uses the number pad or another keyboard layout. The tests know which
+sounds are due, but nobody has listened to them, and the printout has been seen only as a PDF. The
+rest of the drawing was checked by eye.
 
 ## Known limits
 
 - Riders, badges and the signpost can hide one another.
 - On the smallest phones the boards can cover the coming rock, and the name of a member who's to be
   persuaded, who still has a halo. A result can cover the leading members while it shows.
-- In a window that's both narrow and low, the names of what's in force can cover a horse at the very
-  rear.
+- In a window that's both narrow and low, what's in force can cover a horse at the very rear.
 - In a zoomed ride the pause can open out of view, until the player pinches.
 - With a large font at 320×320, the pause has to be scrolled to its last buttons.
 - Forced colors hide the current gait and the row of seats.
 - On a device that won't save, Mute brings up a notice that has to be dismissed.
 
-## Where the brief was silent
-
-- Friends are the four members of a party, who dress alike. Each party has one rival party.
-- A member who digs in ignores the Whip and their friends for six seconds, and heads for the side
-  that they believe in. Other members can crowd them into it too, except in the scramble just after
-  a bill is read.
-- Fog hides a member's whole badge, since its color would give the arrows away.
-- A rebel in a Free Vote still follows their friends, who draw about one in fifteen back across the
-  line with no help from the Whip. The Gazette marks that vote.
-- Under Boundary, members ride as far from the moved line as they did from the middle, so the Noes
-  have less room. The dashed line changes over at the far end of the island that's
-  just been passed.
-- A Repeal that passes with nothing in force says so. A result says nothing of small print that
-  failed.
-- In a small window the title card and the pause keep their heading and buttons in sight, and the
-  text between them scrolls.
-- If several fingers are down, the newest leads the horse.
-- Leaving the window pauses the ride. Only muting and the last Gazette are saved.
-
 ## The code
 
-It's all in site/src, with its tests. Stet's test tabs can't stay zoomed or change the browser's
-font, so the scripts in test/ drive Chromium for that.
+It's all in site/src, where a file's tests and styles have its name. site/style.css has the styles
+that the views share, and tools.css has the measures of the window's foot.
 
 | Part | Files |
 |-|-|
-| Votes and the record | division, ride, record |
-| Movement | trail, horse, rider, temper, controls |
+| Votes and the record | division, ride, record, wording |
+| The ride's spec functions and lemmas | ride/ |
+| Movement | vector, trail, horse, guide, rider, temper, controls |
 | The day's business | house, bills, small_print, order, agenda |
 | State | game, input |
-| Views | app, trail_view, hud, tools, menus, gazette, roll_call |
+| Views | app, zoom, trail_view, hud, tools, menus, gazette, roll_call |
 | Drawing and sound | camera, paint/, cues, sound |
+| Tests that span several files | kept_gazette, second_chance, player |
+| What the tests share | helpers, twin, golden/ |
 
-The page uses Stet's look, icons, dialog, tabs and data table. It leaves three parts that might have
+The scripts in test/ drive Chromium for what Stet's test tabs can't do, such as staying zoomed or
+changing the browser's font.
+
+The page uses Stet's look, icons, dialog, tabs and data table. It leaves four parts that might have
 fitted. Shortcuts runs a command for each press, and reins have to be held. Toasts time out by the
 clock, and a result has to wait while the ride is paused. Tooltips attach to elements, and the
-riders are only paint.
+riders are only paint. Zoomable zooms a picture in a frame, and the only zoom here is the browser's.
